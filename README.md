@@ -1,0 +1,3 @@
+# Gibbons Across the Gap
+
+A cooperative crossing game for two to five friends, served over TCP to any line-by-line client.

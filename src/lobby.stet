@@ -1,0 +1,85 @@
+// The state that all connections share: the families, and what each client has yet to be sent.
+// A change runs on a draft, so a command that's refused or panics leaves no trace.
+import shared_state { SharedState, Table, Tx, Visitor }
+import tasks
+import ./command { Command, Name, Refused }
+import ./family { ClientId, Family, Mail }
+
+const max_outbox_size = 64 << 10  // A client that falls further behind than this is disconnected.
+const output_added = tasks.Notify.new()
+
+pub shared port Shared = SharedState<Lobby>
+
+// If `is_last` is set, the connection ends once the text has been sent.
+pub data Outbox { text: Text = "", is_last: Bool = false }
+
+data Client { family: Name? = none, outbox: Outbox = Outbox {} }
+
+pub type Lobby {
+  clients: Table<ClientId, Client> = Table(),
+  families: Table<Text, Family> = Table(),
+  connections_so_far: Int = 0,
+}
+
+fn Lobby.visit_tables(edit self, edit visitor: Visitor) {
+  @clients.visit(edit visitor)
+  @families.visit(edit visitor)
+}
+
+pub fn new() -> SharedState<Lobby> { shared_state.new(Lobby {}, Lobby.visit_tables) }
+
+pub fn Lobby.connect(edit self) -> ClientId {
+  @connections_so_far += 1
+  client = ClientId { number: @connections_so_far }
+  @clients.put(client, Client {})
+  client
+}
+
+pub fn Lobby.disconnect(edit self, edit tx: Tx, client: ClientId) {
+  var mail: Mail = []
+  if @clients.at(client).family is some(name) {
+    @families.at_to_edit(name).leave(edit mail, client)
+    if @families.at(name).is_deserted() { @families.remove(name) }
+  }
+
+  @deliver(edit tx, mail)
+  @clients.remove(client)
+}
+
+pub fn Lobby.run(edit self, edit tx: Tx, client: ClientId, request: Command) {
+  var mail: Mail = []
+  match request {
+    :join(family_name, name) => {
+      @enter(client, family_name)
+      @families.get_or_insert(family_name, Family()).join(edit mail, client, name)
+    }
+  }
+
+  @deliver(edit tx, mail)
+}
+
+fn Lobby.enter(edit self, client: ClientId, family_name: Name) {
+  edit entry = @clients.at_to_edit(client)
+  if entry.family is not none { fail Refused { reason: "you're already in a family" } }
+  entry.family = family_name
+}
+
+fn Lobby.deliver(edit self, edit tx: Tx, mail: Mail) {
+  for letter in mail { @tell(edit tx, letter.to, letter.text) }
+}
+
+pub fn Lobby.tell(edit self, edit tx: Tx, client: ClientId, text: Str) {
+  edit outbox = @clients.at_to_edit(client).outbox
+  if outbox.is_last { return }
+  outbox.is_last = outbox.text.size + text.size > max_outbox_size
+  outbox.text.add(if outbox.is_last { "You fell too far behind.\n" } else { "{text}\n" })
+  tx.wake_all(output_signal(client))
+}
+
+pub fn output_signal(client: ClientId) -> tasks.Notify { output_added.derive(client.number) }
+
+pub fn Lobby.has_output(self, client: ClientId) -> Bool { @clients.at(client).outbox.text != "" }
+
+pub fn Lobby.take_outbox(edit self, client: ClientId) -> Outbox {
+  replace(edit @clients.at_to_edit(client).outbox, Outbox {})
+}

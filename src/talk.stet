@@ -1,0 +1,71 @@
+// Handles one connection: it runs each line that arrives, and sends whatever is in the outbox.
+import net
+import shared_state
+import tasks
+import server/listener
+import ./command
+import ./family { ClientId }
+import ./lobby { Shared }
+
+const max_line_size = 1024
+const greeting = "Gibbons Across the Gap. Type: join FAMILY NAME\n"
+
+pub const options: listener.Options = listener.Options {
+  idle_timeout: forever,  // A player may wait long for friends. TCP keepalive drops a dead one.
+  shutdown_timeout: 4s,
+  files_per_connection: 0,
+  memory_per_connection: 160 << 10,  // A full outbox, and another that's being sent.
+  limits: tasks.Limits { cpu: :per_slice(10s), memory: 4 << 20 },
+}
+
+// However the connection ends, even in a panic, the cleanup runs.
+unique type Visit { client: ClientId } cleanup disconnect(client)
+
+fn disconnect(client: ClientId) {
+  shared_state.change(Shared, (state, tx) => state.disconnect(edit tx, client))
+}
+
+pub fn handle_connection(edit connection: listener.Connection) {
+  visit = Visit { client: shared_state.change(Shared, (state, _) => state.connect()) }
+  connection.send(greeting)
+  loop {
+    outbox = shared_state.change(Shared, (state, _) => state.take_outbox(visit.client))
+    connection.send(outbox.text)
+    if outbox.is_last { return }
+
+    connection.mark_idle()
+    line = connection.read_line_or(
+      max_line_size,
+      lobby.output_signal(visit.client),
+      () => shared_state.read(Shared, state => state.has_output(visit.client)),
+    ) catch :too_long {
+      connection.skip_line()
+      refuse(visit.client, "that line is too long")
+      continue
+    }
+
+    if line is some(typed) and not typed.trim().is_empty() { run_line(visit.client, typed) }
+  }
+}
+
+// People mistype, so a bad line doesn't close the connection.
+fn run_line(client: ClientId, line: [u8]) {
+  {
+    request = command.parse(line)
+    shared_state.change(Shared, (state, tx) => state.run(edit tx, client, request))
+  } catch refused {
+    refuse(client, refused.reason)
+  }
+}
+
+fn refuse(client: ClientId, reason: Str) {
+  shared_state.change(Shared, (state, tx) => state.tell(edit tx, client, "No: {reason}."))
+}
+
+pub fn send_goodbye(socket: net.Conn, reason: listener.EndReason) {
+  match reason {
+    :full => _ = Net.write(socket, "The server is full.\n")
+    :draining => _ = Net.write(socket, "The server is shutting down.\n")
+    :idle | :too_long | :stopped(_) | :closed | :aborted => {}
+  }
+}
