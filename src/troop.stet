@@ -1,0 +1,117 @@
+// Where the gibbons and the infant are in the canopy, and which leaps they can make. A gibbon is
+// referred to by its seat, which counts from 0.
+import ./canopy { Canopy, Point, Weight, reach_needed, start }
+
+pub const adult_weight = 2
+pub const infant_weight = 1
+
+pub type FamilySize = Int where 2 <= it <= 5
+pub type Pull = u8 where it <= 4
+
+// `pull` is the extra weight of a gibbon that's hanging, and 0 for any other.
+pub data Gibbon { hold: Size, pull: Pull = 0 }
+
+pub type Infant = held_by(Size) | across
+pub type Style = swing | carry
+
+pub type Obstacle =
+  | no_such_hold
+  | already_there
+  | holding_infant
+  | infant_elsewhere
+  | too_far(needed: Int, reach: Int)
+
+pub type Troop {
+  pub readonly trees: Canopy,
+  pub readonly widening: Int = 0,
+  pub readonly gibbons: List<Gibbon>,
+  pub readonly infant: Infant,
+}
+  // Until the infant is across, it's with one of the family, who hasn't gone home without it.
+  claim if @infant is :held_by(seat) { seat < @gibbons.size and @gibbons[seat].hold != @trees.home }
+
+pub fn Troop.new(take trees: Canopy, size: FamilySize) -> Troop {
+  Troop { trees, gibbons: List.filled(size, Gibbon { hold: start }), infant: :held_by(0) }
+}
+
+pub fn Troop.is_across(self, seat: Size) -> Bool { @gibbons[seat].hold == @trees.home }
+
+pub fn Troop.is_everyone_across(self) -> Bool {
+  claim if result { @infant is :across }
+
+  @gibbons.all(gibbon => gibbon.hold == @trees.home)
+}
+
+fn Troop.weights(self) -> List<Weight> {
+  // Each gibbon weighs on the hold where it is now, and on no other.
+  claim result.size == @gibbons.size
+  claim every seat in 0..result.size { result[seat].hold == @gibbons[seat].hold }
+
+  List.filled_by(@gibbons.size, seat => {
+    Gibbon { hold, pull } = @gibbons[seat]
+    burden: u8 = if @infant is :held_by(holder) and holder == seat { infant_weight } else { 0 }
+    Weight { hold, amount: adult_weight + pull + burden }
+  })
+}
+
+pub fn Troop.sag(self, hold: Size) -> Int { @trees.sag(hold, @weights()) }
+
+pub fn Troop.position(self, hold: Size) -> Point { @trees.position(hold, @weights(), @widening) }
+
+// The reach that a gibbon needs to get to a hold, with its weight still where it takes off.
+pub fn Troop.needed(self, seat: Size, to: Size) -> Int {
+  reach_needed(@position(@gibbons[seat].hold), @position(to))
+}
+
+// Why a gibbon can't make a leap, or none if it can. To carry the infant, it has to hold it already
+// or share a hold with the adult who does.
+pub fn Troop.obstacle(self, seat: Size, style: Style, to: Size, reach: Int) -> Obstacle? {
+  from = @gibbons[seat].hold
+  if to >= @trees.holds.size { return :no_such_hold }
+  if to == from { return :already_there }
+  match style {
+    :swing => if @infant == :held_by(seat) { return :holding_infant }
+    :carry => {
+      :held_by(holder) = @infant else return :infant_elsewhere
+      if @gibbons[holder].hold != from { return :infant_elsewhere }
+    }
+  }
+
+  needed = @needed(seat, to)
+  if needed > reach { :too_far(needed, reach) } else { none }
+}
+
+pub fn Troop.leap(edit self, seat: Size, style: Style, to: Size, reach: Int) {
+  require seat < @gibbons.size
+  spec before = old self
+
+  claim fails == (before.obstacle(seat, style, to, reach) is not none)
+  claim if fails { identical(self, before) }
+
+  // The leap is judged from where the branches were at takeoff, and moves nobody else.
+  claim if succeeds {
+    reach_needed(before.position(before.gibbons[seat].hold), before.position(to)) <= reach
+  }
+
+  claim if succeeds {
+    @gibbons == before.gibbons.with_item_at(seat, Gibbon { hold: to })
+  }
+
+  // The infant only changes hands on one hold, and only gets across in an adult's arms.
+  claim if @infant != before.infant {
+    style is :carry
+      and before.infant is :held_by(holder)
+      and before.gibbons[holder].hold == before.gibbons[seat].hold
+      and @infant == if to == @trees.home { Infant.across } else { Infant.held_by(seat) }
+  }
+
+  if @obstacle(seat, style, to, reach) is some(obstacle) { fail obstacle }
+  @gibbons[seat] = Gibbon { hold: to }
+  if style is :carry {
+    @infant = if to == @trees.home { :across } else { :held_by(seat) }
+  }
+}
+
+pub fn Troop.set_pull(edit self, seat: Size, pull: Pull) { @gibbons[seat].pull = pull }
+
+pub fn Troop.widen_gaps(edit self) { @widening += 1 }
