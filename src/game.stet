@@ -1,0 +1,180 @@
+// One crossing, round by round: the family agrees on an order, each gibbon takes a turn, and the
+// gaps widen.
+import ./canopy { Canopy }
+import ./hand { Card, Hand, cards_per_round }
+import ./troop { Obstacle, Style, Troop }
+
+pub const last_round = 8
+pub const arm_reach = 4  // what a leap reaches before its card is added
+pub const momentum_per_swing = 2
+
+// `agreed` lists the seats that want this order.
+pub data Proposal { order: List<Size>, agreed: List<Size> }
+
+// `waiting` lists the seats that have yet to act in this round.
+pub data Turn { seat: Size, waiting: List<Size>, momentum: Int = 0 }
+
+pub type Phase = planning(Proposal?) | acting(Turn) | won | lost
+pub type Action = leap(style: Style, to: Size, card: Card) | hang(card: Card) | rest
+
+pub type Refusal =
+  | not_planning
+  | already_across
+  | incomplete_order
+  | nothing_proposed
+  | not_your_turn
+  | no_such_card(Card)
+  | blocked(Obstacle)
+
+pub type Game {
+  pub readonly family: Troop,
+  pub readonly round: Int = 1,
+  pub readonly phase: Phase = :planning(none),
+  hands: List<Hand>,
+}
+  claim (@phase is :won) == @family.is_everyone_across()
+
+pub fn Game.new(take trees: Canopy, take hands: List<Hand>) -> Game {
+  require 2 <= hands.size <= 5
+
+  Game { family: Troop(trees, hands.size), hands }
+}
+
+pub fn Game.cards(self, seat: Size) -> [Card] { @hands[seat].cards }
+
+pub fn Game.is_over(self) -> Bool { @phase is :won | :lost }
+
+// The seats that aren't across yet.
+pub fn Game.crossing(self) -> List<Size> {
+  List
+    .filled_by(@family.gibbons.size, seat => Size(seat))
+    .filter(seat => not @family.is_across(seat))
+}
+
+// Proposing the order that's already proposed agrees to it. Any other order replaces that one.
+pub fn Game.propose(edit self, seat: Size, order: [Size]) {
+  spec before = old self
+  claim if fails { identical(self, before) }
+
+  // Play only begins when everyone who's still crossing has asked for this very order.
+  claim if succeeds and @phase is :acting(turn) {
+    [turn.seat] + turn.waiting == order and every other in before.crossing() {
+      other == seat
+        or (before.phase is :planning(some(earlier))
+          and earlier.order == order
+          and earlier.agreed.has(other))
+    }
+  }
+
+  :planning(proposal) = @phase else fail Refusal.not_planning
+  if @family.is_across(seat) { fail Refusal.already_across }
+  crossing = @crossing()
+  if order.sorted() != crossing { fail Refusal.incomplete_order }
+
+  var agreed = List<Size>()
+  if proposal is some(current) and current.order == order { agreed = current.agreed }
+  agreed.push_unique(seat)
+  if crossing.all(other => agreed.has(other)) {
+    @phase = :acting(begin_turn(edit @family, order))
+  } else {
+    @phase = :planning(Proposal { order, agreed })
+  }
+}
+
+pub fn Game.agree(edit self, seat: Size) {
+  :planning(proposal) = @phase else fail Refusal.not_planning
+  @propose(seat, (proposal else fail Refusal.nothing_proposed).order)
+}
+
+// A gibbon hangs on until its next turn, so one that goes last can hold a branch down for everyone.
+fn begin_turn(edit family: Troop, order: [Size]) -> Turn {
+  family.set_pull(order[0], 0)
+  Turn { seat: order[0], waiting: order[1..] }
+}
+
+// With the infant in one arm, a gibbon can't use its momentum.
+pub fn Turn.reach(self, style: Style, card: Card) -> Int {
+  arm_reach + Int(card) + if style is :swing { @momentum } else { 0 }
+}
+
+fn Game.turn_of(self, seat: Size) -> Turn? {
+  if @phase is :acting(turn) and turn.seat == seat { turn } else { none }
+}
+
+// Why this seat can't take this action right now, or none if it can.
+pub fn Game.refusal(self, seat: Size, action: Action) -> Refusal? {
+  turn = @turn_of(seat) else return :not_your_turn
+  if action is :leap(_, _, card) | :hang(card) and not @cards(seat).has(card) {
+    return :no_such_card(card)
+  }
+
+  :leap(style, to, card) = action else return none
+  :blocked(try @family.obstacle(seat, style, to, turn.reach(style, card)))
+}
+
+pub fn Game.act(edit self, seat: Size, action: Action) {
+  spec before = old self
+  claim fails == (before.refusal(seat, action) is not none)
+  claim if fails { identical(self, before) }
+  claim if succeeds { before.phase is :acting(turn) and turn.seat == seat }
+
+  // Apart from the draw that begins a round, a move costs its own card and nobody else's.
+  claim if succeeds and @round == before.round {
+    if action is :leap(_, _, card) | :hang(card) {
+      is_permutation(@cards(seat) + [card], before.cards(seat))
+        and @hands == before.hands.with_item_at(seat, @hands[seat])
+    } else {
+      @hands == before.hands
+    }
+  }
+
+  if @refusal(seat, action) is some(refusal) { fail refusal }
+  var turn = @turn_of(seat) else panic("it's this seat's turn")
+  match action {
+    :leap(style, to, card) => {
+      @family.leap(seat, style, to, turn.reach(style, card)) catch _ {
+        panic("a leap that isn't refused has no obstacle")
+      }
+
+      @hands[seat].spend(card)
+      turn.momentum = if style is :swing { turn.momentum + momentum_per_swing } else { 0 }
+    }
+    :hang(card) => {
+      @family.set_pull(seat, card)
+      @hands[seat].spend(card)
+    }
+    :rest => {}
+  }
+
+  can_go_on = not @family.is_across(seat) and not @hands[seat].cards.is_empty()
+  if @family.is_everyone_across() {
+    @phase = :won
+  } else if action is :leap(_, _, _) and can_go_on {
+    @phase = :acting(turn)
+  } else if not turn.waiting.is_empty() {
+    @phase = :acting(begin_turn(edit @family, turn.waiting))
+  } else {
+    @end_round()
+  }
+}
+
+fn Game.end_round(edit self) {
+  proved require not @family.is_everyone_across()
+
+  if @round == last_round {
+    @phase = :lost
+    return
+  }
+
+  @round += 1
+  @family.widen_gaps()
+  for edit held in @hands { held.draw(cards_per_round) }
+
+  // The last gibbon left has nobody to agree with.
+  crossing = @crossing()
+  @phase = if crossing.size == 1 {
+    :acting(begin_turn(edit @family, crossing))
+  } else {
+    :planning(none)
+  }
+}
