@@ -26,6 +26,11 @@ pub fn Canopy.parent(self, hold: Size) -> Size? {
   (try @holds.get(hold)).parent
 }
 
+// Whether these are the two ends of one branch.
+pub fn Canopy.are_joined(self, one: Size, other: Size) -> Bool {
+  @parent(one) == other or @parent(other) == one
+}
+
 // Whether `hold` is the end of `branch`, or grows from it.
 fn Canopy.supports(self, branch: Size, hold: Size) -> Bool {
   decreases hold

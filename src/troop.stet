@@ -59,8 +59,10 @@ pub fn Troop.sag(self, hold: Size) -> Int { @trees.sag(hold, @weights()) }
 pub fn Troop.position(self, hold: Size) -> Point { @trees.position(hold, @weights(), @widening) }
 
 // The reach that a gibbon needs to get to a hold, with its weight still where it takes off.
+// Going along a branch needs none, or a heavy enough load would trap everyone on it for good.
 pub fn Troop.needed(self, seat: Size, to: Size) -> Int {
-  reach_needed(@position(@gibbons[seat].hold), @position(to))
+  from = @gibbons[seat].hold
+  if @trees.are_joined(from, to) { 0 } else { reach_needed(@position(from), @position(to)) }
 }
 
 // Why a gibbon can't make a leap, or none if it can. To carry the infant, it has to hold it already
@@ -84,13 +86,15 @@ pub fn Troop.obstacle(self, seat: Size, style: Style, to: Size, reach: Int) -> O
 pub fn Troop.leap(edit self, seat: Size, style: Style, to: Size, reach: Int) {
   require seat < @gibbons.size
   spec before = old self
+  spec from = before.gibbons[seat].hold
 
   claim fails == (before.obstacle(seat, style, to, reach) is not none)
   claim if fails { identical(self, before) }
 
   // The leap is judged from where the branches were at takeoff, and moves nobody else.
   claim if succeeds {
-    reach_needed(before.position(before.gibbons[seat].hold), before.position(to)) <= reach
+    before.trees.are_joined(from, to)
+      or reach_needed(before.position(from), before.position(to)) <= reach
   }
 
   claim if succeeds {
@@ -101,7 +105,7 @@ pub fn Troop.leap(edit self, seat: Size, style: Style, to: Size, reach: Int) {
   claim if @infant != before.infant {
     style is :carry
       and before.infant is :held_by(holder)
-      and before.gibbons[holder].hold == before.gibbons[seat].hold
+      and before.gibbons[holder].hold == from
       and @infant == if to == @trees.home { Infant.across } else { Infant.held_by(seat) }
   }
 

@@ -47,6 +47,12 @@ test "the infant can only be taken from an adult on the same hold" {
   expect not troop.is_everyone_across()
 }
 
+test "a crowded branch doesn't trap anyone" {
+  var troop = troop_on([bough, bough, bough, bough, bough])
+  troop.leap(0, :carry, trunk, 1)
+  expect troop.gibbons[0].hold == trunk
+}
+
 test "a leap has to go to another hold" {
   var troop = troop_on([trunk, trunk])
   expect troop.leap(1, :swing, trunk, 9) fails :already_there
