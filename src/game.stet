@@ -1,10 +1,12 @@
 // One crossing, round by round: the family agrees on an order, each gibbon takes a turn, and the
 // gaps widen.
+import random
 import ./canopy { Canopy }
+import ./forest
 import ./hand { Card, Hand, cards_per_round }
-import ./troop { Obstacle, Style, Troop }
+import ./troop { FamilySize, Obstacle, Style, Troop }
 
-pub const last_round = 8
+pub const last_round = 7
 pub const arm_reach = 4  // what a leap reaches before its card is added
 pub const momentum_per_swing = 2
 
@@ -38,6 +40,13 @@ pub fn Game.new(take trees: Canopy, take hands: List<Hand>) -> Game {
   require 2 <= hands.size <= 5
 
   Game { family: Troop(trees, hands.size), hands }
+}
+
+// The seed decides the canopy and all of the cards.
+pub fn deal(seed: Int, size: FamilySize) -> Game {
+  var rng = random.new(seed)
+  trees = forest.grow(edit rng, size)
+  Game(trees, List.filled_by(size, _ => hand.deal(edit rng, last_round - 1)))
 }
 
 pub fn Game.cards(self, seat: Size) -> [Card] { @hands[seat].cards }

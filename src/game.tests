@@ -123,7 +123,7 @@ test "a gibbon that's across has no turn and no say in the order" {
 
 test "night falls after the last round" {
   var game = new_game(2)
-  for round in 1..=8 {
+  for round in 1..=7 {
     expect game.round == round and game.family.widening == round - 1
     game.settle([0, 1])
     game.act(0, :rest)

@@ -1,0 +1,22 @@
+import ./bot
+import ./troop { FamilySize }
+
+test "a canopy is four trees in a row, and home is the last trunk" (seed: Int, size: FamilySize) {
+  var rng = random.new(seed)
+  Canopy { holds, home } = grow(edit rng, size)
+  expect holds.size == 22
+  expect holds[home].tree == 3 and holds[home].parent is none
+  for near in holds {
+    expect holds.all(far => far.tree <= near.tree or far.at_rest.x - near.at_rest.x >= size + 2)
+  }
+}
+
+test "sensible play usually wins but not always, and hanging matters" {
+  set_time_limit(120s)
+  size = each(2..=5)
+  seeds = List.filled_by(20, seed => seed)
+  wins = seeds.count(seed => bot.play(seed, size) is not none)
+  wins_without_hanging = seeds.count(seed => bot.play(seed, size, may_hang: false) is not none)
+  expect 10 <= wins < 20
+  expect wins_without_hanging < wins
+}
