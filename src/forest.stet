@@ -8,7 +8,7 @@ const gap_count = 3
 // earlier branch of the same limb, or none for the trunk.
 data Branch { out: Int, up: Int, parent: Size? = none }
 
-// The last branch of each limb reaches at least as far out as the others.
+// Each branch ends further out than the one before, so no sag can make two holds coincide.
 const limbs: List<List<Branch>> = [
   // A fork, whose twigs pull each other down.
   [
@@ -23,7 +23,7 @@ const limbs: List<List<Branch>> = [
     Branch { out: 7, up: 8, parent: 1 },
   ],
   // Two tiers, which bend separately.
-  [Branch { out: 2, up: 4 }, Branch { out: 6, up: 6, parent: 0 }, Branch { out: 6, up: 0 }],
+  [Branch { out: 5, up: 0 }, Branch { out: 2, up: 4 }, Branch { out: 6, up: 6, parent: 1 }],
 ]
 
 // A larger family has more weight to bend branches with, so it gets wider gaps.
