@@ -1,5 +1,8 @@
 // The friends who play together, and what each of them is told.
-import ./command { Name, Refused }
+import ./command { Name, Play, Refused }
+import ./game { Game, Refusal }
+import ./troop { FamilySize }
+import ./view
 
 const max_members = 5
 
@@ -11,13 +14,15 @@ pub type Mail = List<Letter>
 
 data Member { name: Name, client: ClientId }
 
-pub type Family { members: List<Member> = [] }
+// During a crossing, a member's position in `members` is its seat.
+pub type Family { members: List<Member> = [], crossing: Game? = none }
 
 pub fn Family.new() -> Family { Family {} }
 
 pub fn Family.is_deserted(self) -> Bool { @members.is_empty() }
 
 pub fn Family.join(edit self, edit mail: Mail, client: ClientId, name: Name) {
+  if @crossing is not none { fail Refused { reason: "that family has already set out" } }
   if @members.size >= max_members { fail Refused { reason: "that family is full" } }
   if @members.any(member => member.name == name) {
     fail Refused { reason: "that family already has a gibbon called {name}" }
@@ -30,9 +35,63 @@ pub fn Family.join(edit self, edit mail: Mail, client: ClientId, name: Name) {
 pub fn Family.leave(edit self, edit mail: Mail, client: ClientId) {
   member = @members.remove(@seat_of(client))
   @announce(edit mail, "{member.name} leaves. {@roll_call()}")
+  if @crossing.take() is not none { @announce(edit mail, "The crossing is called off.") }
 }
 
-fn Family.seat_of(self, client: ClientId) -> Int {
+pub fn Family.start(edit self, edit mail: Mail, seed: Int) {
+  if @crossing is not none { fail Refused { reason: "you've already set out" } }
+  size = FamilySize.of(@members.size) else fail Refused { reason: "it takes 2 to 5 gibbons" }
+  state = game.deal(seed, size)
+  @show_everyone(edit mail, state)
+  @crossing = state
+}
+
+pub fn Family.play(edit self, edit mail: Mail, client: ClientId, play: Play) {
+  var state = @crossing else fail Refused { reason: "you haven't set out, so type start" }
+  seat = @seat_of(client)
+  {
+    match play {
+      :look => @show(edit mail, state, seat)
+      :order(names) => {
+        state.propose(seat, names.map(name => @seat_named(name)))
+        @report_vote(edit mail, state, seat)
+      }
+      :agree => {
+        state.agree(seat)
+        @report_vote(edit mail, state, seat)
+      }
+    }
+  } catch Refusal(refusal) {
+    fail Refused { reason: view.explain(refusal) }
+  }
+
+  @crossing = state
+}
+
+fn Family.report_vote(self, edit mail: Mail, state: Game, seat: Size) {
+  if state.phase is :planning(_) {
+    @announce(edit mail, "{@members[seat].name} votes. {view.vote(state, @names())}")
+  } else {
+    @announce(edit mail, "The order is agreed.")
+    @show_everyone(edit mail, state)
+  }
+}
+
+fn Family.show_everyone(self, edit mail: Mail, state: Game) {
+  for seat in 0..@members.size { @show(edit mail, state, seat) }
+}
+
+fn Family.show(self, edit mail: Mail, state: Game, seat: Size) {
+  @tell(edit mail, seat, view.board(state, @names()))
+  @tell(edit mail, seat, view.prompt(state, @names(), seat))
+}
+
+fn Family.seat_named(self, name: Str) -> Size {
+  @members.find_where(member => member.name == name)
+    else fail Refused { reason: "nobody here is called {name}" }
+}
+
+fn Family.seat_of(self, client: ClientId) -> Size {
   @members.find_where(member => member.client == client) else panic("the client is a member")
 }
 
@@ -41,5 +100,9 @@ fn Family.names(self) -> List<Text> { @members.map(member => member.name) }
 fn Family.roll_call(self) -> Text { "The family: {@names().join(", ")}." }
 
 fn Family.announce(self, edit mail: Mail, text: Str) {
-  for member in @members { mail.push(Letter { to: member.client, text }) }
+  for seat in 0..@members.size { @tell(edit mail, seat, text) }
+}
+
+fn Family.tell(self, edit mail: Mail, seat: Size, text: Str) {
+  mail.push(Letter { to: @members[seat].client, text })
 }

@@ -19,6 +19,7 @@ pub type Lobby {
   clients: Table<ClientId, Client> = Table(),
   families: Table<Text, Family> = Table(),
   connections_so_far: Int = 0,
+  fixed_seed: Int?,
 }
 
 fn Lobby.visit_tables(edit self, edit visitor: Visitor) {
@@ -26,7 +27,9 @@ fn Lobby.visit_tables(edit self, edit visitor: Visitor) {
   @families.visit(edit visitor)
 }
 
-pub fn new() -> SharedState<Lobby> { shared_state.new(Lobby {}, Lobby.visit_tables) }
+pub fn new(fixed_seed: Int?) -> SharedState<Lobby> {
+  shared_state.new(Lobby { fixed_seed }, Lobby.visit_tables)
+}
 
 pub fn Lobby.connect(edit self) -> ClientId {
   @connections_so_far += 1
@@ -53,9 +56,18 @@ pub fn Lobby.run(edit self, edit tx: Tx, client: ClientId, request: Command) {
       @enter(client, family_name)
       @families.get_or_insert(family_name, Family()).join(edit mail, client, name)
     }
+    :start => {
+      seed = @fixed_seed else Random.below(Int.max_value())
+      @families.at_to_edit(@family_of(client)).start(edit mail, seed)
+    }
+    :play(play) => @families.at_to_edit(@family_of(client)).play(edit mail, client, play)
   }
 
   @deliver(edit tx, mail)
+}
+
+fn Lobby.family_of(self, client: ClientId) -> Name {
+  @clients.at(client).family else fail Refused { reason: "first, type join FAMILY NAME" }
 }
 
 fn Lobby.enter(edit self, client: ClientId, family_name: Name) {

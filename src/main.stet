@@ -1,4 +1,4 @@
-// gibbons --listen HOST:PORT
+// gibbons --listen HOST:PORT [--seed NUMBER]
 //
 // Serves Gibbons Across the Gap to players with a line-by-line client, such as netcat.
 
@@ -11,12 +11,13 @@ import ./talk
 
 data Options is cli.Cli {
   listen: net.Address,  // where players connect
+  seed: Int?,           // deals the same canopy and cards every time, for practice
 }
 
 // The exit code is 2 for a bad option, and 1 for any other failure.
 fn main() {
-  Options { listen: address } = cli.read<Options>("gibbons")
-  with Shared = lobby.new() {
+  Options { listen: address, seed } = cli.read<Options>("gibbons")
+  with Shared = lobby.new(seed) {
     has_listened = listener.serve(
       address.host,
       address.port,

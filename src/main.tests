@@ -3,7 +3,7 @@ import tasks
 import server/scenarios { checkpoint, close, send_sigterm, wait, write_bytes }
 
 fn with_server(scenario: fn()) {
-  scenarios.run(main, settings: ["--listen", "127.0.0.1:8090"], scenario)
+  scenarios.run(main, settings: ["--listen", "127.0.0.1:8090", "--seed", "0"], scenario)
 }
 
 // Returns all that the named connection has been sent since it was last read.
@@ -60,5 +60,52 @@ test "a player may wait for hours, but a shutdown doesn't wait for them" with sc
     expect since.exit_codes() == [0]
     expect checkpoint().at - since.at < 3000
     expect receive("ann") == "The server is shutting down.\n"
+  })
+}
+
+test "a family sets out with two or more, and then nobody can join it" with scenarios {
+  with_server(() => {
+    expect send("ann", "start").ends_with("No: first, type join FAMILY NAME.\n")
+    gather(["ann"])
+    expect send("ann", "start") == "No: it takes 2 to 5 gibbons.\n"
+    expect send("ann", "look") == "No: you haven't set out, so type start.\n"
+    gather(["bo"])
+    expect send("bo", "start").contains("== Round 1 of 7. Get everyone to s. ==")
+    expect send("bo", "start") == "No: you've already set out.\n"
+    expect send("cy", "join lar cy").ends_with("No: that family has already set out.\n")
+  })
+}
+
+fn set_out(players: [Str]) {
+  gather(players)
+  _ = send(players[0], "start")
+  for player in players { _ = receive(player) }
+}
+
+fn hands_in(text: Str) -> List<Text> {
+  text.lines().filter_map(line => "{try line.strip_prefix("Your cards: ")}")
+}
+
+test "each player is sent their own cards, and no others" with scenarios {
+  with_server(() => {
+    gather(["ann", "bo"])
+    expect hands_in(send("ann", "start")) == ["1 3 3 4 4"]
+    expect hands_in(receive("bo")) == ["2 2 3 4 4"]
+    expect hands_in(send("bo", "look")) == ["2 2 3 4 4"]
+    expect receive("ann") == ""
+  })
+}
+
+test "players who agree at once start the round once" with scenarios {
+  with_server(() => {
+    set_out(["ann", "bo", "cy"])
+    expect send("ann", "order bo di ann") == "No: nobody here is called di.\n"
+    expect send("ann", "order bo ann") == "No: name each gibbon that's still crossing, once.\n"
+    expect send("ann", "order bo cy ann")
+      == "ann votes. Proposed order: bo, cy, ann. Waiting for bo, cy to type: agree\n"
+    _ = simulate(only: [], () => tasks.map(["bo", "cy"], player => send(player, "agree")))
+    heard = receive("ann")
+    expect heard.count("The order is agreed.") == 1
+    expect heard.ends_with("It's bo's turn. Then: cy, ann.\n")
   })
 }
