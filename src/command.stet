@@ -1,4 +1,6 @@
 // Reads the lines that players type.
+import ./game { Action }
+import ./hand { Card }
 
 const max_name_size = 16
 
@@ -9,7 +11,7 @@ pub type Name = Text
 pub type Command = join(family: Name, name: Name) | start | play(Play)
 
 // A command that needs a crossing to be under way.
-pub type Play = look | order(List<Name>) | agree
+pub type Play = look | order(List<Name>) | agree | act(Action)
 
 // Why a line did nothing, in words for the player who typed it.
 pub data Refused { reason: Text }
@@ -24,10 +26,24 @@ pub fn parse(line: [u8]) -> Command {
     ["look"] => :play(:look)
     ["order", ..] => :play(:order(words[1..].map(word => parse_name(word))))
     ["agree"] => :play(:agree)
+    ["swing", hold, card] => :play(:act(:leap(:swing, parse_hold(hold), parse_card(card))))
+    ["carry", hold, card] => :play(:act(:leap(:carry, parse_hold(hold), parse_card(card))))
+    ["hang", card] => :play(:act(:hang(parse_card(card))))
+    ["rest"] => :play(:act(:rest))
     else => fail Refused { reason: "that isn't a command" }
   }
 }
 
 fn parse_name(word: Str) -> Name {
   Name.of(word) else fail Refused { reason: "a name is 1 to {max_name_size} letters a-z or digits" }
+}
+
+fn parse_hold(word: Str) -> Size {
+  if word.size != 1 or word[0] is not 'a'..='z' { fail Refused { reason: "a hold is one letter" } }
+  Int(word[0] - 'a')
+}
+
+fn parse_card(word: Str) -> Card {
+  if word.parse_digits(10) is some(number) and Card.of(number) is some(card) { return card }
+  fail Refused { reason: "a card is a number from 1 to 4" }
 }

@@ -60,12 +60,27 @@ pub fn Family.play(edit self, edit mail: Mail, client: ClientId, play: Play) {
         state.agree(seat)
         @report_vote(edit mail, state, seat)
       }
+      :act(action) => {
+        before = copy state
+        state.act(seat, action)
+        @announce(edit mail, view.describe(before, state, @names(), seat, action))
+        if state.round == before.round and state.turn_of(seat) is not none {
+          @tell(edit mail, seat, view.prompt(state, @names(), seat))
+        } else {
+          @show_everyone(edit mail, state)
+        }
+      }
     }
   } catch Refusal(refusal) {
     fail Refused { reason: view.explain(refusal) }
   }
 
-  @crossing = state
+  if state.is_over() {
+    @announce(edit mail, "Type start to play again.")
+    @crossing = none
+  } else {
+    @crossing = state
+  }
 }
 
 fn Family.report_vote(self, edit mail: Mail, state: Game, seat: Size) {

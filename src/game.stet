@@ -106,7 +106,7 @@ pub fn Turn.reach(self, style: Style, card: Card) -> Int {
   arm_reach + Int(card) + if style is :swing { @momentum } else { 0 }
 }
 
-fn Game.turn_of(self, seat: Size) -> Turn? {
+pub fn Game.turn_of(self, seat: Size) -> Turn? {
   if @phase is :acting(turn) and turn.seat == seat { turn } else { none }
 }
 

@@ -1,6 +1,9 @@
 // These tests run the real main on a simulated network and clock.
 import tasks
 import server/scenarios { checkpoint, close, send_sigterm, wait, write_bytes }
+import ./bot
+import ./game { Action }
+import ./picture { hold_name }
 
 fn with_server(scenario: fn()) {
   scenarios.run(main, settings: ["--listen", "127.0.0.1:8090", "--seed", "0"], scenario)
@@ -107,5 +110,72 @@ test "players who agree at once start the round once" with scenarios {
     heard = receive("ann")
     expect heard.count("The order is agreed.") == 1
     expect heard.ends_with("It's bo's turn. Then: cy, ann.\n")
+  })
+}
+
+test "a move is told to the family, and a refused one only to its player" with scenarios {
+  with_server(() => {
+    set_out(["ann", "bo"])
+    _ = send("bo", "order bo ann")
+    _ = send("ann", "agree")
+    _ = receive("bo")
+    expect send("ann", "rest") == "No: it isn't your turn.\n"
+    expect send("bo", "swing b 2").contains("Your cards: 2 3 4 4\nMomentum 2.")
+    expect receive("ann") == "bo swings to b with a 2. (b dips 2, c dips 2, d dips 2)\n"
+    expect send("bo", "swing c 1") == "No: you don't have a 1.\n"
+    expect send("bo", "swing z 2") == "No: there's no such hold.\n"
+    expect send("bo", "swing 2 c") == "No: a hold is one letter.\n"
+    expect send("bo", "hang 258") == "No: a card is a number from 1 to 4.\n"
+    expect send("bo", "carry c 2") == "No: the infant isn't on your hold.\n"
+    expect send("bo", "swing e 2") == "No: that leap needs 13, and you'd reach 8.\n"
+    expect receive("ann") == ""
+  })
+}
+
+fn as_typed(action: Action) -> Text {
+  match action {
+    :leap(style, to, card) => "{style.name} {hold_name(to)} {card}"
+    :hang(card) => "hang {card}"
+    :rest => "rest"
+  }
+}
+
+test "a family of any size can play to a win, and then play again" with scenarios {
+  everyone: List<Str> = ["ann", "bo", "cy", "di", "ed"]
+  players = everyone[..each(2..=5)]
+  with_server(() => {
+    set_out(players)
+    var state = game.deal(0, players.size), reply = ""
+    while not state.is_over() {
+      if copy state.phase is :acting(turn) {
+        for action in bot.choose_turn(state, turn.seat) {
+          expect not reply.contains("You win!")
+          reply = send(players[turn.seat], as_typed(action))
+          state.act(turn.seat, action)
+        }
+      } else {
+        order = bot.choose_order(state)
+        for seat in order {
+          _ = send(players[seat], "order {order.map(at => players[at]).join(" ")}")
+          state.propose(seat, order)
+        }
+      }
+    }
+
+    expect reply.ends_with("You win!\nType start to play again.\n")
+    expect send("bo", "start").contains("== Round 1 of 7.")
+  })
+}
+
+test "a family that dawdles is caught by the night" with scenarios {
+  with_server(() => {
+    set_out(["ann", "bo"])
+    for round in 1..=7 {
+      for player in ["ann", "bo"] { _ = send(player, "order ann bo") }
+      _ = send("ann", "rest")
+      expect send("bo", "rest").contains("every gap widens by 1") == (round < 7)
+    }
+
+    expect receive("ann").contains("Night falls with ann, bo still out there. You lose.")
   })
 }

@@ -1,6 +1,7 @@
 // Puts a game into words. `names` has a name for each seat.
-import ./game { Game, Refusal, last_round }
+import ./game { Action, Game, Refusal, Turn, last_round }
 import ./picture { hold_name }
+import ./troop { Style, Troop }
 
 // What everyone may know. It has the size of each hand, but none of the cards.
 pub fn board(state: Game, names: [Text]) -> Text {
@@ -34,7 +35,11 @@ pub fn prompt(state: Game, names: [Text], seat: Size) -> Text {
     :planning(_) => vote(state, names)
     :acting(turn) => {
       after = if turn.waiting.is_empty() { "" } else { " Then: {list(names, turn.waiting)}." }
-      if turn.seat == seat { "Your turn.{after}" } else { "It's {names[turn.seat]}'s turn.{after}" }
+      if turn.seat == seat {
+        "{options(state, turn)}\nYour turn: swing, carry, hang or rest.{after}"
+      } else {
+        "It's {names[turn.seat]}'s turn.{after}"
+      }
     }
     :won => return "Everyone is across, and the whole forest hears you sing. You win!"
     :lost => return "Night falls with {list(names, state.crossing())} still out there. You lose."
@@ -42,6 +47,71 @@ pub fn prompt(state: Game, names: [Text], seat: Size) -> Text {
 
   if state.family.is_across(seat) or state.cards(seat).is_empty() { return next }
   "Your cards: {state.cards(seat).map(card => "{card}").join(" ")}\n{next}"
+}
+
+// Every hold that can be reached now, and then the ones to work towards.
+fn options(state: Game, turn: Turn) -> Text {
+  family = state.family
+  var lines: List<Text> = ["Momentum {turn.momentum}. In reach:"], too_far = List<Text>()
+  for to in 0..family.trees.holds.size {
+    ways = Style.all.filter_map(style => way_to(state, turn.seat, style, to))
+    if not ways.is_empty() {
+      lines.push("  {need(family, turn.seat, to)}: {ways.join(", ")}")
+    } else if is_nearby(family, turn.seat, to) {
+      too_far.push(need(family, turn.seat, to))
+    }
+  }
+
+  if not too_far.is_empty() { lines.push("Too far:\n{in_rows(too_far)}") }
+  lines.join("\n")
+}
+
+fn way_to(state: Game, seat: Size, style: Style, to: Size) -> Text? {
+  enough = state.cards(seat).filter(card => state.refusal(seat, :leap(style, to, card)) is none)
+  "{style.name} with {try enough.min()}+"
+}
+
+// Whether a hold is ahead of this gibbon, and no further than the next trunk.
+fn is_nearby(family: Troop, seat: Size, to: Size) -> Bool {
+  holds = family.trees.holds
+  here = holds[family.gibbons[seat].hold]
+  x = holds[to].at_rest.x
+  x > here.at_rest.x
+    and not holds.any(hold => hold.parent is none and hold.tree > here.tree and hold.at_rest.x < x)
+}
+
+fn need(family: Troop, seat: Size, to: Size) -> Text {
+  "{hold_name(to)} needs {family.needed(seat, to)}"
+}
+
+fn in_rows(items: [Text]) -> Text { items.chunks(6).map(row => "  {row.join(", ")}").join("\n") }
+
+// What an action did, which everyone is told.
+pub fn describe(before: Game, after: Game, names: [Text], seat: Size, action: Action) -> Text {
+  name = names[seat]
+  var text = match action {
+    :leap(:swing, to, card) => "{name} swings to {hold_name(to)} with a {card}."
+    :leap(:carry, to, card) => "{name} carries the infant to {hold_name(to)} with a {card}."
+    :hang(card) => "{name} hangs with a {card}."
+    :rest => "{name} rests."
+  }
+
+  if after.family.is_across(seat) { text += " {name} is across!" }
+  if after.phase is :acting(turn) and before.family.gibbons[turn.seat].pull > 0 {
+    text += " {names[turn.seat]} stops hanging."
+  }
+
+  var moved = List<Text>()
+  for hold in 0..after.family.trees.holds.size {
+    dip = after.family.sag(hold) - before.family.sag(hold)
+    if dip != 0 {
+      moved.push("{hold_name(hold)} {if dip > 0 { "dips" } else { "rises" }} {dip.abs()}")
+    }
+  }
+
+  if not moved.is_empty() { text += " ({moved.join(", ")})" }
+  if after.round > before.round { text += "\nThe wind rises, and every gap widens by 1." }
+  text
 }
 
 // How far the family has got with choosing its order.

@@ -1,10 +1,11 @@
+import ./bot
 import ./hand { Card, Hand }
-import ./sample { two_trees }
+import ./sample { bough, two_trees }
 
 const names: List<Text> = ["ann", "bo"]
 
 fn with_hands(anns: [Card], bos: [Card]) -> Game {
-  Game(two_trees(), [Hand { cards: anns, pile: [] }, Hand { cards: bos, pile: [] }])
+  Game(two_trees(), [Hand { cards: anns, pile: [1, 1, 1] }, Hand { cards: bos, pile: [1, 1, 1] }])
 }
 
 test "what ann sees doesn't depend on bo's cards" (bos: [Card; 5], is_ann_first: Bool) {
@@ -16,4 +17,55 @@ test "what ann sees doesn't depend on bo's cards" (bos: [Card; 5], is_ann_first:
     expect board(one, names) == board(other, names)
     expect prompt(one, names, 0) == prompt(other, names, 0)
   }
+}
+
+// Tries every leap with every card, and compares what happens with what the prompt offers.
+fn expect_true_options(state: Game, seat: Size) {
+  shown = prompt(state, ["ann", "bo", "cy", "di", "ed"], seat)
+  offers = shown.lines().filter(line => line.has(':'))
+  for to in 0..state.family.trees.holds.size {
+    offer = offers.first_where(line => line.starts_with("  {hold_name(to)} needs")) else ""
+    for style in Style.all {
+      lowest = offer.cut_text("{style.name} with ").1.map(rest => rest[0] - '0')
+      for card in state.cards(seat) {
+        var tried = copy state
+        is_allowed = {
+          tried.act(seat, :leap(style, to, card))
+          true
+        } catch _ {
+          false
+        }
+
+        expect is_allowed == (lowest is some(least) and card >= least)
+      }
+    }
+  }
+}
+
+test "the holds that are shown are just those that can be reached" {
+  var state = game.deal(each(0..5), each(2..=5))
+  while not state.is_over() {
+    if copy state.phase is :acting(turn) {
+      for action in bot.choose_turn(state, turn.seat) {
+        expect_true_options(state, turn.seat)
+        state.act(turn.seat, action)
+      }
+    } else {
+      order = bot.choose_order(state)
+      for seat in order { state.propose(seat, order) }
+    }
+  }
+}
+
+test "the family is told why a branch springs up between turns" {
+  var state = with_hands([1, 2], [1, 2])
+  for seat in 0..2 { state.propose(seat, [0, 1]) }
+  state.act(0, :rest)
+  state.act(1, :leap(:swing, bough, 1))
+  state.act(1, :hang(2))
+  for seat in 0..2 { state.propose(seat, [0, 1]) }
+  before = copy state
+  state.act(0, :rest)
+  expect describe(before, state, names, 0, :rest)
+    == "ann rests. bo stops hanging. (b rises 2, c rises 2, d rises 2)"
 }
