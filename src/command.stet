@@ -11,7 +11,7 @@ pub type Name = Text
 pub type Command = join(family: Name, name: Name) | start | play(Play)
 
 // A command that needs a crossing to be under way.
-pub type Play = look | order(List<Name>) | agree | act(Action)
+pub type Play = look | from(hold: Size) | order(List<Name>) | agree | act(Action)
 
 // Why a line did nothing, in words for the player who typed it.
 pub data Refused { reason: Text }
@@ -24,6 +24,7 @@ pub fn parse(line: [u8]) -> Command {
     ["join", family, name] => :join(parse_name(family), parse_name(name))
     ["start"] => :start
     ["look"] => :play(:look)
+    ["from", hold] => :play(:from(parse_hold(hold)))
     ["order", ..] => :play(:order(words[1..].map(word => parse_name(word))))
     ["agree"] => :play(:agree)
     ["swing", hold, card] => :play(:act(:leap(:swing, parse_hold(hold), parse_card(card))))

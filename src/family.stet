@@ -52,6 +52,7 @@ pub fn Family.play(edit self, edit mail: Mail, client: ClientId, play: Play) {
   {
     match play {
       :look => @show(edit mail, state, seat)
+      :from(hold) => @tell(edit mail, seat, view.preview(state.family, seat, hold))
       :order(names) => {
         state.propose(seat, names.map(name => @seat_named(name)))
         @report_vote(edit mail, state, seat)

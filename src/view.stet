@@ -71,6 +71,30 @@ fn way_to(state: Game, seat: Size, style: Style, to: Size) -> Text? {
   "{style.name} with {try enough.min()}+"
 }
 
+// What this gibbon's leaps would need if it took off from `from`, with everyone else as they are.
+pub fn preview(take family: Troop, seat: Size, from: Size) -> Text {
+  if family.is_across(seat) { fail Refusal.already_across }
+  if from == family.gibbons[seat].hold {
+    family.set_pull(seat, 0)
+  } else {
+    style: Style = if family.infant == :held_by(seat) { :carry } else { :swing }
+    family.leap(seat, style, from, reach: Int.max_value()) catch obstacle {
+      fail Refusal.blocked(obstacle)
+    }
+  }
+
+  var needs = List<Text>()
+  for to in 0..family.trees.holds.size {
+    if is_nearby(family, seat, to) { needs.push(need(family, seat, to)) }
+  }
+
+  if needs.is_empty() {
+    "There, you'd be across."
+  } else {
+    "From {hold_name(from)}:\n{in_rows(needs)}"
+  }
+}
+
 // Whether a hold is ahead of this gibbon, and no further than the next trunk.
 fn is_nearby(family: Troop, seat: Size, to: Size) -> Bool {
   holds = family.trees.holds
