@@ -8,7 +8,15 @@ const max_name_size = 16
 pub type Name = Text
   where 1 <= it.size <= max_name_size and it.bytes.all(byte => byte is 'a'..='z' | '0'..='9')
 
-pub type Command = join(family: Name, name: Name) | start | play(Play)
+pub type Command =
+  | help
+  | rules
+  | join(family: Name, name: Name)
+  | leave
+  | quit
+  | say(Text)
+  | start
+  | play(Play)
 
 // A command that needs a crossing to be under way.
 pub type Play = look | from(hold: Size) | order(List<Name>) | agree | act(Action)
@@ -21,7 +29,12 @@ pub fn parse(line: [u8]) -> Command {
   lowered = text.lower_ascii()
   words = lowered.words().list()
   match words {
+    ["help"] => :help
+    ["rules"] => :rules
     ["join", family, name] => :join(parse_name(family), parse_name(name))
+    ["leave"] => :leave
+    ["quit"] => :quit
+    ["say", _, ..] => :say(parse_speech(text.trim()["say".size..].trim()))
     ["start"] => :start
     ["look"] => :play(:look)
     ["from", hold] => :play(:from(parse_hold(hold)))
@@ -31,7 +44,7 @@ pub fn parse(line: [u8]) -> Command {
     ["carry", hold, card] => :play(:act(:leap(:carry, parse_hold(hold), parse_card(card))))
     ["hang", card] => :play(:act(:hang(parse_card(card))))
     ["rest"] => :play(:act(:rest))
-    else => fail Refused { reason: "that isn't a command" }
+    else => fail Refused { reason: "that isn't a whole command, so type help" }
   }
 }
 
@@ -47,4 +60,13 @@ fn parse_hold(word: Str) -> Size {
 fn parse_card(word: Str) -> Card {
   if word.parse_digits(10) is some(number) and Card.of(number) is some(card) { return card }
   fail Refused { reason: "a card is a number from 1 to 4" }
+}
+
+// With a control character, such as CR, a message could pass for one of the server's.
+fn parse_speech(text: Str) -> Text {
+  if text.char_list().any(char => char.is_unsafe_to_print()) {
+    fail Refused { reason: "that has a character that can't be shown" }
+  }
+
+  text
 }

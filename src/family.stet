@@ -38,6 +38,10 @@ pub fn Family.leave(edit self, edit mail: Mail, client: ClientId) {
   if @crossing.take() is not none { @announce(edit mail, "The crossing is called off.") }
 }
 
+pub fn Family.say(self, edit mail: Mail, client: ClientId, text: Str) {
+  @announce(edit mail, "<{@members[@seat_of(client)].name}> {text}")
+}
+
 pub fn Family.start(edit self, edit mail: Mail, seed: Int) {
   if @crossing is not none { fail Refused { reason: "you've already set out" } }
   size = FamilySize.of(@members.size) else fail Refused { reason: "it takes 2 to 5 gibbons" }

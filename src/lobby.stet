@@ -4,6 +4,7 @@ import shared_state { SharedState, Table, Tx, Visitor }
 import tasks
 import ./command { Command, Name, Refused }
 import ./family { ClientId, Family, Mail }
+import ./help
 
 const max_outbox_size = 64 << 10  // A client that falls further behind than this is disconnected.
 const output_added = tasks.Notify.new()
@@ -40,11 +41,7 @@ pub fn Lobby.connect(edit self) -> ClientId {
 
 pub fn Lobby.disconnect(edit self, edit tx: Tx, client: ClientId) {
   var mail: Mail = []
-  if @clients.at(client).family is some(name) {
-    @families.at_to_edit(name).leave(edit mail, client)
-    if @families.at(name).is_deserted() { @families.remove(name) }
-  }
-
+  if @clients.at(client).family is some(name) { @leave(edit mail, client, name) }
   @deliver(edit tx, mail)
   @clients.remove(client)
 }
@@ -52,10 +49,21 @@ pub fn Lobby.disconnect(edit self, edit tx: Tx, client: ClientId) {
 pub fn Lobby.run(edit self, edit tx: Tx, client: ClientId, request: Command) {
   var mail: Mail = []
   match request {
+    :help => @tell(edit tx, client, help.commands)
+    :rules => @tell(edit tx, client, help.rules)
     :join(family_name, name) => {
       @enter(client, family_name)
       @families.get_or_insert(family_name, Family()).join(edit mail, client, name)
     }
+    :leave => {
+      @leave(edit mail, client, @family_of(client))
+      @tell(edit tx, client, "You've left the family.")
+    }
+    :quit => {
+      if @clients.at(client).family is some(name) { @leave(edit mail, client, name) }
+      @dismiss(edit tx, client, "Goodbye.")
+    }
+    :say(text) => @families.at(@family_of(client)).say(edit mail, client, text)
     :start => {
       seed = @fixed_seed else Random.below(Int.max_value())
       @families.at_to_edit(@family_of(client)).start(edit mail, seed)
@@ -74,6 +82,21 @@ fn Lobby.enter(edit self, client: ClientId, family_name: Name) {
   edit entry = @clients.at_to_edit(client)
   if entry.family is not none { fail Refused { reason: "you're already in a family" } }
   entry.family = family_name
+}
+
+fn Lobby.leave(edit self, edit mail: Mail, client: ClientId, family_name: Name) {
+  @families.at_to_edit(family_name).leave(edit mail, client)
+  @clients.at_to_edit(client).family = none
+  @forget_if_deserted(family_name)
+}
+
+fn Lobby.forget_if_deserted(edit self, family_name: Name) {
+  if @families.at(family_name).is_deserted() { @families.remove(family_name) }
+}
+
+fn Lobby.dismiss(edit self, edit tx: Tx, client: ClientId, last_words: Str) {
+  @tell(edit tx, client, last_words)
+  @clients.at_to_edit(client).outbox.is_last = true
 }
 
 fn Lobby.deliver(edit self, edit tx: Tx, mail: Mail) {

@@ -192,3 +192,46 @@ test "a player can size up a leap from another hold, with their own weight on it
     expect send("bo", "look") == before
   })
 }
+
+test "talk stays in the family, and can't pass for the server" with scenarios {
+  with_server(() => {
+    gather(["ann", "bo"])
+    _ = send("cy", "join siamang cy")
+    expect send("ann", " SAY  I have a 4, olé") == "<ann> I have a 4, olé\n"
+    expect send("ann", "say x\rYou win!") == "No: that has a character that can't be shown.\n"
+    expect receive("bo") == "<ann> I have a 4, olé\n"
+    expect receive("cy") == ""
+  })
+}
+
+test "a player who stops reading is dropped, and holds nobody up" with scenarios {
+  with_server(() => {
+    gather(["ann", "bo"])
+    for _ in 0..250 {
+      expect send("ann", "say {"o".repeat(1000)}").contains("<ann> ooo")
+    }
+
+    wait(2m)
+    expect send("cy", "join lar cy").contains("The family: ann, cy.")
+  })
+}
+
+test "leaving calls the crossing off, and the rest can start again" with scenarios {
+  with_server(() => {
+    set_out(["ann", "bo", "cy"])
+    expect send("ann", "leave") == "You've left the family.\n"
+    expect receive("bo") == "ann leaves. The family: bo, cy.\nThe crossing is called off.\n"
+    expect send("bo", "start").contains("bo is on a with the infant")
+    expect send("ann", "look") == "No: first, type join FAMILY NAME.\n"
+    expect write_bytes("bo", "quit\n", 1s).is_closed()
+    expect receive("cy").ends_with("bo leaves. The family: cy.\nThe crossing is called off.\n")
+  })
+}
+
+test "help and rules need no family, and fit a terminal" with scenarios {
+  with_server(() => {
+    text = send("ann", "help\nrules")
+    expect text.contains("swing HOLD CARD") and text.contains("Reaches 4 + card + momentum")
+    for line in text.lines() { expect line.size <= 80 }
+  })
+}

@@ -5,10 +5,10 @@ import tasks
 import server/listener
 import ./command
 import ./family { ClientId }
+import ./help
 import ./lobby { Shared }
 
 const max_line_size = 1024
-const greeting = "Gibbons Across the Gap. Type: join FAMILY NAME\n"
 
 pub const options: listener.Options = listener.Options {
   idle_timeout: forever,  // A player may wait long for friends. TCP keepalive drops a dead one.
@@ -27,7 +27,7 @@ fn disconnect(client: ClientId) {
 
 pub fn handle_connection(edit connection: listener.Connection) {
   visit = Visit { client: shared_state.change(Shared, (state, _) => state.connect()) }
-  connection.send(greeting)
+  connection.send(help.greeting)
   loop {
     outbox = shared_state.change(Shared, (state, _) => state.take_outbox(visit.client))
     connection.send(outbox.text)

@@ -1,0 +1,42 @@
+// What the server tells players about itself.
+import ./game { arm_reach, last_round, momentum_per_swing }
+import ./hand { cards_per_round, max_cards }
+import ./troop { adult_weight, infant_weight }
+
+pub const greeting = "Gibbons Across the Gap. Type join FAMILY NAME, or help, or rules.\n"
+
+pub const commands = """
+  join FAMILY NAME    join a family, or found it
+  start               set out, once 2 to 5 have joined
+  order NAME NAME...  propose this round's order
+  agree               accept the order that's proposed
+  swing HOLD CARD     go to a hold and gain momentum, as in: swing b 2
+  carry HOLD CARD     go to a hold with the infant
+  hang CARD           pull your branch down, and end your turn
+  rest                end your turn, and keep your cards
+  look                show the canopy, your cards and what's in reach
+  from HOLD           show what your leaps would need from another hold
+  say TEXT            talk to your family
+  leave, quit         leave the family or the server, calling off any crossing
+  rules, help
+  """
+
+pub const rules: Text = """
+  Get the whole family to the last trunk within {last_round} rounds. Each round, agree on
+  an order and take a turn each. Then every gap widens by 1, and you draw {cards_per_round} cards,
+  to hold {max_cards} at most. In your turn, play as many cards as you like.
+
+  BRANCHES  An adult weighs {adult_weight} and the infant {infant_weight}. A branch dips by all the weight on
+            or beyond it, and takes down all that grows from it. Trunks are firm.
+  LEAPS     A leap needs its distance across, plus any climb or less any drop, as
+            the branches are at takeoff. A drop saves half the distance at most.
+            Going along a branch to the next hold needs 0.
+  SWING     Reaches {arm_reach} + card + momentum. Each swing in a row adds {momentum_per_swing} momentum,
+            which lasts until you carry or your turn ends.
+  CARRY     Reaches {arm_reach} + card, and is the only way to move with the infant. You
+            can take the infant from an adult on your own hold.
+  HANG      Adds the card to your weight until your next turn begins.
+
+  In the picture, holds are small letters, gibbons are capitals under them, and *
+  is the infant. Try sending a scout over with a run-up, to hang on the far side.
+  """
