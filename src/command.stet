@@ -12,6 +12,7 @@ pub type Command =
   | help
   | rules
   | join(family: Name, name: Name)
+  | rejoin(family: Name, key: Text)
   | leave
   | quit
   | say(Text)
@@ -32,6 +33,7 @@ pub fn parse(line: [u8]) -> Command {
     ["help"] => :help
     ["rules"] => :rules
     ["join", family, name] => :join(parse_name(family), parse_name(name))
+    ["rejoin", family, key] => :rejoin(parse_name(family), key)
     ["leave"] => :leave
     ["quit"] => :quit
     ["say", _, ..] => :say(parse_speech(text.trim()["say".size..].trim()))

@@ -1,4 +1,6 @@
 // The friends who play together, and what each of them is told.
+import codec
+import sha256
 import ./command { Name, Play, Refused }
 import ./game { Game, Refusal }
 import ./troop { FamilySize }
@@ -12,14 +14,15 @@ pub data Letter { to: ClientId, text: Text }
 // What a command has to tell the players, in order.
 pub type Mail = List<Letter>
 
-data Member { name: Name, client: ClientId }
+// A member whose connection was lost during a crossing has no client. Its key wins its place back.
+data Member { name: Name, key: Text, client: ClientId? }
 
 // During a crossing, a member's position in `members` is its seat.
-pub type Family { members: List<Member> = [], crossing: Game? = none }
+pub type Family { name: Name, members: List<Member> = [], crossing: Game? = none }
 
-pub fn Family.new() -> Family { Family {} }
+pub fn Family.new(name: Name) -> Family { Family { name } }
 
-pub fn Family.is_deserted(self) -> Bool { @members.is_empty() }
+pub fn Family.is_deserted(self) -> Bool { @members.all(member => member.client is none) }
 
 pub fn Family.join(edit self, edit mail: Mail, client: ClientId, name: Name) {
   if @crossing is not none { fail Refused { reason: "that family has already set out" } }
@@ -28,14 +31,40 @@ pub fn Family.join(edit self, edit mail: Mail, client: ClientId, name: Name) {
     fail Refused { reason: "that family already has a gibbon called {name}" }
   }
 
-  @members.push(Member { name, client })
+  @members.push(Member { name, key: codec.hex(Random.bytes(16)), client })
   @announce(edit mail, "{name} joins. {@roll_call()}")
 }
 
 pub fn Family.leave(edit self, edit mail: Mail, client: ClientId) {
   member = @members.remove(@seat_of(client))
+  was_crossing = @crossing is not none
+  @end_crossing()
   @announce(edit mail, "{member.name} leaves. {@roll_call()}")
-  if @crossing.take() is not none { @announce(edit mail, "The crossing is called off.") }
+  if was_crossing { @announce(edit mail, "The crossing is called off.") }
+}
+
+// During a crossing, the gibbon stays where it is and the game waits for its player.
+pub fn Family.lose_connection(edit self, edit mail: Mail, client: ClientId) {
+  if @crossing is none { return @leave(edit mail, client) }
+
+  seat = @seat_of(client)
+  @members[seat].client = none
+  @announce(edit mail, "{@members[seat].name} lost the connection. Wait for them, or type leave.")
+}
+
+// Returns the client that had this place, since a dead connection may not have been noticed yet.
+pub fn Family.rejoin(edit self, edit mail: Mail, client: ClientId, key: Str) -> ClientId? {
+  seat = @members.find_where(member => sha256.constant_time_eq(member.key, key))
+    else fail Refused { reason: "that key fits no place in that family" }
+  replaced = replace(edit @members[seat].client, client)
+  @announce(edit mail, "{@members[seat].name} is back.")
+  if @crossing is some(state) { @show(edit mail, state, seat) }
+  replaced
+}
+
+fn Family.end_crossing(edit self) {
+  @crossing = none
+  @members.retain(member => member.client is not none)
 }
 
 pub fn Family.say(self, edit mail: Mail, client: ClientId, text: Str) {
@@ -45,6 +74,10 @@ pub fn Family.say(self, edit mail: Mail, client: ClientId, text: Str) {
 pub fn Family.start(edit self, edit mail: Mail, seed: Int) {
   if @crossing is not none { fail Refused { reason: "you've already set out" } }
   size = FamilySize.of(@members.size) else fail Refused { reason: "it takes 2 to 5 gibbons" }
+  for seat, member in @members {
+    @tell(edit mail, seat, "If you're cut off, come back with: rejoin {@name} {member.key}")
+  }
+
   state = game.deal(seed, size)
   @show_everyone(edit mail, state)
   @crossing = state
@@ -82,7 +115,7 @@ pub fn Family.play(edit self, edit mail: Mail, client: ClientId, play: Play) {
 
   if state.is_over() {
     @announce(edit mail, "Type start to play again.")
-    @crossing = none
+    @end_crossing()
   } else {
     @crossing = state
   }
@@ -124,5 +157,5 @@ fn Family.announce(self, edit mail: Mail, text: Str) {
 }
 
 fn Family.tell(self, edit mail: Mail, seat: Size, text: Str) {
-  mail.push(Letter { to: @members[seat].client, text })
+  if @members[seat].client is some(client) { mail.push(Letter { to: client, text }) }
 }

@@ -17,6 +17,7 @@ pub const commands = """
   look                show the canopy, your cards and what's in reach
   from HOLD           show what your leaps would need from another hold
   say TEXT            talk to your family
+  rejoin FAMILY KEY   take your place back after a lost connection
   leave, quit         leave the family or the server, calling off any crossing
   rules, help
   """

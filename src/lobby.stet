@@ -41,7 +41,11 @@ pub fn Lobby.connect(edit self) -> ClientId {
 
 pub fn Lobby.disconnect(edit self, edit tx: Tx, client: ClientId) {
   var mail: Mail = []
-  if @clients.at(client).family is some(name) { @leave(edit mail, client, name) }
+  if @clients.at(client).family is some(name) {
+    @families.at_to_edit(name).lose_connection(edit mail, client)
+    @forget_if_deserted(name)
+  }
+
   @deliver(edit tx, mail)
   @clients.remove(client)
 }
@@ -53,7 +57,16 @@ pub fn Lobby.run(edit self, edit tx: Tx, client: ClientId, request: Command) {
     :rules => @tell(edit tx, client, help.rules)
     :join(family_name, name) => {
       @enter(client, family_name)
-      @families.get_or_insert(family_name, Family()).join(edit mail, client, name)
+      @families.get_or_insert(family_name, Family(family_name)).join(edit mail, client, name)
+    }
+    :rejoin(family_name, key) => {
+      @enter(client, family_name)
+      edit joined = @families.get_to_edit(family_name)
+        else fail Refused { reason: "there's no such family" }
+      if joined.rejoin(edit mail, client, key) is some(replaced) {
+        @clients.at_to_edit(replaced).family = none
+        @dismiss(edit tx, replaced, "You've rejoined on another connection.")
+      }
     }
     :leave => {
       @leave(edit mail, client, @family_of(client))

@@ -235,3 +235,53 @@ test "help and rules need no family, and fit a terminal" with scenarios {
     for line in text.lines() { expect line.size <= 80 }
   })
 }
+
+fn rejoin_line(text: Str) -> Text {
+  (text.cut_text("come back with: ").1 else panic("no key was sent")).cut('\n').0
+}
+
+test "a lost connection keeps its place, which only its key gets back" with scenarios {
+  with_server(() => {
+    gather(["ann", "bo"])
+    way_back = rejoin_line(send("bo", "start"))
+    expect not receive("ann").contains(way_back)
+    _ = send("bo", "order bo ann")
+    close("bo")
+    expect receive("ann").ends_with("bo lost the connection. Wait for them, or type leave.\n")
+    expect send("ann", "agree").ends_with("It's bo's turn. Then: ann.\n")
+
+    _ = receive("new")
+    expect send("new", "join lar bo") == "No: that family has already set out.\n"
+    expect send("new", "rejoin lar 00") == "No: that key fits no place in that family.\n"
+    expect send("new", "look") == "No: first, type join FAMILY NAME.\n"
+    expect hands_in(send("new", way_back)) == ["2 2 3 4 4"]
+    expect send("new", "swing b 2").starts_with("bo swings to b")
+  })
+}
+
+test "of connections that claim one place at once, just one keeps it" with scenarios {
+  with_server(() => {
+    gather(["ann", "bo"])
+    way_back = rejoin_line(send("bo", "start"))
+    for rival in ["x", "y"] { _ = receive(rival) }
+    replies = simulate(only: [], () => tasks.map(["x", "y"], rival => send(rival, way_back)))
+    expect receive("bo") == "You've rejoined on another connection.\n"
+    expect replies.count(reply => reply.ends_with("on another connection.\n")) == 1
+    expect not receive("ann").contains("lost the connection")
+  })
+}
+
+test "a lost place is freed when the crossing ends, or when everyone has gone" with scenarios {
+  with_server(() => {
+    set_out(["ann", "bo", "cy"])
+    close("cy")
+    _ = receive("bo")
+    _ = send("bo", "leave")
+    expect receive("ann").contains("bo leaves. The family: ann.\n")
+
+    set_out(["bo"])
+    for player in ["ann", "bo"] { close(player) }
+    _ = receive("di")
+    expect send("di", "join lar di") == "di joins. The family: di.\n"
+  })
+}
