@@ -1,0 +1,142 @@
+// A plain model of the rules as players are told them, which calls nothing of the game's. Random
+// moves, most of them bad, are played on both.
+import random
+import ./canopy { Hold }
+import ./game { Action, Game }
+import ./hand { Card }
+import ./troop { FamilySize }
+
+data Ape { hold: Int = 0, pull: Int = 0, has_infant: Bool }
+data Model { holds: List<Hold>, home: Int, apes: List<Ape>, round: Int = 1, swings: Int = 0 }
+
+// The branches that lead from a hold back to its trunk.
+fn Model.path(self, hold: Int) -> List<Int> {
+  var path = List<Int>(), at = hold
+  while @holds[at].parent is some(parent) {
+    path.push(at)
+    at = parent
+  }
+
+  path
+}
+
+fn Model.place(self, hold: Int) -> (Int, Int) {
+  var y = @holds[hold].at_rest.y
+  for branch in @path(hold) {
+    for ape in @apes {
+      if @path(ape.hold).has(branch) {
+        y -= 2 + ape.pull + if ape.has_infant { 1 } else { 0 }
+      }
+    }
+  }
+
+  (@holds[hold].at_rest.x + @holds[hold].tree * (@round - 1), y)
+}
+
+fn Model.reaches(self, from: Int, to: Int, reach: Int) -> Bool {
+  if @holds[from].parent == to or @holds[to].parent == from { return true }
+  (x, y) = @place(from)
+  (to_x, to_y) = @place(to)
+  across = (to_x - x).abs()
+  from != to and across + to_y - y <= reach and across <= 2 * reach
+}
+
+// Returns false if the rules forbid the action.
+fn Model.act(edit self, seat: Int, action: Action) -> Bool {
+  from = @apes[seat].hold
+  match action {
+    :leap(:swing, to, card) => {
+      if @apes[seat].has_infant or not @reaches(from, to, 4 + Int(card) + 2 * @swings) {
+        return false
+      }
+
+      @apes[seat].hold = to
+      @swings += 1
+    }
+    :leap(:carry, to, card) => {
+      holder = @apes.find_where(ape => ape.has_infant and ape.hold == from) else return false
+      if not @reaches(from, to, 4 + Int(card)) { return false }
+      @apes[holder].has_infant = false
+      @apes[seat] = Ape { hold: to, has_infant: to != @home }
+      @swings = 0
+    }
+    :hang(card) => @apes[seat].pull = card
+    :rest => {}
+  }
+
+  true
+}
+
+// Leaps lean forward, so that gibbons get over the gaps.
+fn random_action(edit rng: random.Rng, model: Model, seat: Int, cards: [Card]) -> Action {
+  card = cards[rng.below(cards.size)]
+  x = model.holds[model.apes[seat].hold].at_rest.x - rng.below(6)
+  ahead = List
+    .filled_by(model.holds.size, hold => hold)
+    .filter(hold => x <= model.holds[hold].at_rest.x <= x + 20)
+  to = ahead[rng.below(ahead.size)]
+  match rng.below(100) {
+    0 => :rest
+    1 => :hang(card)
+    2..=50 => :leap(:swing, to, card)
+    else => :leap(:carry, to, card)
+  }
+}
+
+fn expect_same(state: Game, model: Model) {
+  for hold in 0..model.holds.size {
+    point = state.family.position(hold)
+    expect (point.x, point.y) == model.place(hold)
+  }
+
+  for seat, ape in model.apes {
+    expect state.family.gibbons[seat].hold == ape.hold
+    expect (state.family.infant == :held_by(seat)) == ape.has_infant
+  }
+}
+
+fn play_turn(edit rng: random.Rng, edit state: Game, edit model: Model, seat: Int) {
+  model.apes[seat].pull = 0
+  model.swings = 0
+  var cards = copy state.cards(seat)
+  while not cards.is_empty() and model.apes[seat].hold != model.home {
+    expect_same(state, model)
+    var action = random_action(edit rng, model, seat, cards)
+    while not model.act(seat, action) {
+      expect state.act(seat, action) fails :blocked(_)
+      action = random_action(edit rng, model, seat, cards)
+    }
+
+    state.act(seat, action)
+    :leap(_, _, card) = action else return
+    _ = cards.remove(cards.find(card) else panic("it came from the hand"))
+  }
+}
+
+test "a game agrees with the model" (seed: Int, size: FamilySize) {
+  set_time_limit(120s)
+  var state = game.deal(seed, size), rng = random.stream(seed, 1)
+  var model = Model {
+    holds: state.family.trees.holds,
+    home: state.family.trees.home,
+    apes: List.filled_by(size, seat => Ape { has_infant: seat == 0 }),
+  }
+
+  for round in 1..=7 {
+    model.round = round
+    var order = List<Size>()
+    for seat, ape in model.apes {
+      if ape.hold != model.home { order.push(seat) }
+    }
+
+    rng.shuffle(edit order)
+    if order.size > 1 {
+      for seat in order { state.propose(seat, order) }
+    }
+
+    for seat in order { play_turn(edit rng, edit state, edit model, seat) }
+  }
+
+  is_won = model.apes.all(ape => ape.hold == model.home)
+  expect state.phase == if is_won { :won } else { :lost }
+}
