@@ -285,3 +285,10 @@ test "a lost place is freed when the crossing ends, or when everyone has gone" w
     expect send("di", "join lar di") == "di joins. The family: di.\n"
   })
 }
+
+test "a line that's never finished doesn't hold a connection open" with scenarios {
+  with_server(() => {
+    gather(["ann"])
+    expect write_bytes("ann", "sta", 2m).is_closed()
+  })
+}

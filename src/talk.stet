@@ -12,6 +12,7 @@ const max_line_size = 1024
 
 pub const options: listener.Options = listener.Options {
   idle_timeout: forever,  // A player may wait long for friends. TCP keepalive drops a dead one.
+  read_timeout: 60s,
   shutdown_timeout: 4s,
   files_per_connection: 0,
   memory_per_connection: 160 << 10,  // A full outbox, and another that's being sent.
