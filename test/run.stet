@@ -4,17 +4,51 @@ import net
 import settings
 import unix
 
+const family_count = 100
+const ann = 0
+const bo = 1
+
+// A whole crossing for seed 0: who types what, and what they then wait to hear.
+const crossing: List<(Int, Text, Text)> = [
+  (bo, "start", "Round 1"),
+  (bo, "order bo ann", "bo votes"),
+  (ann, "agree", "The order is agreed"),
+  (bo, "swing b 2\nswing f 2\nhang 4", "bo hangs with a 4. (f dips 4)"),
+  (ann, "carry f 3\ncarry e 1\ncarry j 3\ncarry k 4\ncarry m 4", "Round 2"),
+  (ann, "order ann bo", "ann votes"),
+  (bo, "agree", "The order is agreed"),
+  (ann, "carry l 1\ncarry q 2\ncarry r 2", "to r with a 2"),
+  (bo, "swing e 1\nswing j 1\nswing m 3\nswing r 3\nswing t 4", "Round 3"),
+  (bo, "order ann bo", "bo votes"),
+  (ann, "agree\ncarry t 1\ncarry s 2", "The infant is safely across"),
+  (bo, "swing s 1", "You win!"),
+]
+
 fn main() {
   program = Env.get("PROGRAM") else panic("PROGRAM isn't set")
   port = settings.port("PORT") else panic("PORT isn't set")
-  command = exec.any_program(program, ["--listen", "127.0.0.1:{port}"])
+  command = exec.any_program(program, ["--listen", "127.0.0.1:{port}", "--seed", "0"])
   :started(server) = exec.start(command, exec.Start { output: :pipe, error: :inherit })
     else panic("the server didn't start")
   if Exec.stream(server, :output)?.next() is none { panic("the server didn't start") }
 
-  player = net.connect("127.0.0.1", port)
-  player.add("join lar ann\n".bytes)
-  read_until(player, "ann joins")
+  var families = List<List<net.Conn>>()
+  for number in 0..family_count {
+    var players = List<net.Conn>()
+    for name in ["ann", "bo"] {
+      player = net.connect("127.0.0.1", port)
+      exchange(player, "join family{number} {name}", "{name} joins")
+      players.push(player)
+    }
+
+    families.push(players)
+  }
+
+  exchange(families[0][ann], "say {"o".repeat(1019)}!", "oo!")
+  exchange(families[0][ann], "x".repeat(10_000_000), "too long")
+  for (seat, lines, wanted) in crossing {
+    for players in families { exchange(players[seat], lines, wanted) }
+  }
 
   // On Windows, :term is a kill.
   stopped = exec.stop(server, :term, 10s)
@@ -23,9 +57,10 @@ fn main() {
   }
 }
 
-fn read_until(player: net.Conn, wanted: Str) {
+fn exchange(player: net.Conn, lines: Str, wanted: Str) {
+  player.add("{lines}\n".bytes)
   var heard = List<u8>()
   while not heard.contains(wanted) {
-    heard.extend(player.next() else panic("the server hung up early"))
+    heard.extend(player.next() else panic("the wanted reply never came"))
   }
 }
