@@ -35,6 +35,7 @@ pub fn Canopy.are_joined(self, one: Size, other: Size) -> Bool {
 fn Canopy.supports(self, branch: Size, hold: Size) -> Bool {
   decreases hold
 
+  // allow(deep-input): the server grows its own canopies, whose limbs are a few branches long.
   hold == branch or (@parent(hold) is some(parent) and @supports(branch, parent))
 }
 
@@ -51,6 +52,8 @@ pub fn Canopy.sag(self, hold: Size, weights: [Weight]) -> Int {
   decreases hold
 
   parent = @parent(hold) else return 0
+
+  // allow(deep-input): the server grows its own canopies, whose limbs are a few branches long.
   @sag(parent, weights) + @load(hold, weights)
 }
 
