@@ -4,6 +4,7 @@
 - **What is a round?** Taken to be one agreed order and one turn each, in a single canopy whose gaps widen as the family crosses. It could also have meant a series of ever wider canopies.
 - **Can the family lose?** SPEC.md only gives a win. Widening gaps would strand a family for ever, so night falls after a fixed number of rounds, and that's a loss.
 - **Does a card name its action?** Taken as no: a card is a number, and can be spent on any of swing, hang and carry, so no hand is useless.
+- **Must every deal be winnable?** Deals are random and aren't checked. The gaps are tuned so that a bot that looks one turn ahead wins most games, but not all.
 
 ## Rules that must always hold
 1. A branch sags by all the weight that hangs on it or beyond it, and springs back when that weight leaves.
@@ -13,3 +14,17 @@
 5. Nobody moves until we've all agreed on the order, and then only in their own turn.
 6. A move costs the one card that I played, and a refused move costs nothing.
 7. Nobody else sees my cards.
+
+## Other rules
+- Going along a branch isn't a leap, so no amount of sag can trap a gibbon.
+- The member who has been in the family longest begins with the infant.
+- Anyone who knows a family's name can join it until it sets out, and any member can start it.
+- Names are 1 to 16 letters or digits. Case only matters in what's said.
+- Proposing the order that's already proposed agrees to it. Another order starts the count again. `agree` applies to the latest proposal.
+- A gibbon that's across takes no turns and has no vote. The last one left needs no order.
+- A turn also ends with its last card, or on getting across. It has no time limit.
+- Everyone sees how many cards each gibbon has, and each card that's played. Players may say what they hold.
+- Leaving or quitting calls the crossing off. A lost connection doesn't: the game waits for that player, for as long as another is connected.
+- Rejoining closes any other connection that has the same place.
+- A bad line, or one over 1,024 bytes, is refused, and the connection stays open.
+- A client is dropped if it falls 64 KB behind, or stalls for a minute partway through a line.
