@@ -4,6 +4,7 @@ import server/scenarios { checkpoint, close, send_sigterm, wait, write_bytes }
 import ./bot
 import ./game { Action }
 import ./picture { hold_name }
+import ./reader
 
 fn with_server(scenario: fn()) {
   scenarios.run(main, settings: ["--listen", "127.0.0.1:8090", "--seed", "0"], scenario)
@@ -290,5 +291,58 @@ test "a line that's never finished doesn't hold a connection open" with scenario
   with_server(() => {
     gather(["ann"])
     expect write_bytes("ann", "sta", 2m).is_closed()
+  })
+}
+
+// Sets out, agrees on the order, makes the moves, and returns what `look` then shows.
+fn look_after(players: [Str], order: Str, moves: [(Str, Str)]) -> Text {
+  set_out(players)
+  for player in players { _ = send(player, "order {order}") }
+  for (player, lines) in moves { expect not send(player, lines).contains("No: ") }
+  _ = receive("ann")
+  send("ann", "look")
+}
+
+// The picture is between the heading and the line about ann.
+fn picture_in(board: Str) -> Text {
+  (board.cut_text(" ==\n").1 else panic("no board was sent")).cut_text("\nann is").0
+}
+
+const four: List<Str> = ["ann", "bo", "cy", "di"]
+
+test "a gibbon isn't hidden by the next hold" with scenarios {
+  with_server(() => {
+    board = look_after(four, "ann bo cy di", [
+      ("ann", "carry b 1\nrest"),
+      ("bo", "swing b 2\nrest"),
+      ("cy", "swing b 1\nrest"),
+      ("di", "swing b 1\nswing c 2"),
+    ])
+    expect reader.crowds(picture_in(board)) == ["b: A*BC", "c: D"]
+    expect reader.holds(picture_in(board)) == "abcdefghijklmnopqrstuv"
+    expect board.contains("cy is on b (down 9)") and board.contains("di is on c (down 11)")
+  })
+}
+
+test "the infant isn't hidden by the next hold" with scenarios {
+  with_server(() => {
+    board = look_after(four, "cy ann bo di", [
+      ("cy", "carry b 1\nrest"),
+      ("ann", "swing b 1\nrest"),
+      ("bo", "swing b 2\nrest"),
+      ("di", "swing b 1\nswing c 2"),
+    ])
+    expect reader.crowds(picture_in(board)) == ["b: ABC*", "c: D"]
+  })
+}
+
+test "a gibbon isn't drawn right under the next hold" with scenarios {
+  with_server(() => {
+    board = look_after(four, "ann bo cy di", [
+      ("ann", "carry b 1\nrest"),
+      ("bo", "swing b 2\nrest"),
+      ("cy", "swing b 1"),
+    ])
+    expect reader.crowds(picture_in(board)) == ["a: D", "b: A*BC"]
   })
 }

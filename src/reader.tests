@@ -1,0 +1,52 @@
+// Reads a picture as a player does, from its characters alone.
+
+pub data Misleading { reason: Text }
+
+fn is_hold(char: u8) -> Bool { char is 'a'..='z' }
+
+fn is_gibbon(char: u8) -> Bool { char is 'A'..='Z' | '0'..='9' }
+
+fn is_figure(char: u8) -> Bool { is_gibbon(char) or char == '*' }
+
+fn char_at(lines: [Str], row: Int, column: Int) -> u8 { lines.get(row)?.get(column) else ' ' }
+
+// The letters of the holds that can be seen, in alphabetical order.
+pub fn holds(picture: Str) -> Text {
+  picture.bytes.filter(char => is_hold(char)).sorted().utf8_lossy()
+}
+
+// Who seems to be on each hold, as in ["a: D", "b: A*BC"]. The * follows its holder.
+pub fn crowds(picture: Str) -> List<Text> {
+  lines = picture.lines()
+  var found = Map<u8, List<u8>>()
+  for row, line in lines {
+    for column, char in line.bytes {
+      if not is_figure(char) { continue }
+      hold = hold_of(lines, row, column)
+      above = char_at(lines, row - 1, column)
+      if is_gibbon(char) and is_hold(above) and above != hold {
+        fail Misleading { reason: "{Char(char)} is right under {Char(above)}" }
+      }
+
+      if char == '*' and not is_gibbon(char_at(lines, row, column - 1)) and not is_gibbon(above) {
+        fail Misleading { reason: "nobody has the infant" }
+      }
+
+      found.get_or_insert(hold, []).push(char)
+    }
+  }
+
+  found.map((hold, crowd) => "{Char(hold)}: {crowd.utf8_lossy()}").sorted()
+}
+
+// An unbroken row of gibbons is on the hold above its start, so two that touch are read as one.
+fn hold_of(lines: [Str], row: Int, column: Int) -> u8 {
+  var start = column
+  while is_figure(char_at(lines, row, start - 1)) { start -= 1 }
+  for higher in reverse 0..row {
+    char = char_at(lines, higher, start)
+    if is_hold(char) { return char }
+  }
+
+  fail Misleading { reason: "{Char(lines[row][column])} is under no hold" }
+}
