@@ -346,3 +346,33 @@ test "a gibbon isn't drawn right under the next hold" with scenarios {
     expect reader.crowds(picture_in(board)) == ["a: D", "b: A*BC"]
   })
 }
+
+test "a family that has just set out is drawn in one row" with scenarios {
+  with_server(() => {
+    expect picture_in(look_after(four, "ann bo cy di", [])).lines() == [
+      `       d                       o\         /r`,
+      `      /      h\         /k       --n   q--       v\`,
+      `  b--c         --g   j--            \ /            --u`,
+      ` /                \ /           m----l----p           \`,
+      `a             f----e----i            |            t----s`,
+      `A*BCD              |                 |                 |`,
+    ]
+  })
+}
+
+test "the picture in README.md is the one that players see" with scenarios {
+  with_server(() => {
+    board = look_after(["ann", "bo"], "bo ann", [("bo", "swing b 2\nswing f 2\nhang 4")])
+    expect picture_in(board).lines() == [
+      `       d                   o\         /r`,
+      `      /    h\         /k     --n   q--     v\`,
+      `  b--c       --g   j--          \ /          --u`,
+      ` /              \ /         m----l----p         \`,
+      `a                e----i          |          t----s`,
+      `A*             //|               |               |`,
+      `|            //  |               |               |`,
+      `|           f    |               |               |`,
+      `|           B    |               |               |`,
+    ]
+  })
+}

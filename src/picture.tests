@@ -1,6 +1,7 @@
 import ./game
+import ./reader
 import ./sample { far_twig, two_trees }
-import ./troop { Pull }
+import ./troop { FamilySize, Pull, Style }
 
 test "a branch is drawn bent under a hanging gibbon" {
   var family = Troop(two_trees(), 2)
@@ -36,4 +37,91 @@ test "a twig that sags to the height of a lower tier doesn't hide it" {
   family.set_pull(1, 1)
   drawn = draw(family, ["ann", "bo", "cy", "di", "ed"])
   expect "fgh".bytes.all(letter => drawn.bytes.has(letter))
+}
+
+const names: List<Text> = ["ann", "bo", "cy", "di", "7up"]
+const all_holds = "abcdefghijklmnopqrstuv"
+
+// A family gathered on four holds that are next to each other in the picture.
+type Neighbor = u8 where it < 4
+data Huddle { seed: Int, size: FamilySize, round: u8, holder: u8, places: [(Neighbor, Pull); 5] }
+
+// The same huddle at each point of the canopy, from left to right.
+fn Huddle.everywhere(self) -> List<Troop> {
+  var fresh = copy game.deal(@seed, @size).family
+  for _ in 0..Int(@round) % game.last_round { fresh.widen_gaps() }
+  in_line =
+    List.filled_by(all_holds.size, hold => Size(hold)).sorted_by(hold => fresh.position(hold).x)
+  holder = Int(@holder) % @size
+  fresh.leap(holder, :carry, 1, 999)
+
+  List.filled_by(in_line.size - 3, first => {
+    var family = copy fresh
+    for seat in 0..@size {
+      (neighbor, pull) = @places[seat]
+      to = in_line[first + Int(neighbor)]
+      style: Style = if seat == holder { :carry } else { :swing }
+      if to != family.gibbons[seat].hold { family.leap(seat, style, to, 999) }
+      family.set_pull(seat, pull)
+    }
+
+    family
+  })
+}
+
+fn really_on(family: Troop, hold: Size) -> Text {
+  var crowd = ""
+  for seat, gibbon in family.gibbons {
+    if gibbon.hold != hold { continue }
+    crowd += "ABCD7"[seat..seat + 1]
+    if family.infant == :held_by(seat) { crowd += "*" }
+  }
+
+  crowd
+}
+
+fn true_crowds(family: Troop) -> List<Text> {
+  taken = Set.of(family.gibbons.map(gibbon => gibbon.hold)).keys().sorted()
+  taken.map(hold => "{hold_name(hold)}: {really_on(family, hold)}")
+}
+
+test "a player reads from the picture just where everyone is" (huddle: Huddle) {
+  for family in huddle.everywhere() {
+    drawn = draw(family, names[..huddle.size])
+    expect reader.holds(drawn) == all_holds
+    expect reader.crowds(drawn) == true_crowds(family)
+  }
+}
+
+// Keeps a picture's holds, and writes each crowd in a row right under its hold, come what may.
+fn redrawn_in_rows(drawn: Str, family: Troop) -> Text {
+  var canvas = Canvas { rows: [] }
+  for row, line in drawn.lines() {
+    for column, char in line.bytes {
+      if char is not 'a'..='z' { continue }
+      canvas.put(Cell { row, column }, char)
+      for offset, mark in really_on(family, Int(char - 'a')).bytes {
+        canvas.put(Cell { row: row + 1, column: column + offset }, mark)
+      }
+    }
+  }
+
+  canvas.rows.map(row => row.utf8_lossy()).join("\n")
+}
+
+fn without_branches(drawn: Str) -> List<Text> {
+  bare = drawn.bytes.map(char => if `|-/\`.has(char) { u8(' ') } else { char }).utf8_lossy()
+  bare.trim_end().lines().map(line => "{line.trim_end()}")
+}
+
+test "crowds are drawn in rows whenever that can be read" (huddle: Huddle) {
+  for family in huddle.everywhere() {
+    drawn = draw(family, names[..huddle.size])
+    in_rows = redrawn_in_rows(drawn, family)
+    crowds = reader.crowds(in_rows) catch _ { continue }
+    if crowds == true_crowds(family) and reader.holds(in_rows) == all_holds {
+      expect without_branches(drawn) == without_branches(in_rows)
+      expect drawn.lines().size <= max_rows + 2
+    }
+  }
 }
