@@ -1,6 +1,7 @@
 # Notes
 
 ## Open questions
+- **May the infant's `*` be right under another hold's letter?** Taken as yes, when it directly follows its holder: that's only ruled out for gibbons, and a picture that breaks no rule has to stay as it is.
 - **What is a round?** Taken to be one agreed order and one turn each, in a single canopy whose gaps widen as the family crosses. It could also have meant a series of ever wider canopies.
 - **Can the family lose?** SPEC.md only gives a win. Widening gaps would strand a family for ever, so night falls after a fixed number of rounds, and that's a loss.
 - **Does a card name its action?** Taken as no: a card is a number, and can be spent on any of swing, hang and carry, so no hand is useless.
@@ -14,9 +15,12 @@
 5. Nobody moves until we've all agreed on the order, and then only in their own turn.
 6. A move costs the one card that I played, and a refused move costs nothing.
 7. Nobody else sees my cards.
+8. However we crowd together, I can find every hold, every gibbon and the infant in the picture, until the infant is across.
+9. The picture never puts a gibbon on a hold that it isn't on.
 
 ## Other rules
 - Going along a branch isn't a leap, so no amount of sag can trap a gibbon.
+- In the picture, a gibbon is never right under another hold's letter, and two holds' gibbons never touch in a row. So where two holds are in neighboring columns, one's gibbons may begin lower down, below the other's.
 - The member who has been in the family longest begins with the infant.
 - Anyone who knows a family's name can join it until it sets out, and any member can start it.
 - Names are 1 to 16 letters or digits. Case only matters in what's said.

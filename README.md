@@ -54,6 +54,10 @@ a run-up and pulls f down for her:
 
     ann: carry f 3
 
+Holds are small letters. The gibbons on a hold are in a row that begins right under its letter, and
+the infant's `*` follows its holder. When a row would run into another hold or its gibbons, each
+hold's gibbons are drawn in a column under it instead.
+
 ## What's proved, and what's tested
 
 These are proved of the game's rules, for every call that returns:
@@ -71,7 +75,8 @@ These are proved of the game's rules, for every call that returns:
 - A refused move changes nothing. A move that doesn't start a new round costs just the card played.
 
 The tests also compare random games with a plain model, and check that the holds shown are just those
-that can be reached, that cards stay private, and that a bot can usually win. Joining, rejoining and
+that can be reached, that cards stay private, and that a bot can usually win. The picture's layout is
+only tested, by reading back from it who is where in random crowds. Joining, rejoining and
 players who act at once are tested on a simulated network, and 100 crossings at once on the built
 server. Indexes and arithmetic that aren't proved safe are checked at run time, where a failure ends
 just that connection.

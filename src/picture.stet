@@ -42,7 +42,8 @@ fn Canvas.join(edit self, from: Cell, to: Cell) {
 pub fn draw(family: Troop, names: [Text]) -> Text {
   holds = family.trees.holds
   cells = place(List.filled_by(holds.size, hold => family.position(hold)))
-  ground = highest(cells.map(cell => cell.row)) + 2
+  figures = arrange(cells, List.filled_by(holds.size, hold => initials(family, names, hold)))
+  ground = highest(cells.map(cell => cell.row + 1) + figures.map(figure => figure.cell.row)) + 1
   var canvas = Canvas { rows: [] }
   for at, hold in holds {
     base = if hold.parent is some(parent) {
@@ -54,14 +55,61 @@ pub fn draw(family: Troop, names: [Text]) -> Text {
     canvas.join(base, cells[at])
   }
 
-  for at, cell in cells {
-    for offset, mark in initials(family, names, at) {
-      canvas.put(Cell { row: cell.row + 1, column: cell.column + offset }, mark)
+  for figure in figures { canvas.put(figure.cell, figure.mark) }
+  for at, cell in cells { canvas.put(cell, u8(Int(hold_name(at)))) }
+  canvas.rows.map(row => row.utf8_lossy()).join("\n")
+}
+
+// A gibbon or the infant, as it's drawn.
+data Figure { hold: Size, cell: Cell, mark: u8 }
+
+// Puts each hold's crowd in a row under it. If any row would mislead, all the crowds go in columns,
+// so that no row can cross a column and seem to be part of it.
+fn arrange(holds: [Cell], crowds: [List<u8>]) -> List<Figure> {
+  var rows = List<Figure>()
+  for hold, under in holds {
+    for offset, mark in crowds[hold] {
+      cell = Cell { row: under.row + 1, column: under.column + offset }
+      rows.push(Figure { hold, cell, mark })
     }
   }
 
-  for at, cell in cells { canvas.put(cell, u8(Int(hold_name(at)))) }
-  canvas.rows.map(row => row.utf8_lossy()).join("\n")
+  if is_readable(rows, holds) { rows } else { in_columns(holds, crowds) }
+}
+
+// A crowd begins as near to its hold as it can, which may be below the crowd in the next column.
+fn in_columns(holds: [Cell], crowds: [List<u8>]) -> List<Figure> {
+  var figures = List<Figure>()
+  for hold in List.filled_by(holds.size, hold => Size(hold)).sorted_by(hold => holds[hold].row) {
+    first = figures.size
+    for offset, mark in crowds[hold] {
+      cell = Cell { ..holds[hold], row: holds[hold].row + 1 + offset }
+      figures.push(Figure { hold, cell, mark })
+    }
+
+    while not is_readable(figures, holds) {
+      for edit figure in figures[first..] { figure.cell.row += 1 }
+    }
+  }
+
+  figures
+}
+
+// No figure is behind a hold's letter or runs into another hold's crowd, and no gibbon is right
+// under the letter of another hold.
+fn is_readable(figures: [Figure], holds: [Cell]) -> Bool {
+  figures.all(figure => {
+    Cell { row, column } = figure.cell
+    above = holds.find(Cell { row: row - 1, column })
+    is_under_another = figure.mark != '*' and above is some(hold) and hold != figure.hold
+    runs_into_another = figures.any(other => {
+      other.hold != figure.hold
+        and other.cell.row == row
+        and (other.cell.column - column).abs() <= 1
+    })
+
+    not (holds.has(figure.cell) or runs_into_another or is_under_another)
+  })
 }
 
 // A character is about twice as tall as it's wide, so a row covers at least two units of height.

@@ -3,6 +3,9 @@ import ./reader
 import ./sample { far_twig, two_trees }
 import ./troop { FamilySize, Pull, Style }
 
+const names: List<Text> = ["ann", "bo", "cy", "di", "7up"]
+const all_holds = "abcdefghijklmnopqrstuv"
+
 test "a branch is drawn bent under a hanging gibbon" {
   var family = Troop(two_trees(), 2)
   family.leap(1, :swing, far_twig, 99)
@@ -27,8 +30,9 @@ test "every hold can be seen, however the family piles up" (seed: Int, places: [
   }
 
   drawn = draw(family, ["ann", "bo", "cy", "di", "ed"])
-  expect "abcdefghijklmnopqrstuv".bytes.all(letter => drawn.bytes.has(letter))
-  expect drawn.lines().size <= max_rows + 2
+  expect reader.holds(drawn) == all_holds
+  expect reader.holds(drawn.lines().first_items(max_rows + 1).join("\n")) == all_holds
+  expect drawn.lines().size <= max_rows + 1 + "A*BCDE".size
 }
 
 test "a twig that sags to the height of a lower tier doesn't hide it" {
@@ -38,9 +42,6 @@ test "a twig that sags to the height of a lower tier doesn't hide it" {
   drawn = draw(family, ["ann", "bo", "cy", "di", "ed"])
   expect "fgh".bytes.all(letter => drawn.bytes.has(letter))
 }
-
-const names: List<Text> = ["ann", "bo", "cy", "di", "7up"]
-const all_holds = "abcdefghijklmnopqrstuv"
 
 // A family gathered on four holds that are next to each other in the picture.
 type Neighbor = u8 where it < 4
@@ -124,4 +125,25 @@ test "crowds are drawn in rows whenever that can be read" (huddle: Huddle) {
       expect drawn.lines().size <= max_rows + 2
     }
   }
+}
+
+test "crowds on holds that are side by side don't touch" {
+  var family = copy game.deal(0, 3).family
+  family.leap(0, :carry, 7, 999)
+  family.leap(1, :swing, 5, 999)
+  family.set_pull(1, 2)
+  family.leap(2, :swing, 7, 999)
+  expect draw(family, names[..3]).lines() == [
+    `       d                     o\         /r`,
+    `      /                /k      --n   q--      v\`,
+    `  b--c              j--           \ /           --u`,
+    ` /                 /          m----l----p          \`,
+    `a               g-e----i           |           t----s`,
+    `|             /// |                |                |`,
+    `|           hf/   |                |                |`,
+    `|            B    |                |                |`,
+    `|           A     |                |                |`,
+    `|           *     |                |                |`,
+    `|           C     |                |                |`,
+  ]
 }
