@@ -376,3 +376,26 @@ test "the picture in README.md is the one that players see" with scenarios {
     ]
   })
 }
+
+test "two friends with one initial have different marks" with scenarios {
+  with_server(() => {
+    set_out(["ann", "amy"])
+    board = send("ann", "look")
+    expect picture_in(board).contains("\nA*M ")
+    expect reader.crowds(picture_in(board)) == ["a: A*M"]
+    expect board.contains("\nann is on a with the infant, and has 5 cards.\n")
+    expect board.contains("\namy (M) is on a, and has 5 cards.\n")
+  })
+}
+
+test "a new mark is a free letter of the name, or else of the alphabet" with scenarios {
+  with_server(() => {
+    set_out(["ann", "amy", "mo", "a", "am"])
+    board = send("ann", "look")
+    expect reader.crowds(picture_in(board)) == ["a: A*YMBC"]
+    expect board.lines().filter_map(line => {
+      (label, rest) = line.cut_text(" is on a")
+      if rest is none { none } else { "{label}" }
+    }) == ["ann", "amy (Y)", "mo", "a (B)", "am (C)"]
+  })
+}
