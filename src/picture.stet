@@ -7,6 +7,17 @@ const max_rows = 14  // When branches sag further than this shows, the picture i
 // Players know the holds as a, b, c and so on.
 pub fn hold_name(hold: Size) -> Char { Char(u8(hold) + 'a') }
 
+// The character that stands for each seat's gibbon.
+pub fn marks(names: [Text]) -> List<u8> {
+  // Every gibbon has a mark, and no two look alike.
+  claim result.size == names.size
+  claim every seat in 0..result.size { not result[..seat].has(result[seat]) }
+
+  names.map(name => initial(name))
+}
+
+pub fn initial(name: Str) -> u8 { name.upper_ascii()[0] }
+
 data Cell { row: Int, column: Int }
 type Canvas { rows: List<List<u8>> }
 
@@ -42,7 +53,8 @@ fn Canvas.join(edit self, from: Cell, to: Cell) {
 pub fn draw(family: Troop, names: [Text]) -> Text {
   holds = family.trees.holds
   cells = place(List.filled_by(holds.size, hold => family.position(hold)))
-  figures = arrange(cells, List.filled_by(holds.size, hold => initials(family, names, hold)))
+  seat_marks = marks(names)
+  figures = arrange(cells, List.filled_by(holds.size, hold => crowd_on(family, seat_marks, hold)))
   ground = highest(cells.map(cell => cell.row + 1) + figures.map(figure => figure.cell.row)) + 1
   var canvas = Canvas { rows: [] }
   for at, hold in holds {
@@ -121,13 +133,13 @@ fn place(points: [Point]) -> List<Cell> {
 
 fn highest(numbers: [Int]) -> Int { numbers.max() else panic("a canopy has holds") }
 
-fn initials(family: Troop, names: [Text], hold: Size) -> List<u8> {
-  var marks = List<u8>()
+fn crowd_on(family: Troop, seat_marks: [u8], hold: Size) -> List<u8> {
+  var crowd = List<u8>()
   for seat, gibbon in family.gibbons {
     if gibbon.hold != hold { continue }
-    marks.push(names[seat].upper_ascii()[0])
-    if family.infant == :held_by(seat) { marks.push('*') }
+    crowd.push(seat_marks[seat])
+    if family.infant == :held_by(seat) { crowd.push('*') }
   }
 
-  marks
+  crowd
 }

@@ -1,5 +1,6 @@
 import ./bot
 import ./hand { Card, Hand }
+import ./reader
 import ./sample { bough, two_trees }
 
 const names: List<Text> = ["ann", "bo"]
@@ -68,4 +69,27 @@ test "the family is told why a branch springs up between turns" {
   state.act(0, :rest)
   expect describe(before, state, names, 0, :rest)
     == "ann rests. bo stops hanging. (b rises 2, c rises 2, d rises 2)"
+}
+
+// With so few characters, names often begin alike, and run out of letters of their own.
+type Character = u8 where it < 5
+type Spelling = List<Character> where 1 <= it.size <= 3
+
+test "a player can tell each gibbon from the others, whatever their names" (
+  spellings: [Spelling; 5],
+) {
+  family = spellings.map(spelling => spelling.map(at => "abm17"[at]).utf8_lossy())
+  lines = board(game.deal(0, 5), family).lines()[2..]
+  captions = lines.last_items(5)
+
+  // A gibbon looks like the first character of its name, unless its line says otherwise.
+  told = captions.map(line => (line.cut('(').1 else line).upper_ascii()[0])
+  expect Set.of(told).size == 5
+  expect reader.crowds(lines[..lines.size - 5].join("\n"))
+    == ["a: {Char(told[0])}*{told[1..].utf8_lossy()}"]
+  for seat, name in family {
+    is_first = family[..seat].all(earlier => earlier[0] != name[0])
+    expect captions[seat].starts_with("{name} is ") == is_first
+    expect is_first or told[seat] is 'A'..='Z'
+  }
 }
