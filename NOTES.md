@@ -16,7 +16,7 @@
 6. A move costs the one card that I played, and a refused move costs nothing.
 7. Nobody else sees my cards.
 8. However we crowd together, I can find every hold, every gibbon and the infant in the picture, until the infant is across.
-9. The picture never puts a gibbon on a hold that it isn't on.
+9. The picture never puts a gibbon on a hold that it isn't on, and no two gibbons look alike.
 
 ## Other rules
 - Going along a branch isn't a leap, so no amount of sag can trap a gibbon.

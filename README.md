@@ -58,6 +58,11 @@ Holds are small letters. The gibbons on a hold are in a row that begins right un
 the infant's `*` follows its holder. When a row would run into another hold or its gibbons, each
 hold's gibbons are drawn in a column under it instead.
 
+Each gibbon has a mark of its own for the whole crossing. It's the first character of its name, as a
+capital, unless the name of someone who joined earlier begins the same way. The rest, in the order
+that they joined, each take the first letter of their name that's nobody's mark yet, or else the first
+free one from A to Z. Their lines under the picture give it, as in `amy (M) is on a, and has 5 cards.`
+
 ## What's proved, and what's tested
 
 These are proved of the game's rules, for every call that returns:
@@ -73,6 +78,7 @@ These are proved of the game's rules, for every call that returns:
 - A vote only starts a round if everyone still crossing is recorded as agreeing to that order, and a
   gibbon can only act in its own turn. Recording votes and passing the turn on are only tested.
 - A refused move changes nothing. A move that doesn't start a new round costs just the card played.
+- No two gibbons are given the same mark. Which mark each gets, and showing it, are only tested.
 
 The tests also compare random games with a plain model, and check that the holds shown are just those
 that can be reached, that cards stay private, and that a bot can usually win. The picture's layout is

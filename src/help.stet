@@ -39,5 +39,8 @@ pub const rules: Text = """
   HANG      Adds the card to your weight until your next turn begins.
 
   In the picture, holds are small letters, gibbons are capitals under them, and *
-  is the infant. Try sending a scout over with a run-up, to hang on the far side.
+  is the infant. Your mark is the first character of your name. If someone who
+  joined earlier has it, you get the first free letter of your name, or else of
+  the alphabet, and your line under the picture gives it, as in: amy (M) is on a.
+  Try sending a scout over with a run-up, to hang on the far side.
   """

@@ -233,6 +233,7 @@ test "help and rules need no family, and fit a terminal" with scenarios {
   with_server(() => {
     text = send("ann", "help\nrules")
     expect text.contains("swing HOLD CARD") and text.contains("Reaches 4 + card + momentum")
+    expect text.contains("amy (M) is on a")
     for line in text.lines() { expect line.size <= 80 }
   })
 }

@@ -7,13 +7,24 @@ const max_rows = 14  // When branches sag further than this shows, the picture i
 // Players know the holds as a, b, c and so on.
 pub fn hold_name(hold: Size) -> Char { Char(u8(hold) + 'a') }
 
-// The character that stands for each seat's gibbon.
+// The character that stands for each seat's gibbon. The first to join with an initial keeps it.
 pub fn marks(names: [Text]) -> List<u8> {
   // Every gibbon has a mark, and no two look alike.
   claim result.size == names.size
   claim every seat in 0..result.size { not result[..seat].has(result[seat]) }
 
-  names.map(name => initial(name))
+  var chosen = names.map(name => initial(name))
+  for seat, name in names {
+    if chosen[..seat].has(chosen[seat]) { chosen[seat] = spare_mark(name, chosen) }
+  }
+
+  chosen
+}
+
+fn spare_mark(name: Str, taken: [u8]) -> u8 {
+  choices = "{name.upper_ascii()}ABCDEFGHIJKLMNOPQRSTUVWXYZ"
+  choices.bytes.first_where(mark => mark.is_letter() and not taken.has(mark))
+    else panic("a family is smaller than the alphabet")
 }
 
 pub fn initial(name: Str) -> u8 { name.upper_ascii()[0] }

@@ -147,3 +147,7 @@ test "crowds on holds that are side by side don't touch" {
     `|           C     |                |                |`,
   ]
 }
+
+test "a digit can be kept as a mark, but a new mark is always a letter" {
+  expect marks(["7up", "72b", "77", "amy", "a1"]).utf8_lossy() == "7BCAD"
+}

@@ -11,7 +11,12 @@ pub fn board(state: Game, names: [Text]) -> Text {
     "== Round {state.round} of {last_round}. Get everyone to {home}. ==",
     picture.draw(state.family, names),
   ]
-  for seat, name in names { lines.push("{name} {whereabouts(state, seat)}.") }
+  for seat, mark in picture.marks(names) {
+    name = names[seat]
+    label = if mark == picture.initial(name) { name } else { "{name} ({Char(mark)})" }
+    lines.push("{label} {whereabouts(state, seat)}.")
+  }
+
   if state.family.infant is :across { lines.push("The infant is safely across.") }
   lines.join("\n")
 }

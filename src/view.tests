@@ -93,3 +93,21 @@ test "a player can tell each gibbon from the others, whatever their names" (
     expect is_first or told[seat] is 'A'..='Z'
   }
 }
+
+test "a gibbon keeps its mark when it's across" {
+  var state = game.deal(0, 2)
+  while not state.is_over() {
+    expect board(state, ["ann", "amy"]).contains("\namy (M) is ")
+    if copy state.phase is :acting(turn) {
+      for action in bot.choose_turn(state, turn.seat) { state.act(turn.seat, action) }
+    } else {
+      order = bot.choose_order(state)
+      for seat in order { state.propose(seat, order) }
+    }
+  }
+
+  lines = board(state, ["ann", "amy"]).lines()[2..]
+  expect lines.last_items(3)
+    == ["ann is across.", "amy (M) is across.", "The infant is safely across."]
+  expect reader.crowds(lines[..lines.size - 3].join("\n")) == ["s: AM"]
+}
