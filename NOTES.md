@@ -2,10 +2,6 @@
 
 ## Open questions
 - **May the infant's `*` be right under another hold's letter?** Taken as yes, when it directly follows its holder: that's only ruled out for gibbons, and a picture that breaks no rule has to stay as it is.
-- **What is a round?** Taken to be one agreed order and one turn each, in a single canopy whose gaps widen as the family crosses. It could also have meant a series of ever wider canopies.
-- **Can the family lose?** SPEC.md only gives a win. Widening gaps would strand a family for ever, so night falls after a fixed number of rounds, and that's a loss.
-- **Does a card name its action?** Taken as no: a card is a number, and can be spent on any of swing, hang and carry, so no hand is useless.
-- **Must every deal be winnable?** Deals are random and aren't checked. The gaps are tuned so that a bot that looks one turn ahead wins most games, but not all.
 
 ## Rules that must always hold
 1. A branch sags by all the weight that hangs on it or beyond it, and springs back when that weight leaves.

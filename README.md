@@ -15,9 +15,10 @@ the same canopy and cards every time.
 
 ## Playing
 
-Get everyone over three gaps to the last trunk within 7 rounds. Each round, you agree on an order
+Get everyone over the three gaps of one canopy to the last trunk. Each round, you agree on an order
 and take a turn each. Then every gap widens by 1, and you draw 3 cards, to hold 5 at most. A card is
-a number from 1 to 4, and you can play several in a turn.
+a number from 1 to 4 that pays for any action, and you can play several in a turn. Night falls after
+round 7, and if anyone is still crossing, you lose. Deals are random, and a deal needn't be winnable.
 
 | Command | What it does |
 |-|-|
@@ -82,7 +83,7 @@ These are proved of the game's rules, for every call that returns:
 
 The tests also compare random games with a plain model, and check that the holds shown are just those
 that can be reached, that cards stay private, and that a bot can usually win. The picture's layout is
-only tested, by reading back from it who is where in random crowds. Joining, rejoining and
-players who act at once are tested on a simulated network, and 100 crossings at once on the built
-server. Indexes and arithmetic that aren't proved safe are checked at run time, where a failure ends
-just that connection.
+only tested, by reading back from it who is where in random crowds. Joining, rejoining and players who
+act at once are tested on a simulated network, and 100 crossings at once on the built server. Indexes
+and arithmetic that aren't proved safe are checked at run time, where a failure ends just that
+connection.
