@@ -2,6 +2,7 @@
 //
 // A canopy only says where its holds are at rest. Sag is worked out from the weights whenever it's
 // needed and is never stored, so it can't outlast the weight that caused it.
+import ./rulebook { branches_to, shared_branches }
 
 // x runs the way that the family is going, and y is height.
 pub data Point { x: Int, y: Int }
@@ -33,6 +34,7 @@ pub fn Canopy.are_joined(self, one: Size, other: Size) -> Bool {
 
 // Whether `hold` is the end of `branch`, or grows from it.
 fn Canopy.supports(self, branch: Size, hold: Size) -> Bool {
+  claim if @parent(branch) is not none { result == branches_to(self, hold).has(branch) }
   decreases hold
 
   // allow(deep-input): the server grows its own canopies, whose limbs are a few branches long.
@@ -68,15 +70,6 @@ pub fn Canopy.position(self, hold: Size, weights: [Weight], widening: Int) -> Po
 pub fn reach_needed(from: Point, to: Point) -> Int {
   across = (to.x - from.x).abs()
   max(across + to.y - from.y, across.ceil_div(2))
-}
-
-// How many branches support both `hold` and `other`.
-pub spec fn shared_branches(canopy: Canopy, hold: Size, other: Size) -> Int {
-  claim result >= 0
-  decreases hold
-
-  parent = canopy.parent(hold) else return 0
-  shared_branches(canopy, parent, other) + if canopy.supports(hold, other) { 1 } else { 0 }
 }
 
 // A branch springs all the way back when the last weight leaves.

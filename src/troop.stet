@@ -1,6 +1,7 @@
 // Where the gibbons and the infant are in the canopy, and which leaps they can make. A gibbon is
 // referred to by its seat, which counts from 0.
 import ./canopy { Canopy, Point, Weight, reach_needed, start }
+import ./rulebook
 
 pub const adult_weight = 2
 pub const infant_weight = 1
@@ -46,6 +47,7 @@ fn Troop.weights(self) -> List<Weight> {
   // Each gibbon weighs on the hold where it is now, and on no other.
   claim result.size == @gibbons.size
   claim every seat in 0..result.size { result[seat].hold == @gibbons[seat].hold }
+  claim every seat in 0..result.size { result[seat].amount == rulebook.weight(self, seat) }
 
   List.filled_by(@gibbons.size, seat => {
     Gibbon { hold, pull } = @gibbons[seat]
@@ -54,7 +56,11 @@ fn Troop.weights(self) -> List<Weight> {
   })
 }
 
-pub fn Troop.sag(self, hold: Size) -> Int { @trees.sag(hold, @weights()) }
+pub fn Troop.sag(self, hold: Size) -> Int {
+  claim result == rulebook.sag(self, hold)
+
+  @trees.sag(hold, @weights())
+}
 
 pub fn Troop.position(self, hold: Size) -> Point { @trees.position(hold, @weights(), @widening) }
 
