@@ -1,7 +1,7 @@
 // The rules as players are told them, for claims to use. Nothing here calls the game's code or
 // reads its constants, so a slip in those can't change a rule along with it. Keep it that way.
 import ./canopy { Canopy }
-import ./troop { Troop }
+import ./troop { Infant, Style, Troop }
 
 // The branches that lead from a hold's trunk out to it, each named by the hold at its end.
 pub spec fn branches_to(trees: Canopy, hold: Int) -> [Int] {
@@ -34,4 +34,51 @@ pub spec fn sag(family: Troop, hold: Int) -> Int {
   range_list(0, family.gibbons.size).sum(seat => {
     weight(family, seat) * shared_branches(family.trees, hold, family.gibbons[seat].hold)
   })
+}
+
+// How far along a hold is, with each gap before its tree widened.
+pub spec fn distance(family: Troop, hold: Int) -> Int {
+  place = family.trees.holds.get(hold) else return 0
+  place.at_rest.x + place.tree * family.widening
+}
+
+pub spec fn height(family: Troop, hold: Int) -> Int {
+  place = family.trees.holds.get(hold) else return 0
+  place.at_rest.y - sag(family, hold)
+}
+
+spec fn grows_from(trees: Canopy, twig: Int, branch: Int) -> Bool {
+  trees.holds.get(twig)?.parent is some(parent) and parent == branch
+}
+
+// A leap needs its distance across, plus any climb or less any drop, and a drop saves half the
+// distance at most. Going along a branch needs 0.
+pub spec fn need(family: Troop, from: Int, to: Int) -> Int {
+  if grows_from(family.trees, from, to) or grows_from(family.trees, to, from) { return 0 }
+
+  across = (distance(family, to) - distance(family, from)).abs()
+  climb = height(family, to) - height(family, from)
+  if climb >= 0 { across + climb } else { across - min(-climb, across / 2) }
+}
+
+// A gibbon can go to any other hold that's within its reach. It swings if its arms are free, and
+// carries if it or another adult on its hold has the infant.
+pub spec fn can_leap(family: Troop, seat: Int, style: Style, to: Int, reach: Int) -> Bool {
+  from = family.gibbons.get(seat)?.hold else return false
+  suits_style = match style {
+    :swing => not has_infant(family, seat)
+    :carry => any holder, gibbon in family.gibbons {
+      has_infant(family, holder) and gibbon.hold == from
+    }
+  }
+
+  to < family.trees.holds.size and to != from and suits_style and need(family, from, to) <= reach
+}
+
+// A carry leaves the infant with its carrier, or takes it across. A swing leaves it alone.
+pub spec fn infant_after(family: Troop, seat: Size, style: Style, to: Int) -> Infant {
+  match style {
+    :swing => family.infant
+    :carry => if to == family.trees.home { :across } else { :held_by(seat) }
+  }
 }

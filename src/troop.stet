@@ -62,11 +62,17 @@ pub fn Troop.sag(self, hold: Size) -> Int {
   @trees.sag(hold, @weights())
 }
 
-pub fn Troop.position(self, hold: Size) -> Point { @trees.position(hold, @weights(), @widening) }
+pub fn Troop.position(self, hold: Size) -> Point {
+  claim result.x == rulebook.distance(self, hold) and result.y == rulebook.height(self, hold)
+
+  @trees.position(hold, @weights(), @widening)
+}
 
 // The reach that a gibbon needs to get to a hold, with its weight still where it takes off.
 // Going along a branch needs none, or a heavy enough load would trap everyone on it for good.
 pub fn Troop.needed(self, seat: Size, to: Size) -> Int {
+  claim result == rulebook.need(self, @gibbons[seat].hold, to)
+
   from = @gibbons[seat].hold
   if @trees.are_joined(from, to) { 0 } else { reach_needed(@position(from), @position(to)) }
 }
@@ -74,6 +80,11 @@ pub fn Troop.needed(self, seat: Size, to: Size) -> Int {
 // Why a gibbon can't make a leap, or none if it can. To carry the infant, it has to hold it already
 // or share a hold with the adult who does.
 pub fn Troop.obstacle(self, seat: Size, style: Style, to: Size, reach: Int) -> Obstacle? {
+  claim (result is none) == rulebook.can_leap(self, seat, style, to, reach)
+  claim if result is some(:too_far(told_need, told_reach)) {
+    told_need == rulebook.need(self, @gibbons[seat].hold, to) and told_reach == reach
+  }
+
   from = @gibbons[seat].hold
   if to >= @trees.holds.size { return :no_such_hold }
   if to == from { return :already_there }
@@ -94,17 +105,16 @@ pub fn Troop.leap(edit self, seat: Size, style: Style, to: Size, reach: Int) {
   spec before = old self
   spec from = before.gibbons[seat].hold
 
-  claim fails == (before.obstacle(seat, style, to, reach) is not none)
+  // The leap is judged from where the branches were at takeoff.
+  claim succeeds == rulebook.can_leap(before, seat, style, to, reach)
   claim if fails { identical(self, before) }
 
-  // The leap is judged from where the branches were at takeoff, and moves nobody else.
-  claim if succeeds {
-    before.trees.are_joined(from, to)
-      or reach_needed(before.position(from), before.position(to)) <= reach
-  }
-
+  // It moves this gibbon, with the infant if it's a carry, and nothing else.
   claim if succeeds {
     @gibbons == before.gibbons.with_item_at(seat, Gibbon { hold: to })
+      and @infant == rulebook.infant_after(before, seat, style, to)
+      and @trees == before.trees
+      and @widening == before.widening
   }
 
   // The infant only changes hands on one hold, and only gets across in an adult's arms.
@@ -125,3 +135,12 @@ pub fn Troop.leap(edit self, seat: Size, style: Style, to: Size, reach: Int) {
 pub fn Troop.set_pull(edit self, seat: Size, pull: Pull) { @gibbons[seat].pull = pull }
 
 pub fn Troop.widen_gaps(edit self) { @widening += 1 }
+
+// However far its branch has sagged, a gibbon can go back along it, and keep the infant if it has
+// it.
+pub proof fn nobody_is_trapped(family: Troop, seat: Size, back: Size) {
+  require seat < family.gibbons.size and family.trees.parent(family.gibbons[seat].hold) == back
+
+  spec style = if rulebook.has_infant(family, seat) { Style.carry } else { Style.swing }
+  claim family.obstacle(seat, style, back, reach: 0) is none
+}
