@@ -4,7 +4,8 @@ import random
 import ./canopy { Canopy }
 import ./forest
 import ./hand { Card, Hand, cards_per_round }
-import ./troop { FamilySize, Obstacle, Style, Troop }
+import ./rulebook
+import ./troop { FamilySize, Gibbon, Obstacle, Style, Troop }
 
 pub const last_round = 7
 pub const arm_reach = 4  // what a leap reaches before its card is added
@@ -35,6 +36,11 @@ pub type Game {
   hands: List<Hand>,
 }
   claim (@phase is :won) == @family.is_everyone_across()
+  claim @hands.size == @family.gibbons.size
+
+  // The gaps have widened by 1 for each round that's over, and night only falls on round 7.
+  claim 1 <= @round <= 7 and @family.widening == @round - 1
+  claim if @phase is :lost { @round == 7 }
 
 pub fn Game.new(take trees: Canopy, take hands: List<Hand>) -> Game {
   require 2 <= hands.size <= 5
@@ -44,6 +50,11 @@ pub fn Game.new(take trees: Canopy, take hands: List<Hand>) -> Game {
 
 // The seed decides the canopy and all of the cards.
 pub fn deal(seed: Int, size: FamilySize) -> Game {
+  claim result.round == 1 and result.phase == :planning(none) and result.hands.size == size
+  claim every gibbon in result.family.gibbons { gibbon == Gibbon { hold: 0 } }
+  claim result.family.infant == :held_by(0)
+  claim every held in result.hands { held.cards.size == 5 and held.pile.size >= 6 * 3 }
+
   var rng = random.new(seed)
   trees = forest.grow(edit rng, size)
   Game(trees, List.filled_by(size, _ => hand.deal(edit rng, last_round - 1)))
@@ -169,6 +180,15 @@ pub fn Game.act(edit self, seat: Size, action: Action) {
 
 fn Game.end_round(edit self) {
   proved require not @family.is_everyone_across()
+  spec before = old self
+  claim if before.round == 7 {
+    identical(self, Game { ..before, phase: :lost })
+  } else {
+    @round == before.round + 1
+      and not @is_over()
+      and @hands.size == before.hands.size
+      and every seat, held in before.hands { rulebook.has_drawn(held, @hands[seat], 3) }
+  }
 
   if @round == last_round {
     @phase = :lost

@@ -1,5 +1,6 @@
 // A gibbon's private cards.
 import random { Rng }
+import ./rulebook
 
 pub const max_cards = 5
 pub const cards_per_round = 3
@@ -13,6 +14,8 @@ pub data Hand { cards: List<Card>, pile: List<Card> }
 
 // A full hand, with a pile that lasts for this many more rounds.
 pub fn deal(edit rng: Rng, rounds: u8) -> Hand {
+  claim result.cards.size == 5 and result.pile.size >= 3 * rounds
+
   var hand = Hand { cards: [], pile: [] }
   while hand.pile.size < max_cards + cards_per_round * Int(rounds) {
     var shuffled = copy pack
@@ -26,6 +29,8 @@ pub fn deal(edit rng: Rng, rounds: u8) -> Hand {
 
 // Draws `count` cards, or as many as fit.
 pub fn Hand.draw(edit self, count: Int) {
+  claim rulebook.has_drawn(old self, self, count)
+
   for _ in 0..min(count, max_cards - @cards.size) {
     @cards.push(@pile.pop() else panic("a pile lasts until nightfall"))
   }

@@ -1,6 +1,7 @@
 // The rules as players are told them, for claims to use. Nothing here calls the game's code or
 // reads its constants, so a slip in those can't change a rule along with it. Keep it that way.
 import ./canopy { Canopy }
+import ./hand { Hand }
 import ./troop { Infant, Style, Troop }
 
 // The branches that lead from a hold's trunk out to it, each named by the hold at its end.
@@ -81,4 +82,13 @@ pub spec fn infant_after(family: Troop, seat: Size, style: Style, to: Int) -> In
     :swing => family.infant
     :carry => if to == family.trees.home { :across } else { :held_by(seat) }
   }
+}
+
+// A draw takes `count` cards from the top of the pile, or as many as make 5, and loses none.
+pub spec fn has_drawn(before: Hand, after: Hand, count: Int) -> Bool {
+  drawn = max(0, min(count, 5 - before.cards.size))
+  left = before.pile.size - drawn
+  left >= 0
+    and after.pile == before.pile[..left]
+    and is_permutation(after.cards, before.cards + before.pile[left..])
 }
