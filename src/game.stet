@@ -42,6 +42,12 @@ pub type Game {
   claim 1 <= @round <= 7 and @family.widening == @round - 1
   claim if @phase is :lost { @round == 7 }
 
+  // An order that's proposed leaves nobody out, and is still waiting for someone who can vote.
+  claim if @phase is :planning(some(proposal)) {
+    rulebook.is_whole_order(@family, proposal.order)
+      and any seat in proposal.order { not proposal.agreed.has(seat) }
+  }
+
 pub fn Game.new(take trees: Canopy, take hands: List<Hand>) -> Game {
   require 2 <= hands.size <= 5
 
@@ -66,6 +72,8 @@ pub fn Game.is_over(self) -> Bool { @phase is :won | :lost }
 
 // The seats that aren't across yet.
 pub fn Game.crossing(self) -> List<Size> {
+  claim rulebook.is_whole_order(@family, result) and result.is_sorted()
+
   List
     .filled_by(@family.gibbons.size, seat => Size(seat))
     .filter(seat => not @family.is_across(seat))
@@ -74,6 +82,10 @@ pub fn Game.crossing(self) -> List<Size> {
 // Proposing the order that's already proposed agrees to it. Any other order replaces that one.
 pub fn Game.propose(edit self, seat: Size, order: [Size]) {
   spec before = old self
+  claim succeeds
+    == (before.phase is :planning(_)
+      and rulebook.is_crossing(before.family, seat)
+      and rulebook.is_whole_order(before.family, order))
   claim if fails { identical(self, before) }
 
   // Play only begins when everyone who's still crossing has asked for this very order.
@@ -86,9 +98,13 @@ pub fn Game.propose(edit self, seat: Size, order: [Size]) {
     }
   }
 
+  claim if succeeds { rulebook.has_voted(before.phase, @phase, seat, order) }
+  claim if succeeds { has_only_voted(before, self, seat) }
+
   :planning(proposal) = @phase else fail Refusal.not_planning
   if @family.is_across(seat) { fail Refusal.already_across }
   crossing = @crossing()
+  proof whole_orders_sort_alike(@family, order, crossing)
   if order.sorted() != crossing { fail Refusal.incomplete_order }
 
   var agreed = List<Size>()
@@ -102,8 +118,26 @@ pub fn Game.propose(edit self, seat: Size, order: [Size]) {
 }
 
 pub fn Game.agree(edit self, seat: Size) {
+  spec before = old self
+
+  // Agreeing is a vote for the latest proposal.
+  claim if before.phase is :planning(some(latest)) and rulebook.is_crossing(before.family, seat) {
+    succeeds
+      and rulebook.has_voted(before.phase, @phase, seat, latest.order)
+      and has_only_voted(before, self, seat)
+  } else {
+    fails and identical(self, before)
+  }
+
   :planning(proposal) = @phase else fail Refusal.not_planning
   @propose(seat, (proposal else fail Refusal.nothing_proposed).order)
+}
+
+// A vote costs nothing and moves nobody, though it may begin a turn and so end a hang.
+spec fn has_only_voted(before: Game, after: Game, seat: Size) -> Bool {
+  after.round == before.round
+    and after.hands == before.hands
+    and rulebook.has_moved(before.family, after.family, after.phase, seat, :rest)
 }
 
 // A gibbon hangs on until its next turn, so one that goes last can hold a branch down for everyone.
@@ -205,5 +239,14 @@ fn Game.end_round(edit self) {
     :acting(begin_turn(edit @family, crossing))
   } else {
     :planning(none)
+  }
+}
+
+proof fn whole_orders_sort_alike(family: Troop, order: [Size], by_seat: [Size]) {
+  require rulebook.is_whole_order(family, by_seat) and by_seat.is_sorted()
+  claim rulebook.is_whole_order(family, order) == (order.sorted() == by_seat)
+
+  if rulebook.is_whole_order(family, order) {
+    same_members_sorted(order.sorted(), by_seat, (a, b) => a < b)
   }
 }

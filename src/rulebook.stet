@@ -1,6 +1,7 @@
 // The rules as players are told them, for claims to use. Nothing here calls the game's code or
 // reads its constants, so a slip in those can't change a rule along with it. Keep it that way.
 import ./canopy { Canopy }
+import ./game { Action, Phase }
 import ./hand { Hand }
 import ./troop { Infant, Style, Troop }
 
@@ -91,4 +92,66 @@ pub spec fn has_drawn(before: Hand, after: Hand, count: Int) -> Bool {
   left >= 0
     and after.pile == before.pile[..left]
     and is_permutation(after.cards, before.cards + before.pile[left..])
+}
+
+pub spec fn is_crossing(family: Troop, seat: Int) -> Bool {
+  family.gibbons.get(seat) is some(gibbon) and gibbon.hold != family.trees.home
+}
+
+// These gibbons are all still crossing, and none is named twice.
+pub spec fn can_take_turns(family: Troop, seats: [Size]) -> Bool {
+  (every seat in seats { is_crossing(family, seat) }) and every later in 0..seats.size {
+    every earlier in 0..later { seats[earlier] != seats[later] }
+  }
+}
+
+// An order gives one turn to each gibbon that's still crossing.
+pub spec fn is_whole_order(family: Troop, order: [Size]) -> Bool {
+  can_take_turns(family, order) and every seat in 0..family.gibbons.size {
+    if is_crossing(family, seat) { order.has(seat) }
+  }
+}
+
+spec fn wants(phase: Phase, seat: Size, order: [Size]) -> Bool {
+  phase is :planning(some(proposal)) and proposal.order == order and proposal.agreed.has(seat)
+}
+
+// A vote is added to those for the same order, and drops those for any other. The round begins as
+// soon as everyone in the order wants it.
+pub spec fn has_voted(before: Phase, after: Phase, voter: Size, order: [Size]) -> Bool {
+  if every seat in order { seat == voter or wants(before, seat, order) } {
+    after is :acting(turn) and [turn.seat] + turn.waiting == order and turn.momentum == 0
+  } else {
+    every seat: Size {
+      wants(after, seat, order) == (seat == voter or wants(before, seat, order))
+    }
+  }
+}
+
+// Where everyone is once `seat` has taken an action, and the game has gone on to `phase`. A leap
+// moves its own gibbon and nobody else, and a hang lasts until that gibbon's next turn begins.
+pub spec fn has_moved(
+  before: Troop,
+  after: Troop,
+  phase: Phase,
+  seat: Size,
+  action: Action,
+) -> Bool {
+  infant = if action is :leap(style, to, _) {
+    infant_after(before, seat, style, to)
+  } else {
+    before.infant
+  }
+
+  after.trees == before.trees
+    and after.infant == infant
+    and after.gibbons.size == before.gibbons.size
+    and every other, was in before.gibbons {
+      own = if other == seat { action } else { Action.rest }
+      hold = if own is :leap(_, to, _) { to } else { was.hold }
+      pull = if own is :hang(card) { Int(card) } else { Int(was.pull) }
+      has_turn = phase is :acting(turn) and turn.seat == other
+      after.gibbons[other].hold == hold
+        and after.gibbons[other].pull == if has_turn { 0 } else { pull }
+    }
 }
