@@ -48,6 +48,16 @@ pub type Game {
       and any seat in proposal.order { not proposal.agreed.has(seat) }
   }
 
+  // The game never waits for a gibbon that's across, and nobody has two turns to come.
+  claim if @phase is :acting(turn) {
+    rulebook.is_crossing(@family, turn.seat)
+      and rulebook.can_take_turns(@family, turn.waiting)
+      and not turn.waiting.has(turn.seat)
+  }
+
+  // A gibbon has stopped hanging by the time that it acts.
+  claim if @phase is :acting(turn) { @family.gibbons[turn.seat].pull == 0 }
+
 pub fn Game.new(take trees: Canopy, take hands: List<Hand>) -> Game {
   require 2 <= hands.size <= 5
 
@@ -169,8 +179,14 @@ pub fn Game.refusal(self, seat: Size, action: Action) -> Refusal? {
 pub fn Game.act(edit self, seat: Size, action: Action) {
   spec before = old self
   claim fails == (before.refusal(seat, action) is not none)
+  claim succeeds
+    == (before.hands.get(seat) is some(held)
+      and rulebook.can_act(before.family, before.phase, seat, held.cards, action))
   claim if fails { identical(self, before) }
   claim if succeeds { before.phase is :acting(turn) and turn.seat == seat }
+  claim if succeeds {
+    rulebook.has_moved(before.family, @family, @phase, seat, action)
+  }
 
   // Apart from the draw that begins a round, a move costs its own card and nobody else's.
   claim if succeeds and @round == before.round {
@@ -208,13 +224,15 @@ pub fn Game.act(edit self, seat: Size, action: Action) {
   } else if not turn.waiting.is_empty() {
     @phase = :acting(begin_turn(edit @family, turn.waiting))
   } else {
+    @phase = :planning(none)  // Nobody has a turn while the round ends.
     @end_round()
   }
 }
 
 fn Game.end_round(edit self) {
-  proved require not @family.is_everyone_across()
+  proved require @phase == :planning(none)
   spec before = old self
+  claim rulebook.has_moved(before.family, @family, @phase, 0, :rest)  // Nobody moves.
   claim if before.round == 7 {
     identical(self, Game { ..before, phase: :lost })
   } else {

@@ -1,8 +1,8 @@
 // The rules as players are told them, for claims to use. Nothing here calls the game's code or
 // reads its constants, so a slip in those can't change a rule along with it. Keep it that way.
 import ./canopy { Canopy }
-import ./game { Action, Phase }
-import ./hand { Hand }
+import ./game { Action, Phase, Turn }
+import ./hand { Card, Hand }
 import ./troop { Infant, Style, Troop }
 
 // The branches that lead from a hold's trunk out to it, each named by the hold at its end.
@@ -154,4 +154,23 @@ pub spec fn has_moved(
       after.gibbons[other].hold == hold
         and after.gibbons[other].pull == if has_turn { 0 } else { pull }
     }
+}
+
+// A swing reaches 4 + card + momentum, and a carry 4 + card.
+pub spec fn reach_with(turn: Turn, style: Style, card: Int) -> Int {
+  match style {
+    :swing => 4 + card + turn.momentum
+    :carry => 4 + card
+  }
+}
+
+// A gibbon acts in its own turn, and pays with a card that it has.
+pub spec fn can_act(family: Troop, phase: Phase, seat: Int, cards: [Card], action: Action) -> Bool {
+  :acting(turn) = phase else return false
+  turn.seat == seat and match action {
+    :leap(style, to, card) =>
+      cards.has(card) and can_leap(family, seat, style, to, reach_with(turn, style, card))
+    :hang(card) => cards.has(card)
+    :rest => true
+  }
 }
