@@ -198,6 +198,29 @@ pub fn Game.act(edit self, seat: Size, action: Action) {
     }
   }
 
+  // A new round gives everyone 3 cards, once the move that ended the last one is paid for.
+  claim if succeeds and @round != before.round {
+    every other, held in before.hands {
+      paid = if other == seat { rulebook.after_paying(held, action) } else { held }
+      rulebook.has_drawn(paid, @hands[other], 3)
+    }
+  }
+
+  // Turns follow the agreed order, and a round ends with the last of them.
+  claim if succeeds and before.phase is :acting(turn) {
+    if @family.is_everyone_across() {
+      @round == before.round
+    } else if rulebook.keeps_turn(before.family, before.hands[seat].cards, action) {
+      @round == before.round and rulebook.has_kept_turn(turn, @phase, action)
+    } else if turn.waiting.size > 0 {
+      @round == before.round and rulebook.has_begun(@phase, turn.waiting)
+    } else if before.round < 7 {
+      @round == before.round + 1 and rulebook.is_new_round(@family, @phase)
+    } else {
+      @phase is :lost
+    }
+  }
+
   if @refusal(seat, action) is some(refusal) { fail refusal }
   var turn = @turn_of(seat) else panic("it's this seat's turn")
   match action {
@@ -237,7 +260,7 @@ fn Game.end_round(edit self) {
     identical(self, Game { ..before, phase: :lost })
   } else {
     @round == before.round + 1
-      and not @is_over()
+      and rulebook.is_new_round(@family, @phase)
       and @hands.size == before.hands.size
       and every seat, held in before.hands { rulebook.has_drawn(held, @hands[seat], 3) }
   }

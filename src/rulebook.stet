@@ -120,7 +120,7 @@ spec fn wants(phase: Phase, seat: Size, order: [Size]) -> Bool {
 // soon as everyone in the order wants it.
 pub spec fn has_voted(before: Phase, after: Phase, voter: Size, order: [Size]) -> Bool {
   if every seat in order { seat == voter or wants(before, seat, order) } {
-    after is :acting(turn) and [turn.seat] + turn.waiting == order and turn.momentum == 0
+    has_begun(after, order)
   } else {
     every seat: Size {
       wants(after, seat, order) == (seat == voter or wants(before, seat, order))
@@ -172,5 +172,41 @@ pub spec fn can_act(family: Troop, phase: Phase, seat: Int, cards: [Card], actio
       cards.has(card) and can_leap(family, seat, style, to, reach_with(turn, style, card))
     :hang(card) => cards.has(card)
     :rest => true
+  }
+}
+
+// A turn goes on after a leap, unless that took the gibbon across or was its last card.
+pub spec fn keeps_turn(family: Troop, cards: [Card], action: Action) -> Bool {
+  action is :leap(_, to, _) and to != family.trees.home and cards.size > 1
+}
+
+// Each swing adds 2 momentum, and a carry ends it.
+pub spec fn has_kept_turn(turn: Turn, after: Phase, action: Action) -> Bool {
+  momentum = if action is :leap(:swing, _, _) { turn.momentum + 2 } else { 0 }
+  after is :acting(next)
+    and next.seat == turn.seat
+    and next.waiting == turn.waiting
+    and next.momentum == momentum
+}
+
+// The first gibbon in an order begins its turn with no momentum, and the rest wait for theirs.
+pub spec fn has_begun(phase: Phase, order: [Size]) -> Bool {
+  phase is :acting(turn) and [turn.seat] + turn.waiting == order and turn.momentum == 0
+}
+
+// A round begins with nothing proposed, except that the last gibbon left needs no order.
+pub spec fn is_new_round(family: Troop, phase: Phase) -> Bool {
+  if phase is :acting(turn) {
+    is_whole_order(family, [turn.seat]) and has_begun(phase, [turn.seat])
+  } else {
+    phase == :planning(none) and every seat: Size { not is_whole_order(family, [seat]) }
+  }
+}
+
+pub spec fn after_paying(held: Hand, action: Action) -> Hand {
+  if action is :leap(_, _, card) | :hang(card) and held.cards.find(card) is some(at) {
+    Hand { ..held, cards: held.cards.without(at) }
+  } else {
+    held
   }
 }

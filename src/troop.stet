@@ -38,6 +38,7 @@ pub fn Troop.new(take trees: Canopy, size: FamilySize) -> Troop {
 pub fn Troop.is_across(self, seat: Size) -> Bool { @gibbons[seat].hold == @trees.home }
 
 pub fn Troop.is_everyone_across(self) -> Bool {
+  claim result == every seat in 0..@gibbons.size { not rulebook.is_crossing(self, seat) }
   claim if result { @infant is :across }
 
   @gibbons.all(gibbon => gibbon.hold == @trees.home)
