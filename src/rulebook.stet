@@ -157,19 +157,20 @@ pub spec fn has_moved(
 }
 
 // A swing reaches 4 + card + momentum, and a carry 4 + card.
-pub spec fn reach_with(turn: Turn, style: Style, card: Int) -> Int {
-  match style {
+spec fn gets_there(family: Troop, turn: Turn, style: Style, to: Size, card: Int) -> Bool {
+  reach = match style {
     :swing => 4 + card + turn.momentum
     :carry => 4 + card
   }
+
+  can_leap(family, turn.seat, style, to, reach)
 }
 
 // A gibbon acts in its own turn, and pays with a card that it has.
 pub spec fn can_act(family: Troop, phase: Phase, seat: Int, cards: [Card], action: Action) -> Bool {
   :acting(turn) = phase else return false
   turn.seat == seat and match action {
-    :leap(style, to, card) =>
-      cards.has(card) and can_leap(family, seat, style, to, reach_with(turn, style, card))
+    :leap(style, to, card) => cards.has(card) and gets_there(family, turn, style, to, card)
     :hang(card) => cards.has(card)
     :rest => true
   }
@@ -209,4 +210,25 @@ pub spec fn after_paying(held: Hand, action: Action) -> Hand {
   } else {
     held
   }
+}
+
+// Whether the gibbon whose turn it is has any way to get to this hold.
+pub spec fn is_in_reach(family: Troop, turn: Turn, cards: [Card], to: Size) -> Bool {
+  any card in cards {
+    gets_there(family, turn, :swing, to, card) or gets_there(family, turn, :carry, to, card)
+  }
+}
+
+// The cards that make this leap are `lowest` and all those above it.
+pub spec fn is_lowest_card(
+  family: Troop,
+  turn: Turn,
+  cards: [Card],
+  style: Style,
+  to: Size,
+  lowest: Card?,
+) -> Bool {
+  least = lowest else return every card in cards { not gets_there(family, turn, style, to, card) }
+  cards.has(least)
+    and every card in cards { gets_there(family, turn, style, to, card) == (card >= least) }
 }

@@ -1,6 +1,8 @@
 // Puts a game into words. `names` has a name for each seat.
 import ./game { Action, Game, Refusal, Turn, last_round }
+import ./hand { Card }
 import ./picture { hold_name }
+import ./rulebook
 import ./troop { Style, Troop }
 
 // What everyone may know. It has the size of each hand, but none of the cards.
@@ -41,7 +43,7 @@ pub fn prompt(state: Game, names: [Text], seat: Size) -> Text {
     :acting(turn) => {
       after = if turn.waiting.is_empty() { "" } else { " Then: {list(names, turn.waiting)}." }
       if turn.seat == seat {
-        "{options(state, turn)}\nYour turn: swing, carry, hang or rest.{after}"
+        "{options(state.family, turn, state.cards(seat))}\nYour turn: swing, carry, hang or rest.{after}"
       } else {
         "It's {names[turn.seat]}'s turn.{after}"
       }
@@ -54,26 +56,63 @@ pub fn prompt(state: Game, names: [Text], seat: Size) -> Text {
   "Your cards: {state.cards(seat).map(card => "{card}").join(" ")}\n{next}"
 }
 
+// A hold in reach, with the lowest card that gets there in each style.
+data Offer { to: Size, swing: Card?, carry: Card? }
+
+fn Offer.lowest(self, style: Style) -> Card? {
+  match style {
+    :swing => @swing
+    :carry => @carry
+  }
+}
+
+fn offers(family: Troop, turn: Turn, cards: [Card]) -> List<Offer> {
+  // Every hold that can be reached is offered.
+  claim every to: Size {
+    if rulebook.is_in_reach(family, turn, cards, to) {
+      any offer in result { offer.to == to }
+    }
+  }
+
+  // Every hold that's offered can be reached, with just the cards that it says.
+  claim every offer in result {
+    rulebook.is_in_reach(family, turn, cards, offer.to)
+      and rulebook.is_lowest_card(family, turn, cards, :swing, offer.to, offer.lowest(:swing))
+      and rulebook.is_lowest_card(family, turn, cards, :carry, offer.to, offer.lowest(:carry))
+  }
+
+  List
+    .filled_by(family.trees.holds.size, to => Offer {
+      to,
+      swing: lowest_card(family, turn, cards, :swing, to),
+      carry: lowest_card(family, turn, cards, :carry, to),
+    })
+    .filter(offer => offer.swing is not none or offer.carry is not none)
+}
+
+fn lowest_card(family: Troop, turn: Turn, cards: [Card], style: Style, to: Size) -> Card? {
+  claim rulebook.is_lowest_card(family, turn, cards, style, to, result)
+
+  cards.filter(card => family.obstacle(turn.seat, style, to, turn.reach(style, card)) is none).min()
+}
+
 // Every hold that can be reached now, and then the ones to work towards.
-fn options(state: Game, turn: Turn) -> Text {
-  family = state.family
+fn options(family: Troop, turn: Turn, cards: [Card]) -> Text {
+  in_reach = offers(family, turn, cards)
   var lines: List<Text> = ["Momentum {turn.momentum}. In reach:"], too_far = List<Text>()
+  for offer in in_reach {
+    ways = Style.all.filter_map(style => "{style.name} with {try offer.lowest(style)}+")
+    lines.push("  {need(family, turn.seat, offer.to)}: {ways.join(", ")}")
+  }
+
   for to in 0..family.trees.holds.size {
-    ways = Style.all.filter_map(style => way_to(state, turn.seat, style, to))
-    if not ways.is_empty() {
-      lines.push("  {need(family, turn.seat, to)}: {ways.join(", ")}")
-    } else if is_nearby(family, turn.seat, to) {
+    if is_nearby(family, turn.seat, to) and not in_reach.any(offer => offer.to == to) {
       too_far.push(need(family, turn.seat, to))
     }
   }
 
   if not too_far.is_empty() { lines.push("Too far:\n{in_rows(too_far)}") }
   lines.join("\n")
-}
-
-fn way_to(state: Game, seat: Size, style: Style, to: Size) -> Text? {
-  enough = state.cards(seat).filter(card => state.refusal(seat, :leap(style, to, card)) is none)
-  "{style.name} with {try enough.min()}+"
 }
 
 // What this gibbon's leaps would need if it took off from `from`, with everyone else as they are.

@@ -1,7 +1,10 @@
+import random
 import ./bot
 import ./hand { Card, Hand }
 import ./reader
-import ./sample { bough, two_trees }
+import ./sample { bough, trunk, two_trees }
+import ./troop { FamilySize }
+import ./wander
 
 const names: List<Text> = ["ann", "bo"]
 
@@ -56,6 +59,36 @@ test "the holds that are shown are just those that can be reached" {
       for seat in order { state.propose(seat, order) }
     }
   }
+}
+
+// A few turns from a random game, which is cheaper than all of them.
+fn some_turns(seed: Int, size: FamilySize) -> List<(Game, Size)> {
+  var turns = wander.turns(seed, size), rng = random.stream(seed, 2)
+  rng.shuffle(edit turns)
+  turns.truncate(4)
+  turns
+}
+
+test "the holds that are shown are right in a random game too" (seed: Int, size: FamilySize) {
+  set_time_limit(120s)
+  for (state, seat) in some_turns(seed, size) { expect_true_options(state, seat) }
+}
+
+test "a prompt gives the lowest card for each leap, and the holds ahead that are too far" {
+  var state = with_hands([1, 2], [1, 1, 1, 2, 4])
+  for seat in 0..2 { state.propose(seat, [1, 0]) }
+  state.act(1, :leap(:swing, bough, 1))
+  state.act(1, :leap(:swing, trunk, 1))
+  expect prompt(state, names, 1).lines() == [
+    "Your cards: 1 2 4",
+    "Momentum 4. In reach:",
+    "  b needs 0: swing with 1+, carry with 1+",
+    "  c needs 12: swing with 4+",
+    "  d needs 6: swing with 1+, carry with 2+",
+    "Too far:",
+    "  e needs 21, f needs 20, g needs 17",
+    "Your turn: swing, carry, hang or rest. Then: ann.",
+  ]
 }
 
 test "the family is told why a branch springs up between turns" {

@@ -1,0 +1,49 @@
+// A family that plays at random, and so gets into places that the bot never would.
+import random
+import ./game { Action, Game }
+import ./troop { FamilySize, Style }
+
+pub fn allowed_leaps(state: Game, seat: Size) -> List<Action> {
+  var leaps = List<Action>()
+  for to in 0..state.family.trees.holds.size {
+    for style in Style.all {
+      for card in state.cards(seat) { leaps.push(:leap(style, to, card)) }
+    }
+  }
+
+  leaps.filter(leap => state.refusal(seat, leap) is none)
+}
+
+// Half of the leaps go as far forward as they can, so that gibbons get over the gaps.
+pub fn choose_action(edit rng: random.Rng, state: Game, seat: Size) -> Action {
+  var leaps = allowed_leaps(state, seat)
+  rng.shuffle(edit leaps)
+  cards = state.cards(seat)
+  match rng.below(10) {
+    0 => :rest
+    1 => :hang(cards[rng.below(cards.size)])
+    2..=5 => leaps[0]
+    else => leaps.max_by(leap => if leap is :leap(_, to, _) {
+      state.family.position(to).x
+    } else {
+      0
+    }) else panic("nobody is trapped")
+  }
+}
+
+// Each point in one random game at which a gibbon is to act, with that gibbon's seat.
+pub fn turns(seed: Int, size: FamilySize) -> List<(Game, Size)> {
+  var state = game.deal(seed, size), rng = random.stream(seed, 1), seen = List<(Game, Size)>()
+  while not state.is_over() {
+    if copy state.phase is :acting(turn) {
+      seen.push((state, turn.seat))
+      state.act(turn.seat, choose_action(edit rng, state, turn.seat))
+    } else {
+      var order = state.crossing()
+      rng.shuffle(edit order)
+      for seat in order { state.propose(seat, order) }
+    }
+  }
+
+  seen
+}
