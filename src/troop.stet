@@ -30,6 +30,7 @@ pub type Troop {
 }
   // Until the infant is across, it's with one of the family, who hasn't gone home without it.
   claim if @infant is :held_by(seat) { seat < @gibbons.size and @gibbons[seat].hold != @trees.home }
+  claim every gibbon in @gibbons { gibbon.hold < @trees.holds.size }
 
 pub fn Troop.new(take trees: Canopy, size: FamilySize) -> Troop {
   Troop { trees, gibbons: List.filled(size, Gibbon { hold: start }), infant: :held_by(0) }

@@ -3,7 +3,7 @@ import ./game { Action, Game, Refusal, Turn, last_round }
 import ./hand { Card }
 import ./picture { hold_name }
 import ./rulebook
-import ./troop { Style, Troop }
+import ./troop { Gibbon, Style, Troop }
 
 // What everyone may know. It has the size of each hand, but none of the cards.
 pub fn board(state: Game, names: [Text]) -> Text {
@@ -115,18 +115,49 @@ fn options(family: Troop, turn: Turn, cards: [Card]) -> Text {
   lines.join("\n")
 }
 
-// What this gibbon's leaps would need if it took off from `from`, with everyone else as they are.
-pub fn preview(take family: Troop, seat: Size, from: Size) -> Text {
+// The family as it would be with this gibbon ready to take off from `from`.
+fn imagine(family: Troop, seat: Size, from: Size) -> Troop {
+  claim succeeds == (rulebook.is_crossing(family, seat) and from < family.trees.holds.size)
+
+  // It has stopped hanging, and keeps the infant if it has it. Everything else is as it is now.
+  claim if succeeds {
+    result.gibbons == family.gibbons.with_item_at(seat, Gibbon { hold: from })
+      and (from == family.trees.home or result.infant == family.infant)
+      and result.trees == family.trees
+      and result.widening == family.widening
+  }
+
   if family.is_across(seat) { fail Refusal.already_across }
+  var moved = copy family
   if from == family.gibbons[seat].hold {
-    family.set_pull(seat, 0)
+    moved.set_pull(seat, 0)
   } else {
     style: Style = if family.infant == :held_by(seat) { :carry } else { :swing }
-    family.leap(seat, style, from, reach: Int.max_value()) catch obstacle {
+    moved.leap(seat, style, from, reach: Int.max_value()) catch obstacle {
       fail Refusal.blocked(obstacle)
     }
   }
 
+  moved
+}
+
+// If a gibbon goes to a hold and its turn goes on, the family is just as `from` imagined it, so
+// each leap needs what `from` worked out. That leaves out a carry that takes the infant from
+// another.
+pub fn preview_comes_true(take state: Game, seat: Size, style: Style, to: Size, card: Card) -> Bool
+    fails nothing {
+  claim result
+
+  if style is :carry and state.family.infant != :held_by(seat) { return true }
+  before = copy state
+  state.act(seat, :leap(style, to, card)) catch _ { return true }
+  if state.round != before.round or state.turn_of(seat) is none { return true }
+  (imagine(before.family, seat, to) catch _ { return false }) == state.family
+}
+
+// What this gibbon's leaps would need if it took off from `from`, with everyone else as they are.
+pub fn preview(now: Troop, seat: Size, from: Size) -> Text {
+  family = imagine(now, seat, from)
   var needs = List<Text>()
   for to in 0..family.trees.holds.size {
     if is_nearby(family, seat, to) { needs.push(need(family, seat, to)) }

@@ -2,7 +2,7 @@ import random
 import ./bot
 import ./hand { Card, Hand }
 import ./reader
-import ./sample { bough, trunk, two_trees }
+import ./sample { bough, far_twig, trunk, two_trees }
 import ./troop { FamilySize }
 import ./wander
 
@@ -89,6 +89,65 @@ test "a prompt gives the lowest card for each leap, and the holds ahead that are
     "  e needs 21, f needs 20, g needs 17",
     "Your turn: swing, carry, hang or rest. Then: ann.",
   ]
+}
+
+// Reads each "c needs 7" in a text.
+fn needs_in(text: Str) -> List<(Size, Int)> {
+  words = text.words().list()
+  var needs = List<(Size, Int)>()
+  for at, word in words {
+    if word != "needs" { continue }
+    needed = words[at + 1].trim_suffix(",").to_int() else panic("a need is a number")
+    needs.push((words[at - 1][0] - 'a', needed))
+  }
+
+  needs
+}
+
+test "a leap needs what `from` said that it would" (seed: Int, size: FamilySize) {
+  set_time_limit(120s)
+  for (state, seat) in some_turns(seed, size) {
+    holds = state.family.trees.holds
+    usual: Style = if state.family.infant == :held_by(seat) { :carry } else { :swing }
+    for first in wander.allowed_leaps(state, seat) {
+      :leap(style, via, _) = first else panic("it's a leap")
+      var there = copy state
+      there.act(seat, first)
+      turn = there.turn_of(seat) else continue
+      if style != usual or there.round != state.round { continue }
+
+      card = there.cards(seat)[0]
+      reach = 4 + Int(card) + turn.momentum
+      told = needs_in(preview(state.family, seat, via))
+      next_trunk =
+        holds.find_where(hold => hold.tree > holds[via].tree) else state.family.trees.home
+      expect told.any(((to, _)) => to == next_trunk)
+      for (to, needed) in told {
+        refusal: Refusal? = if needed > reach { :blocked(:too_far(needed, reach)) } else { none }
+        expect there.refusal(seat, :leap(style, to, card)) == refusal
+      }
+    }
+  }
+}
+
+test "`from` lets go of my own hang, as my turn will, but not of anyone else's" {
+  var state = with_hands([1, 2], [1, 2])
+  for seat in 0..2 { state.propose(seat, [0, 1]) }
+  state.act(0, :leap(:carry, bough, 1))
+  state.act(0, :hang(2))
+  state.act(1, :leap(:swing, bough, 2))
+  state.act(1, :hang(1))
+  expect preview(state.family, 1, bough).ends_with("g needs 20")
+  for seat in 0..2 { state.propose(seat, [1, 0]) }
+  expect state.act(1, :leap(:swing, far_twig, 1)) fails :blocked(:too_far(20, 5))
+}
+
+test "`from` leaves the infant with its holder, even if I could take it" {
+  var state = with_hands([1, 2], [1, 2])
+  for seat in 0..2 { state.propose(seat, [1, 0]) }
+  expect preview(state.family, 1, bough).ends_with("g needs 14")
+  state.act(1, :leap(:carry, bough, 1))
+  expect state.act(1, :leap(:carry, far_twig, 2)) fails :blocked(:too_far(15, 6))
 }
 
 test "the family is told why a branch springs up between turns" {
