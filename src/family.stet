@@ -1,4 +1,6 @@
 // The friends who play together, and what each of them is told.
+part privacy
+
 import codec
 import sha256
 import ./command { Name, Play, Refused }
@@ -14,17 +16,38 @@ pub data Letter { to: ClientId, text: Text }
 // What a command has to tell the players, in order.
 pub type Mail = List<Letter>
 
+// All that this mail tells one client.
+spec fn heard(mail: [Letter], client: ClientId) -> [Text] {
+  opaque
+  mail.filter(letter => letter.to == client).map(letter => letter.text)
+}
+
 // A member whose connection was lost during a crossing has no client. Its key wins its place back.
 data Member { name: Name, key: Text, client: ClientId? }
 
 // During a crossing, a member's position in `members` is its seat.
 pub type Family { name: Name, members: List<Member> = [], crossing: Game? = none }
+  // No connection has two seats, which would show it two hands.
+  claim every seat, member in @members {
+    if member.client is not none {
+      every earlier in 0..seat { @members[earlier].client != member.client }
+    }
+  }
 
 pub fn Family.new(name: Name) -> Family { Family { name } }
 
 pub fn Family.is_deserted(self) -> Bool { @members.all(member => member.client is none) }
 
 pub fn Family.join(edit self, edit mail: Mail, client: ClientId, name: Name) {
+  require @find_seat(client) is none
+
+  // While there are cards to hide, a stranger always gets the same answer.
+  claim if (old @crossing) is not none {
+    fails Refused { reason: "that family has already set out" }
+      and mail == old mail
+      and identical(self, old self)
+  }
+
   if @crossing is not none { fail Refused { reason: "that family has already set out" } }
   if @members.size >= max_members { fail Refused { reason: "that family is full" } }
   if @members.any(member => member.name == name) {
@@ -54,6 +77,8 @@ pub fn Family.lose_connection(edit self, edit mail: Mail, client: ClientId) {
 
 // Returns the client that had this place, since a dead connection may not have been noticed yet.
 pub fn Family.rejoin(edit self, edit mail: Mail, client: ClientId, key: Str) -> ClientId? {
+  require @find_seat(client) is none
+
   seat = @members.find_where(member => sha256.constant_time_eq(member.key, key))
     else fail Refused { reason: "that key fits no place in that family" }
   replaced = replace(edit @members[seat].client, client)
@@ -78,46 +103,69 @@ pub fn Family.start(edit self, edit mail: Mail, seed: Int) {
     @tell(edit mail, seat, "If you're cut off, come back with: rejoin {@name} {member.key}")
   }
 
-  state = game.deal(seed, size)
+  @set_out(edit mail, game.deal(seed, size))
+}
+
+fn Family.set_out(edit self, edit mail: Mail, take state: Game) {
   @show_everyone(edit mail, state)
   @crossing = state
 }
 
 pub fn Family.play(edit self, edit mail: Mail, client: ClientId, play: Play) {
-  var state = @crossing else fail Refused { reason: "you haven't set out, so type start" }
+  // Nobody else hears of a command that's refused.
+  claim if fails { identical(self, old self) and mail == old mail }
+
+  // Only the player whose turn it is can act.
+  claim if succeeds and play is :act(_) {
+    (old @crossing)?.phase is some(:acting(turn)) and (old self).find_seat(client) == turn.seat
+  }
+
+  before = @crossing else fail Refused { reason: "you haven't set out, so type start" }
   seat = @seat_of(client)
   {
-    match play {
-      :look => @show(edit mail, state, seat)
-      :from(hold) => @tell(edit mail, seat, view.preview(state.family, seat, hold))
-      :order(names) => {
-        state.propose(seat, names.map(name => @seat_named(name)))
-        @report_vote(edit mail, state, seat)
-      }
-      :agree => {
-        state.agree(seat)
-        @report_vote(edit mail, state, seat)
-      }
-      :act(action) => {
-        before = copy state
-        state.act(seat, action)
-        @announce(edit mail, view.describe(before, state, @names(), seat, action))
-        if state.round == before.round and state.turn_of(seat) is not none {
-          @tell(edit mail, seat, view.prompt(state, @names(), seat))
-        } else {
-          @show_everyone(edit mail, state)
-        }
-      }
-    }
+    after = @advance(before, seat, play)
+    @report(edit mail, before, after, seat, play)
+    @go_on(edit mail, after)
   } catch Refusal(refusal) {
     fail Refused { reason: view.explain(refusal) }
   }
+}
+
+fn Family.advance(self, take state: Game, seat: Size, play: Play) -> Game {
+  match play {
+    :look | :from(_) => {}
+    :order(names) => state.propose(seat, @seats_named(names))
+    :agree => state.agree(seat)
+    :act(action) => state.act(seat, action)
+  }
+
+  state
+}
+
+fn Family.go_on(edit self, edit mail: Mail, take state: Game) {
+  claim @crossing == if state.is_over() { none } else { state }
 
   if state.is_over() {
     @announce(edit mail, "Type start to play again.")
     @end_crossing()
   } else {
     @crossing = state
+  }
+}
+
+fn Family.report(self, edit mail: Mail, before: Game, after: Game, seat: Size, play: Play) {
+  match play {
+    :look => @show(edit mail, after, seat)
+    :from(hold) => @tell(edit mail, seat, view.preview(after.family, seat, hold))
+    :order(_) | :agree => @report_vote(edit mail, after, seat)
+    :act(action) => {
+      @announce(edit mail, view.describe(before, after, @names(), seat, action))
+      if after.round == before.round and after.turn_of(seat) is not none {
+        @tell(edit mail, seat, view.prompt(after, @names(), seat))
+      } else {
+        @show_everyone(edit mail, after)
+      }
+    }
   }
 }
 
@@ -131,7 +179,33 @@ fn Family.report_vote(self, edit mail: Mail, state: Game, seat: Size) {
 }
 
 fn Family.show_everyone(self, edit mail: Mail, state: Game) {
-  for seat in 0..@members.size { @show(edit mail, state, seat) }
+  claim every client: ClientId {
+    if @find_seat(client) is some(own) {
+      view.board(state, @names()) returns _
+        and view.prompt(state, @names(), own) returns _
+        and heard(mail, client)
+          == heard(old mail, client)
+            + [view.board(state, @names()), view.prompt(state, @names(), own)]
+    } else {
+      heard(mail, client) == heard(old mail, client)
+    }
+  }
+
+  for seat in 0..@members.size {
+    invariant every client: ClientId {
+      if @find_seat(client) is some(own) and own < seat {
+        view.board(state, @names()) returns _
+          and view.prompt(state, @names(), own) returns _
+          and heard(mail, client)
+            == heard(old mail, client)
+              + [view.board(state, @names()), view.prompt(state, @names(), own)]
+      } else {
+        heard(mail, client) == heard(old mail, client)
+      }
+    }
+
+    @show(edit mail, state, seat)
+  }
 }
 
 fn Family.show(self, edit mail: Mail, state: Game, seat: Size) {
@@ -139,13 +213,21 @@ fn Family.show(self, edit mail: Mail, state: Game, seat: Size) {
   @tell(edit mail, seat, view.prompt(state, @names(), seat))
 }
 
+fn Family.seats_named(self, names: [Name]) -> List<Size> { names.map(name => @seat_named(name)) }
+
 fn Family.seat_named(self, name: Str) -> Size {
   @members.find_where(member => member.name == name)
     else fail Refused { reason: "nobody here is called {name}" }
 }
 
+fn Family.find_seat(self, client: ClientId) -> Size? {
+  claim every seat, member in @members { (result == seat) == (member.client == client) }
+
+  @members.find_where(member => member.client == client)
+}
+
 fn Family.seat_of(self, client: ClientId) -> Size {
-  @members.find_where(member => member.client == client) else panic("the client is a member")
+  @find_seat(client) else panic("the client is a member")
 }
 
 fn Family.names(self) -> List<Text> { @members.map(member => member.name) }
@@ -153,9 +235,27 @@ fn Family.names(self) -> List<Text> { @members.map(member => member.name) }
 fn Family.roll_call(self) -> Text { "The family: {@names().join(", ")}." }
 
 fn Family.announce(self, edit mail: Mail, text: Str) {
-  for seat in 0..@members.size { @tell(edit mail, seat, text) }
+  claim every client: ClientId {
+    heard(mail, client)
+      == heard(old mail, client) + if @find_seat(client) is none { [] } else { [text] }
+  }
+
+  for seat in 0..@members.size {
+    invariant every client: ClientId {
+      heard(mail, client)
+        == heard(old mail, client)
+          + if @find_seat(client) is some(own) and own < seat { [text] } else { [] }
+    }
+
+    @tell(edit mail, seat, text)
+  }
 }
 
 fn Family.tell(self, edit mail: Mail, seat: Size, text: Str) {
+  claim every client: ClientId {
+    heard(mail, client)
+      == heard(old mail, client) + if @find_seat(client) == seat { [text] } else { [] }
+  }
+
   if @members[seat].client is some(client) { mail.push(Letter { to: client, text }) }
 }

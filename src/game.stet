@@ -1,5 +1,7 @@
 // One crossing, round by round: the family agrees on an order, each gibbon takes a turn, and the
 // gaps widen.
+part lookalikes
+
 import random
 import ./canopy { Canopy }
 import ./forest
@@ -77,6 +79,8 @@ pub fn deal(seed: Int, size: FamilySize) -> Game {
 }
 
 pub fn Game.cards(self, seat: Size) -> [Card] { @hands[seat].cards }
+
+pub fn Game.card_counts(self) -> List<Size> { @hands.map(held => held.cards.size) }
 
 pub fn Game.is_over(self) -> Bool { @phase is :won | :lost }
 

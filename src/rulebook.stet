@@ -90,6 +90,7 @@ pub spec fn has_drawn(before: Hand, after: Hand, count: Int) -> Bool {
   drawn = max(0, min(count, 5 - before.cards.size))
   left = before.pile.size - drawn
   left >= 0
+    and after.cards.is_sorted()
     and after.pile == before.pile[..left]
     and is_permutation(after.cards, before.cards + before.pile[left..])
 }
@@ -231,4 +232,13 @@ pub spec fn is_lowest_card(
   least = lowest else return every card in cards { not gets_there(family, turn, style, to, card) }
   cards.has(least)
     and every card in cards { gets_there(family, turn, style, to, card) == (card >= least) }
+}
+
+pub proof fn a_draw_has_one_result(before: Hand, one: Hand, other: Hand, count: Int) {
+  about has_drawn(before, one, count), has_drawn(before, other, count)
+  claim if has_drawn(before, one, count) and has_drawn(before, other, count) { one == other }
+
+  if has_drawn(before, one, count) and has_drawn(before, other, count) {
+    permutation_sorted(one.cards, other.cards, (a, b) => a < b)
+  }
 }

@@ -7,24 +7,27 @@ import ./troop { Gibbon, Style, Troop }
 
 // What everyone may know. It has the size of each hand, but none of the cards.
 pub fn board(state: Game, names: [Text]) -> Text {
-  home = hold_name(state.family.trees.home)
+  public_board(state.family, state.round, state.card_counts(), names)
+}
+
+fn public_board(family: Troop, round: Int, card_counts: [Size], names: [Text]) -> Text {
+  home = hold_name(family.trees.home)
   var lines: List<Text> = [
     "",
-    "== Round {state.round} of {last_round}. Get everyone to {home}. ==",
-    picture.draw(state.family, names),
+    "== Round {round} of {last_round}. Get everyone to {home}. ==",
+    picture.draw(family, names),
   ]
   for seat, mark in picture.marks(names) {
     name = names[seat]
     label = if mark == picture.initial(name) { name } else { "{name} ({Char(mark)})" }
-    lines.push("{label} {whereabouts(state, seat)}.")
+    lines.push("{label} {whereabouts(family, seat, card_counts[seat])}.")
   }
 
-  if state.family.infant is :across { lines.push("The infant is safely across.") }
+  if family.infant is :across { lines.push("The infant is safely across.") }
   lines.join("\n")
 }
 
-fn whereabouts(state: Game, seat: Size) -> Text {
-  family = state.family
+fn whereabouts(family: Troop, seat: Size, card_count: Size) -> Text {
   if family.is_across(seat) { return "is across" }
 
   gibbon = family.gibbons[seat]
@@ -33,7 +36,7 @@ fn whereabouts(state: Game, seat: Size) -> Text {
   if sag > 0 { text += " (down {sag})" }
   if family.infant == :held_by(seat) { text += " with the infant" }
   if gibbon.pull > 0 { text += ", hanging with a {gibbon.pull}" }
-  "{text}, and has {state.cards(seat).size.with_noun("card", "cards")}"
+  "{text}, and has {card_count.with_noun("card", "cards")}"
 }
 
 // What only this seat is told: its cards, and what it can do next.

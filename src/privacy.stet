@@ -1,0 +1,210 @@
+// Proves that nobody is told another's cards. Nothing calls this code.
+//
+// Each proof runs one command on two families that differ only in cards that `viewer` may not see.
+// The viewer is told the same in both, and they still look alike, so it holds for the next command.
+part of family
+
+spec fn look_alike(one: Family, other: Family, viewer: ClientId) -> Bool {
+  one.name == other.name
+    and one.members == other.members
+    and if one.crossing is some(state) {
+      other.crossing is some(twin) and game.look_alike(state, twin, one.find_seat(viewer))
+    } else {
+      other.crossing is none
+    }
+}
+
+// What a command left behind, and what it had to say.
+data Outcome { family: Family, mail: Mail, refusal: Text? = none, dismissed: ClientId? = none }
+
+spec fn seem_the_same(one: Outcome, other: Outcome, viewer: ClientId) -> Bool {
+  heard(one.mail, viewer) == heard(other.mail, viewer)
+    and one.dismissed == other.dismissed
+    and look_alike(one.family, other.family, viewer)
+}
+
+// All that can happen to a family, apart from `join`, which has its own claim. Add a case for each
+// new method that the lobby calls.
+pub type Event =
+  | play(Play)
+  | start(seed: Int)
+  | say(Text)
+  | leave
+  | lose_connection
+  | rejoin(key: Text)
+
+fn outcome(take family: Family, client: ClientId, event: Event) -> Outcome {
+  var mail: Mail = [], dismissed: ClientId? = none
+  {
+    match event {
+      :play(play) => family.play(edit mail, client, play)
+      :start(seed) => family.start(edit mail, seed)
+      :say(text) => family.say(edit mail, client, text)
+      :leave => family.leave(edit mail, client)
+      :lose_connection => family.lose_connection(edit mail, client)
+      :rejoin(key) => dismissed = family.rejoin(edit mail, client, key)
+    }
+  } catch refused {
+    return Outcome { family, mail, refusal: refused.reason }
+  }
+
+  Outcome { family, mail, dismissed }
+}
+
+pub proof fn cards_stay_private(
+  one: Family,
+  other: Family,
+  viewer: ClientId,
+  client: ClientId,
+  event: Event,
+) {
+  require look_alike(one, other, viewer)
+
+  // Whoever has a member's key is that member, and is shown its cards on rejoining.
+  require if client == viewer and event is :rejoin(key) {
+    every member in one.members { member.key != key }
+  }
+
+  // A refusal is the same in both, unless it's of another player's action, which only they hear of.
+  claim if outcome(one, client, event) returns first
+      and outcome(other, client, event) returns second {
+    first.refusal == second.refusal or (client != viewer and event is :play(:act(_)))
+  }
+
+  // So is all the rest, except that playing a card shows that it was in the hand.
+  claim if outcome(one, client, event) returns first
+      and outcome(other, client, event) returns second {
+    if (first.refusal is none) == (second.refusal is none) { seem_the_same(first, second, viewer) }
+  }
+
+  own = one.find_seat(viewer)
+  prove one.names() == other.names()
+  prove own == other.find_seat(viewer)
+  prove one.find_seat(client) == other.find_seat(client)
+  if event is :play(play) {
+    plays_match(one, other, viewer, client, play)
+  } else if event is :rejoin(key) {
+    rejoins_match(one, other, viewer, client, key)
+  }
+}
+
+fn dealt(take family: Family, state: Game) -> Outcome {
+  var mail: Mail = []
+  family.set_out(edit mail, state)
+  Outcome { family, mail }
+}
+
+// Of a new deal, a player is only shown their own cards.
+pub proof fn a_deal_is_private(family: Family, viewer: ClientId, one: Game, other: Game) {
+  require game.look_alike(one, other, family.find_seat(viewer))
+  claim if dealt(family, one) returns first and dealt(family, other) returns second {
+    seem_the_same(first, second, viewer)
+  }
+
+  prove one.card_counts() == other.card_counts()
+}
+
+// The rest of this file is steps towards those two proofs.
+
+fn reported(family: Family, before: Game, after: Game, seat: Size, play: Play) -> Mail {
+  var mail: Mail = []
+  family.report(edit mail, before, after, seat, play)
+  mail
+}
+
+proof fn reports_match(
+  one: Family,
+  other: Family,
+  viewer: ClientId,
+  before: (Game, Game),
+  after: (Game, Game),
+  seat: Size,
+  play: Play,
+) {
+  require one.members == other.members
+  require game.look_alike(before.0, before.1, one.find_seat(viewer))
+  require game.look_alike(after.0, after.1, one.find_seat(viewer))
+  claim if reported(one, before.0, after.0, seat, play) returns first
+      and reported(other, before.1, after.1, seat, play) returns second {
+    heard(first, viewer) == heard(second, viewer)
+  }
+
+  prove one.names() == other.names()
+  prove one.find_seat(viewer) == other.find_seat(viewer)
+
+  boards_match(after.0, after.1, one.find_seat(viewer), one.names())
+  if one.find_seat(viewer) is some(own) { prompts_match(after.0, after.1, own, one.names()) }
+  if reported(one, before.0, after.0, seat, play) returns first
+      and reported(other, before.1, after.1, seat, play) returns second {
+    prove if play is :look { heard(first, viewer) == heard(second, viewer) }
+    prove if play is :from(_) { heard(first, viewer) == heard(second, viewer) }
+    prove if play is :order(_) | :agree { heard(first, viewer) == heard(second, viewer) }
+    prove if play is :act(_) { heard(first, viewer) == heard(second, viewer) }
+  }
+}
+
+proof fn boards_match(one: Game, other: Game, viewer: Size?, names: [Text]) {
+  require game.look_alike(one, other, viewer)
+  claim if view.board(one, names) returns first and view.board(other, names) returns second {
+    first == second
+  }
+
+  prove one.card_counts() == other.card_counts()
+}
+
+proof fn prompts_match(one: Game, other: Game, viewer: Size, names: [Text]) {
+  require game.look_alike(one, other, viewer)
+  claim if view.prompt(one, names, viewer) returns first
+      and view.prompt(other, names, viewer) returns second {
+    first == second
+  }
+}
+
+proof fn plays_match(one: Family, other: Family, viewer: ClientId, client: ClientId, play: Play) {
+  require look_alike(one, other, viewer)
+  claim if outcome(one, client, :play(play)) returns first
+      and outcome(other, client, :play(play)) returns second {
+    if client == viewer or play is not :act(_) { first.refusal == second.refusal }
+  }
+
+  claim if outcome(one, client, :play(play)) returns first
+      and outcome(other, client, :play(play)) returns second {
+    if (first.refusal is none) == (second.refusal is none) { seem_the_same(first, second, viewer) }
+  }
+
+  if one.crossing is some(state)
+      and other.crossing is some(twin)
+      and one.find_seat(client) is some(seat) {
+    prove one.find_seat(viewer) == other.find_seat(viewer)
+    prove one.find_seat(client) == other.find_seat(client)
+    if play is :act(action) {
+      game.an_action_keeps_them_alike(state, twin, one.find_seat(viewer), seat, action)
+    }
+
+    if one.advance(state, seat, play) returns next
+        and other.advance(twin, seat, play) returns next_twin {
+      reports_match(one, other, viewer, (state, twin), (next, next_twin), seat, play)
+    }
+  }
+}
+
+proof fn rejoins_match(one: Family, other: Family, viewer: ClientId, client: ClientId, key: Text) {
+  require look_alike(one, other, viewer)
+  require if client == viewer {
+    every member in one.members { member.key != key }
+  }
+
+  claim if outcome(one, client, :rejoin(key)) returns first
+      and outcome(other, client, :rejoin(key)) returns second {
+    first.refusal == second.refusal and seem_the_same(first, second, viewer)
+  }
+
+  if outcome(one, client, :rejoin(key)) returns first
+      and outcome(other, client, :rejoin(key)) returns second {
+    prove first.family.members == second.family.members
+    prove first.family.names() == second.family.names()
+    own = first.family.find_seat(viewer)
+    prove own == second.family.find_seat(viewer)
+    prove own is none or own == one.find_seat(viewer)
+  }
+}
