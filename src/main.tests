@@ -6,9 +6,11 @@ import ./game { Action }
 import ./picture { hold_name }
 import ./reader
 
-fn with_server(scenario: fn()) {
-  scenarios.run(main, settings: ["--listen", "127.0.0.1:8090", "--seed", "0"], scenario)
+fn with_seed(seed: Int, scenario: fn()) {
+  scenarios.run(main, settings: ["--listen", "127.0.0.1:8090", "--seed", "{seed}"], scenario)
 }
+
+fn with_server(scenario: fn()) { with_seed(0, scenario) }
 
 // Returns all that the named connection has been sent since it was last read.
 fn receive(player: Str) -> Text { write_bytes(player, "", 1s).bytes().utf8_lossy() }
@@ -259,6 +261,50 @@ test "a lost connection keeps its place, which only its key gets back" with scen
     expect hands_in(send("new", way_back)) == ["2 2 3 4 4"]
     expect send("new", "swing b 2").starts_with("bo swings to b")
   })
+}
+
+// All that ann and a stranger are sent in a whole crossing, in which bo plays a 3, a 3 and a 4.
+// Ann keeps her cards until the last round, so she never draws.
+fn overheard(seed: Int) -> Text {
+  var heard = ""
+  with_seed(seed, () => {
+    gather(["ann", "bo"])
+    bos_way_back = rejoin_line(send("bo", "start"))
+    deal = receive("ann")
+    anns_way_back = rejoin_line(deal)
+    heard += deal.replace(anns_way_back, "")
+    bos_turns = ["swing b 3\nhang 4", "swing a 3\nrest"]
+    for round in 0..7 {
+      heard += send("ann", "agree\nrest\norder bo ann")
+      _ = send("bo", "agree\nlook\nfrom b\nswing s 1\nswing s 2\nsay hoo")
+      heard += send("ann", "look\nfrom b\nhang 2\nstart")
+      heard += send("cy", "join lar cy\nrejoin lar 00\nlook")
+      close("bo")
+      _ = send("bo", bos_way_back)
+      heard += receive("ann")
+      close("ann")
+      heard += send("ann", anns_way_back)
+      _ = send("bo", bos_turns.get(round) else "rest")
+      heard += send("ann", if round < 6 { "carry s 4\nrest" } else { "carry b 1\nhang 4" })
+    }
+
+    heard += receive("cy")
+  })
+
+  heard
+}
+
+// The proof in privacy.stet stops at a family's mail. This goes on through the lobby to the wire.
+test "nobody else can tell which of two hands bo was dealt" with scenarios {
+  // These seeds were found by a search. They give the same canopy, and ann the same cards.
+  (one, other) = (2069, 2963)
+  expect game.deal(one, 2).cards(1) == [1, 1, 3, 3, 4]
+  expect game.deal(other, 2).cards(1) == [2, 3, 3, 4, 4]
+
+  heard = overheard(one)
+  expect heard.count("bo is back.") == 7 and heard.count("ann is back.") == 7
+  expect heard.contains("bo swings to a with a 3.") and heard.contains("Night falls")
+  expect overheard(other) == heard
 }
 
 test "of connections that claim one place at once, just one keeps it" with scenarios {
