@@ -62,6 +62,8 @@ fn Canvas.join(edit self, from: Cell, to: Cell) {
 
 // Each gibbon is drawn under its hold, as the capital of its name, with * for the infant.
 pub fn draw(family: Troop, names: [Text]) -> Text {
+  claim terminates
+
   holds = family.trees.holds
   cells = place(List.filled_by(holds.size, hold => family.position(hold)))
   seat_marks = marks(names)
@@ -89,6 +91,8 @@ data Figure { hold: Size, cell: Cell, mark: u8 }
 // Puts each hold's crowd in a row under it. If any row would mislead, all the crowds go in columns,
 // so that no row can cross a column and seem to be part of it.
 fn arrange(holds: [Cell], crowds: [List<u8>]) -> List<Figure> {
+  claim is_clear(result, holds)
+
   var rows = List<Figure>()
   for hold, under in holds {
     for offset, mark in crowds[hold] {
@@ -100,31 +104,84 @@ fn arrange(holds: [Cell], crowds: [List<u8>]) -> List<Figure> {
   if is_readable(rows, holds) { rows } else { in_columns(holds, crowds) }
 }
 
-// A crowd begins as near to its hold as it can, which may be below the crowd in the next column.
 fn in_columns(holds: [Cell], crowds: [List<u8>]) -> List<Figure> {
+  claim terminates
+  claim is_clear(result, holds)
+
   var figures = List<Figure>()
   for hold in List.filled_by(holds.size, hold => Size(hold)).sorted_by(hold => holds[hold].row) {
-    first = figures.size
-    for offset, mark in crowds[hold] {
-      cell = Cell { ..holds[hold], row: holds[hold].row + 1 + offset }
-      figures.push(Figure { hold, cell, mark })
-    }
+    invariant is_clear(figures, holds)
 
-    while not is_readable(figures, holds) {
-      for edit figure in figures[first..] { figure.cell.row += 1 }
-    }
+    add_column(edit figures, holds, hold, crowds[hold])
   }
 
   figures
 }
 
+// A crowd begins as near to its hold as it can, which may be below the crowd in the next column.
+fn add_column(edit figures: List<Figure>, holds: [Cell], hold: Size, crowd: [u8]) {
+  proved require is_clear(figures, holds)
+  claim terminates
+  claim is_clear(figures, holds)
+
+  // The search ends, because a column that's below everything else is in nothing's way.
+  spec floor = max(lowest_row(holds), lowest_row(figures.map(figure => figure.cell))) + 2
+  first = figures.size
+  var top = holds[hold]
+  loop {
+    invariant figures == old figures
+    decreases floor - top.row
+
+    top.row += 1
+    figures.append(column_at(top, hold, crowd))
+    if is_readable(figures, holds) { return }
+    figures.truncate(first)
+  }
+}
+
+fn column_at(top: Cell, hold: Size, crowd: [u8]) -> List<Figure> {
+  List.filled_by(crowd.size, at => Figure {
+    hold,
+    cell: Cell { ..top, row: top.row + at },
+    mark: crowd[at],
+  })
+}
+
+spec fn lowest_row(cells: [Cell]) -> Int {
+  claim every cell in cells { cell.row <= result }
+
+  last = cells.last() else return 0
+  max(last.row, lowest_row(cells[..cells.size - 1]))
+}
+
 // No figure is behind a hold's letter or runs into another hold's crowd, and no gibbon is right
 // under the letter of another hold.
+spec fn is_clear(figures: [Figure], holds: [Cell]) -> Bool {
+  every figure in figures {
+    (every letter in holds { is_clear_of_letter(figure, letter, holds) })
+      and every other in figures {
+        other.hold == figure.hold or are_apart(figure.cell, other.cell)
+      }
+  }
+}
+
+spec fn is_clear_of_letter(figure: Figure, letter: Cell, holds: [Cell]) -> Bool {
+  is_right_under = figure.cell.column == letter.column and figure.cell.row == letter.row + 1
+  figure.cell != letter
+    and if is_right_under { holds.get(figure.hold) == letter or figure.mark == '*' }
+}
+
+spec fn are_apart(one: Cell, other: Cell) -> Bool {
+  one.row != other.row or (one.column - other.column).abs() >= 2
+}
+
 fn is_readable(figures: [Figure], holds: [Cell]) -> Bool {
+  claim result == is_clear(figures, holds)
+
   figures.all(figure => {
     Cell { row, column } = figure.cell
-    above = holds.find(Cell { row: row - 1, column })
-    is_under_another = figure.mark != '*' and above is some(hold) and hold != figure.hold
+    above = Cell { row: row - 1, column }
+    is_under_another = figure.mark != '*' and holds.has(above) and holds.get(figure.hold) != above
     runs_into_another = figures.any(other => {
       other.hold != figure.hold
         and other.cell.row == row
