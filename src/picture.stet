@@ -1,5 +1,8 @@
 // Draws the canopy as it is now, in ASCII.
-import ./canopy { Point }
+part legibility
+
+import ./canopy { Hold, Point }
+import ./rulebook
 import ./troop { Troop }
 
 const max_rows = 14  // When branches sag further than this shows, the picture is squeezed.
@@ -33,6 +36,10 @@ data Cell { row: Int, column: Int }
 type Canvas { rows: List<List<u8>> }
 
 fn Canvas.put(edit self, cell: Cell, mark: u8) {
+  claim every other: Cell {
+    @at(other) == if other == cell { mark } else { (old self).at(other) }
+  }
+
   @rows.grow_to(cell.row + 1, [])
   @rows[cell.row].grow_to(cell.column + 1, ' ')
   @rows[cell.row][cell.column] = mark
@@ -40,6 +47,8 @@ fn Canvas.put(edit self, cell: Cell, mark: u8) {
 
 // Marks the cells between `from` and `to`.
 fn Canvas.join(edit self, from: Cell, to: Cell) {
+  claim if (old self).has_only_scenery() { @has_only_scenery() }
+
   down = to.row - from.row
   right = to.column - from.column
   mark: u8 = if right == 0 {
@@ -54,6 +63,8 @@ fn Canvas.join(edit self, from: Cell, to: Cell) {
 
   steps = max(down.abs(), right.abs())
   for step in 1..steps {
+    invariant if (old self).has_only_scenery() { @has_only_scenery() }
+
     row = from.row + (2 * down * step + steps).floor_div(2 * steps)
     column = from.column + (2 * right * step + steps).floor_div(2 * steps)
     @put(Cell { row, column }, if row == from.row { '-' } else { mark })
@@ -64,13 +75,58 @@ fn Canvas.join(edit self, from: Cell, to: Cell) {
 pub fn draw(family: Troop, names: [Text]) -> Text {
   claim terminates
 
+  paint(family, marks(names)).canvas.rows.map(row => row.utf8_lossy()).join("\n")
+}
+
+// `holds` says where each hold's letter is.
+data Painting { canvas: Canvas, holds: List<Cell> }
+
+fn paint(family: Troop, seat_marks: [u8]) -> Painting {
+  require seat_marks.size == family.gibbons.size
+  claim result.holds.size == family.trees.holds.size
+
+  // Every gibbon can be seen under its own hold, and so can the infant until it's across.
+  claim every seat, gibbon in family.gibbons { result.shows(gibbon.hold, seat_marks[seat]) }
+  claim if family.infant is :held_by(seat) { result.shows(family.gibbons[seat].hold, '*') }
+
+  // Nobody is drawn anywhere else.
+  claim every cell: Cell {
+    is_scenery(result.canvas.at(cell)) or result.holds.has(cell) or any hold: Size {
+      hangs_from(cell, result.holds, hold)
+        and is_on(family, seat_marks, hold, result.canvas.at(cell))
+    }
+  }
+
+  // Every hold's letter can be seen, as long as no other hold is the same distance along.
+  claim every hold, cell in result.holds {
+    if every later in hold + 1..result.holds.size {
+      rulebook.distance(family, later) != rulebook.distance(family, hold)
+    } {
+      result.canvas.at(cell) == 'a' + hold
+    }
+  }
+
   holds = family.trees.holds
   cells = place(List.filled_by(holds.size, hold => family.position(hold)))
-  seat_marks = marks(names)
-  figures = arrange(cells, List.filled_by(holds.size, hold => crowd_on(family, seat_marks, hold)))
+  crowds = List.filled_by(holds.size, hold => crowd_on(family, seat_marks, hold))
+  figures = arrange(cells, crowds)
+  var canvas = scenery(holds, cells, figures)
+  canvas.put_figures(figures)
+  canvas.put_letters(cells)
+  painting = Painting { canvas, holds: cells }
+  proof crowds_are_shown(painting, figures, crowds)
+  painting
+}
+
+// The branches, and trunks that reach below the lowest figure.
+fn scenery(holds: [Hold], cells: [Cell], figures: [Figure]) -> Canvas {
+  claim result.has_only_scenery()
+
   ground = highest(cells.map(cell => cell.row + 1) + figures.map(figure => figure.cell.row)) + 1
   var canvas = Canvas { rows: [] }
   for at, hold in holds {
+    invariant canvas.has_only_scenery()
+
     base = if hold.parent is some(parent) {
       cells[parent]
     } else {
@@ -80,9 +136,38 @@ pub fn draw(family: Troop, names: [Text]) -> Text {
     canvas.join(base, cells[at])
   }
 
-  for figure in figures { canvas.put(figure.cell, figure.mark) }
-  for at, cell in cells { canvas.put(cell, u8(Int(hold_name(at)))) }
-  canvas.rows.map(row => row.utf8_lossy()).join("\n")
+  canvas
+}
+
+fn Canvas.put_figures(edit self, figures: [Figure]) {
+  proved require never_overlap(figures)
+  claim every figure in figures { @at(figure.cell) == figure.mark }
+  claim every cell: Cell {
+    @at(cell) == (old self).at(cell) or any figure in figures { figure.cell == cell }
+  }
+
+  for done, figure in figures {
+    invariant every earlier in figures[..done] { @at(earlier.cell) == earlier.mark }
+    invariant every cell: Cell {
+      @at(cell) == (old self).at(cell) or any other in figures { other.cell == cell }
+    }
+
+    @put(figure.cell, figure.mark)
+  }
+}
+
+fn Canvas.put_letters(edit self, holds: [Cell]) {
+  claim every cell: Cell { holds.has(cell) or @at(cell) == (old self).at(cell) }
+  claim every hold, cell in holds { holds[hold + 1..].has(cell) or @at(cell) == 'a' + hold }
+
+  for hold, cell in holds {
+    invariant every other: Cell { holds.has(other) or @at(other) == (old self).at(other) }
+    invariant every earlier in 0..hold {
+      holds[earlier + 1..].has(holds[earlier]) or @at(holds[earlier]) == 'a' + earlier
+    }
+
+    @put(cell, u8(Int(hold_name(hold))))
+  }
 }
 
 // A gibbon or the infant, as it's drawn.
@@ -91,38 +176,70 @@ data Figure { hold: Size, cell: Cell, mark: u8 }
 // Puts each hold's crowd in a row under it. If any row would mislead, all the crowds go in columns,
 // so that no row can cross a column and seem to be part of it.
 fn arrange(holds: [Cell], crowds: [List<u8>]) -> List<Figure> {
-  claim is_clear(result, holds)
+  claim is_clear(result, holds) and never_overlap(result)
+  claim are_placed(result, holds, crowds)
+  claim every hold in 0..holds.size { has_crowd(result, hold, crowds[hold]) }
 
-  var rows = List<Figure>()
-  for hold, under in holds {
-    for offset, mark in crowds[hold] {
-      cell = Cell { row: under.row + 1, column: under.column + offset }
-      rows.push(Figure { hold, cell, mark })
-    }
+  rows = in_rows(holds, crowds)
+  if is_readable(rows, holds) { rows } else { in_columns(holds, crowds) }
+}
+
+fn in_rows(holds: [Cell], crowds: [List<u8>]) -> List<Figure> {
+  claim are_placed(result, holds, crowds)
+  claim every hold in 0..holds.size { has_crowd(result, hold, crowds[hold]) }
+
+  var figures = List<Figure>()
+  for hold, letter in holds {
+    invariant are_placed(figures, holds, crowds) and every figure in figures { figure.hold < hold }
+    invariant hold <= crowds.size
+      and every earlier in 0..hold { has_crowd(figures, earlier, crowds[earlier]) }
+
+    figures.append(row_at(Cell { ..letter, row: letter.row + 1 }, hold, crowds[hold]))
   }
 
-  if is_readable(rows, holds) { rows } else { in_columns(holds, crowds) }
+  figures
+}
+
+fn row_at(left: Cell, hold: Size, crowd: [u8]) -> List<Figure> {
+  claim has_crowd(result, hold, crowd)
+
+  List.filled_by(crowd.size, at => Figure {
+    hold,
+    cell: Cell { ..left, column: left.column + at },
+    mark: crowd[at],
+  })
 }
 
 fn in_columns(holds: [Cell], crowds: [List<u8>]) -> List<Figure> {
   claim terminates
   claim is_clear(result, holds)
+  claim are_placed(result, holds, crowds)
+  claim every hold in 0..holds.size { has_crowd(result, hold, crowds[hold]) }
 
+  top_down = List.filled_by(holds.size, hold => Size(hold)).sorted_by(hold => holds[hold].row)
   var figures = List<Figure>()
-  for hold in List.filled_by(holds.size, hold => Size(hold)).sorted_by(hold => holds[hold].row) {
+  for done, hold in top_down {
     invariant is_clear(figures, holds)
+    invariant are_placed(figures, holds, crowds)
+      and every figure in figures { top_down[..done].has(figure.hold) }
+    invariant every earlier in top_down[..done] {
+      earlier < crowds.size and has_crowd(figures, earlier, crowds[earlier])
+    }
 
-    add_column(edit figures, holds, hold, crowds[hold])
+    add_column(edit figures, holds, crowds, hold)
   }
 
   figures
 }
 
 // A crowd begins as near to its hold as it can, which may be below the crowd in the next column.
-fn add_column(edit figures: List<Figure>, holds: [Cell], hold: Size, crowd: [u8]) {
+fn add_column(edit figures: List<Figure>, holds: [Cell], crowds: [List<u8>], hold: Size) {
   proved require is_clear(figures, holds)
   claim terminates
   claim is_clear(figures, holds)
+  claim (old figures).is_prefix_of(figures) and has_crowd(figures, hold, crowds[hold])
+  claim are_placed(figures[(old figures).size..], holds, crowds)
+  claim every figure in figures[(old figures).size..] { figure.hold == hold }
 
   // The search ends, because a column that's below everything else is in nothing's way.
   spec floor = max(lowest_row(holds), lowest_row(figures.map(figure => figure.cell))) + 2
@@ -133,46 +250,20 @@ fn add_column(edit figures: List<Figure>, holds: [Cell], hold: Size, crowd: [u8]
     decreases floor - top.row
 
     top.row += 1
-    figures.append(column_at(top, hold, crowd))
+    figures.append(column_at(top, hold, crowds[hold]))
     if is_readable(figures, holds) { return }
     figures.truncate(first)
   }
 }
 
 fn column_at(top: Cell, hold: Size, crowd: [u8]) -> List<Figure> {
+  claim has_crowd(result, hold, crowd)
+
   List.filled_by(crowd.size, at => Figure {
     hold,
     cell: Cell { ..top, row: top.row + at },
     mark: crowd[at],
   })
-}
-
-spec fn lowest_row(cells: [Cell]) -> Int {
-  claim every cell in cells { cell.row <= result }
-
-  last = cells.last() else return 0
-  max(last.row, lowest_row(cells[..cells.size - 1]))
-}
-
-// No figure is behind a hold's letter or runs into another hold's crowd, and no gibbon is right
-// under the letter of another hold.
-spec fn is_clear(figures: [Figure], holds: [Cell]) -> Bool {
-  every figure in figures {
-    (every letter in holds { is_clear_of_letter(figure, letter, holds) })
-      and every other in figures {
-        other.hold == figure.hold or are_apart(figure.cell, other.cell)
-      }
-  }
-}
-
-spec fn is_clear_of_letter(figure: Figure, letter: Cell, holds: [Cell]) -> Bool {
-  is_right_under = figure.cell.column == letter.column and figure.cell.row == letter.row + 1
-  figure.cell != letter
-    and if is_right_under { holds.get(figure.hold) == letter or figure.mark == '*' }
-}
-
-spec fn are_apart(one: Cell, other: Cell) -> Bool {
-  one.row != other.row or (one.column - other.column).abs() >= 2
 }
 
 fn is_readable(figures: [Figure], holds: [Cell]) -> Bool {
@@ -194,6 +285,8 @@ fn is_readable(figures: [Figure], holds: [Cell]) -> Bool {
 
 // A character is about twice as tall as it's wide, so a row covers at least two units of height.
 fn place(points: [Point]) -> List<Cell> {
+  claim result.size == points.size and every at, point in points { result[at].column == point.x }
+
   top = highest(points.map(point => point.y))
   row_height = max(2, highest(points.map(point => top - point.y)).ceil_div(max_rows))
   points.map(point => Cell { row: (top - point.y) / row_height, column: point.x })
@@ -202,6 +295,14 @@ fn place(points: [Point]) -> List<Cell> {
 fn highest(numbers: [Int]) -> Int { numbers.max() else panic("a canopy has holds") }
 
 fn crowd_on(family: Troop, seat_marks: [u8], hold: Size) -> List<u8> {
+  require seat_marks.size == family.gibbons.size
+  claim every mark in result { is_on(family, seat_marks, hold, mark) }
+  claim every seat, gibbon in family.gibbons {
+    if gibbon.hold == hold {
+      result.has(seat_marks[seat]) and if rulebook.has_infant(family, seat) { result.has('*') }
+    }
+  }
+
   var crowd = List<u8>()
   for seat, gibbon in family.gibbons {
     if gibbon.hold != hold { continue }
