@@ -11,6 +11,16 @@ test "a canopy is four trees in a row, and home is the last trunk" (seed: Int, s
   }
 }
 
+// The proof that every hold can be seen in the picture relies on this.
+test "no two holds are the same distance along, in any round" (seed: Int, size: FamilySize) {
+  var rng = random.new(seed)
+  trees = grow(edit rng, size)
+  for widening in 0..7 {
+    distances = List.filled_by(22, hold => trees.position(hold, [], widening).x)
+    expect Set.of(distances).size == 22
+  }
+}
+
 test "sensible play usually wins but not always, and hanging matters" {
   set_time_limit(120s)
   size = each(2..=5)

@@ -1,7 +1,9 @@
+import random
 import ./game
 import ./reader
 import ./sample { far_twig, two_trees }
 import ./troop { FamilySize, Pull, Style }
+import ./wander
 
 const names: List<Text> = ["ann", "bo", "cy", "di", "7up"]
 const all_holds = "abcdefghijklmnopqrstuv"
@@ -43,6 +45,10 @@ test "a twig that sags to the height of a lower tier doesn't hide it" {
   expect "fgh".bytes.all(letter => drawn.bytes.has(letter))
 }
 
+fn left_to_right(family: Troop) -> List<Size> {
+  List.filled_by(all_holds.size, hold => Size(hold)).sorted_by(hold => family.position(hold).x)
+}
+
 // A family gathered on four holds that are next to each other in the picture.
 type Neighbor = u8 where it < 4
 data Huddle { seed: Int, size: FamilySize, round: u8, holder: u8, places: [(Neighbor, Pull); 5] }
@@ -51,8 +57,7 @@ data Huddle { seed: Int, size: FamilySize, round: u8, holder: u8, places: [(Neig
 fn Huddle.everywhere(self) -> List<Troop> {
   var fresh = copy game.deal(@seed, @size).family
   for _ in 0..Int(@round) % game.last_round { fresh.widen_gaps() }
-  in_line =
-    List.filled_by(all_holds.size, hold => Size(hold)).sorted_by(hold => fresh.position(hold).x)
+  in_line = left_to_right(fresh)
   holder = Int(@holder) % @size
   fresh.leap(holder, :carry, 1, 999)
 
@@ -86,12 +91,41 @@ fn true_crowds(family: Troop) -> List<Text> {
   taken.map(hold => "{hold_name(hold)}: {really_on(family, hold)}")
 }
 
+fn expect_readable(family: Troop) {
+  drawn = draw(family, names[..family.gibbons.size])
+  expect reader.holds(drawn) == all_holds
+  expect reader.crowds(drawn) == true_crowds(family)
+}
+
 test "a player reads from the picture just where everyone is" (huddle: Huddle) {
-  for family in huddle.everywhere() {
-    drawn = draw(family, names[..huddle.size])
-    expect reader.holds(drawn) == all_holds
-    expect reader.crowds(drawn) == true_crowds(family)
+  for family in huddle.everywhere() { expect_readable(family) }
+}
+
+test "a family that's spread over any stretch of the canopy can be read too" (
+  seed: Int,
+  size: FamilySize,
+) {
+  var rng = random.stream(seed, 1)
+  for width in 1..=all_holds.size {
+    var family = copy game.deal(seed, size).family
+    for _ in 0..rng.below(game.last_round) { family.widen_gaps() }
+    stretch = left_to_right(family)[rng.between(0, all_holds.size - width)..][..width]
+    holder = rng.below(size)
+    family.leap(holder, :carry, 1, 999)
+    for seat in 0..size {
+      to = stretch[rng.below(width)]
+      style: Style = if seat == holder { :carry } else { :swing }
+      if to != family.gibbons[seat].hold { family.leap(seat, style, to, 999) }
+      family.set_pull(seat, Pull(rng.between(0, 4)))
+    }
+
+    expect_readable(family)
   }
+}
+
+test "the picture can be read at every turn of a game" (seed: Int, size: FamilySize) {
+  set_time_limit(120s)
+  for (state, _) in wander.turns(seed, size) { expect_readable(state.family) }
 }
 
 // Keeps a picture's holds, and writes each crowd in a row right under its hold, come what may.
