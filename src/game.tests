@@ -101,7 +101,7 @@ test "the family wins with its last gibbon, even in the last round" {
   game.act(0, :rest)
   expect game.phase == :acting(Turn { seat: 0, waiting: [] })
 
-  game.round = last_round
+  while game.round < last_round { game.act(0, :rest) }
   game.act(0, :leap(:carry, home, 2))
   expect game.phase == :won and game.family.infant == :across
 }

@@ -126,12 +126,28 @@ test "a move is told to the family, and a refused one only to its player" with s
     expect send("bo", "swing b 2").contains("Your cards: 2 3 4 4\nMomentum 2.")
     expect receive("ann") == "bo swings to b with a 2. (b dips 2, c dips 2, d dips 2)\n"
     expect send("bo", "swing c 1") == "No: you don't have a 1.\n"
+    expect send("bo", "swing b 2") == "No: you're already there.\n"
+    expect send("bo", "agree") == "No: this round's order is settled.\n"
     expect send("bo", "swing z 2") == "No: there's no such hold.\n"
     expect send("bo", "swing 2 c") == "No: a hold is one letter.\n"
     expect send("bo", "hang 258") == "No: a card is a number from 1 to 4.\n"
     expect send("bo", "carry c 2") == "No: the infant isn't on your hold.\n"
     expect send("bo", "swing e 2") == "No: that leap needs 13, and you'd reach 8.\n"
     expect receive("ann") == ""
+  })
+}
+
+test "a card that's played from two connections at once is only spent once" with scenarios {
+  with_server(() => {
+    gather(["ann", "bo"])
+    way_back = rejoin_line(send("ann", "start"))
+    for player in ["ann", "bo"] { _ = send(player, "order ann bo") }
+    expect send("ann", "swing b 1").ends_with("No: you have the infant, so carry it.\n")
+    _ = receive("new")
+    moves: List<(Text, Text)> = [("ann", "carry b 1"), ("new", "{way_back}\ncarry b 1")]
+    _ = simulate(only: [], () => tasks.map(moves, ((player, lines)) => send(player, lines)))
+    expect receive("bo").count("ann carries the infant to b with a 1.") == 1
+    expect hands_in(send("new", "look")) == ["3 3 4 4"]
   })
 }
 
@@ -257,6 +273,7 @@ test "a lost connection keeps its place, which only its key gets back" with scen
     _ = receive("new")
     expect send("new", "join lar bo") == "No: that family has already set out.\n"
     expect send("new", "rejoin lar 00") == "No: that key fits no place in that family.\n"
+    expect send("new", way_back.replace("lar", "other")) == "No: there's no such family.\n"
     expect send("new", "look") == "No: first, type join FAMILY NAME.\n"
     expect hands_in(send("new", way_back)) == ["2 2 3 4 4"]
     expect send("new", "swing b 2").starts_with("bo swings to b")

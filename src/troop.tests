@@ -2,6 +2,8 @@ import ./sample { bough, far_bough, far_twig, high_twig, home, low_twig, trunk, 
 
 // The first gibbon has the infant.
 fn troop_on(holds: [Size]) -> Troop {
+  require holds.size > 0 and holds[0] != home and holds.all(hold => hold <= far_twig)
+
   Troop { trees: two_trees(), gibbons: holds.map(hold => Gibbon { hold }), infant: :held_by(0) }
 }
 

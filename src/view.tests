@@ -150,6 +150,17 @@ test "`from` leaves the infant with its holder, even if I could take it" {
   expect state.act(1, :leap(:carry, far_twig, 2)) fails :blocked(:too_far(15, 6))
 }
 
+test "the lines under the picture give each gibbon's own hold, sag, hang and number of cards" {
+  var state = with_hands([1, 2, 3], [1, 2, 4])
+  for seat in 0..2 { state.propose(seat, [1, 0]) }
+  state.act(1, :leap(:carry, bough, 1))
+  state.act(1, :hang(4))
+  expect board(state, names).lines().last_items(2) == [
+    "ann is on a, and has 3 cards.",
+    "bo is on b (down 7) with the infant, hanging with a 4, and has 1 card.",
+  ]
+}
+
 test "the family is told why a branch springs up between turns" {
   var state = with_hands([1, 2], [1, 2])
   for seat in 0..2 { state.propose(seat, [0, 1]) }
