@@ -26,9 +26,6 @@ proof fn new_rounds_match(one: Game, other: Game) {
   }
 
   claim one.phase == other.phase
-
-  if one.phase is :acting(turn) { prove rulebook.is_whole_order(other.family, [turn.seat]) }
-  if other.phase is :acting(turn) { prove rulebook.is_whole_order(one.family, [turn.seat]) }
 }
 
 pub proof fn an_action_keeps_them_alike(

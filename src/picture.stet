@@ -63,8 +63,6 @@ fn Canvas.join(edit self, from: Cell, to: Cell) {
 
   steps = max(down.abs(), right.abs())
   for step in 1..steps {
-    invariant if (old self).has_only_scenery() { @has_only_scenery() }
-
     row = from.row + (2 * down * step + steps).floor_div(2 * steps)
     column = from.column + (2 * right * step + steps).floor_div(2 * steps)
     @put(Cell { row, column }, if row == from.row { '-' } else { mark })
@@ -125,8 +123,6 @@ fn scenery(holds: [Hold], cells: [Cell], figures: [Figure]) -> Canvas {
   ground = highest(cells.map(cell => cell.row + 1) + figures.map(figure => figure.cell.row)) + 1
   var canvas = Canvas { rows: [] }
   for at, hold in holds {
-    invariant canvas.has_only_scenery()
-
     base = if hold.parent is some(parent) {
       cells[parent]
     } else {
@@ -146,28 +142,14 @@ fn Canvas.put_figures(edit self, figures: [Figure]) {
     @at(cell) == (old self).at(cell) or any figure in figures { figure.cell == cell }
   }
 
-  for done, figure in figures {
-    invariant every earlier in figures[..done] { @at(earlier.cell) == earlier.mark }
-    invariant every cell: Cell {
-      @at(cell) == (old self).at(cell) or any other in figures { other.cell == cell }
-    }
-
-    @put(figure.cell, figure.mark)
-  }
+  for figure in figures { @put(figure.cell, figure.mark) }
 }
 
 fn Canvas.put_letters(edit self, holds: [Cell]) {
   claim every cell: Cell { holds.has(cell) or @at(cell) == (old self).at(cell) }
   claim every hold, cell in holds { holds[hold + 1..].has(cell) or @at(cell) == 'a' + hold }
 
-  for hold, cell in holds {
-    invariant every other: Cell { holds.has(other) or @at(other) == (old self).at(other) }
-    invariant every earlier in 0..hold {
-      holds[earlier + 1..].has(holds[earlier]) or @at(holds[earlier]) == 'a' + earlier
-    }
-
-    @put(cell, u8(Int(hold_name(hold))))
-  }
+  for hold, cell in holds { @put(cell, u8(Int(hold_name(hold)))) }
 }
 
 // A gibbon or the infant, as it's drawn.
@@ -190,7 +172,6 @@ fn in_rows(holds: [Cell], crowds: [List<u8>]) -> List<Figure> {
 
   var figures = List<Figure>()
   for hold, letter in holds {
-    invariant are_placed(figures, holds, crowds) and every figure in figures { figure.hold < hold }
     invariant hold <= crowds.size
       and every earlier in 0..hold { has_crowd(figures, earlier, crowds[earlier]) }
 
@@ -219,7 +200,6 @@ fn in_columns(holds: [Cell], crowds: [List<u8>]) -> List<Figure> {
   top_down = List.filled_by(holds.size, hold => Size(hold)).sorted_by(hold => holds[hold].row)
   var figures = List<Figure>()
   for done, hold in top_down {
-    invariant is_clear(figures, holds)
     invariant are_placed(figures, holds, crowds)
       and every figure in figures { top_down[..done].has(figure.hold) }
     invariant every earlier in top_down[..done] {

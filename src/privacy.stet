@@ -148,8 +148,6 @@ proof fn boards_match(one: Game, other: Game, viewer: Size?, names: [Text]) {
   claim if view.board(one, names) returns first and view.board(other, names) returns second {
     first == second
   }
-
-  prove one.card_counts() == other.card_counts()
 }
 
 proof fn prompts_match(one: Game, other: Game, viewer: Size, names: [Text]) {
