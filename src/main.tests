@@ -324,6 +324,22 @@ test "nobody else can tell which of two hands bo was dealt" with scenarios {
   expect overheard(other) == heard
 }
 
+test "with no seed, one crossing doesn't give away the next one's cards or keys" with scenarios {
+  scenarios.run(main, settings: ["--listen", "127.0.0.1:8090"], () => {
+    var hands = Set<Text>(), ways_back = Set<Text>()
+    for _ in 0..12 {
+      gather(["ann", "bo"])
+      deal = send("bo", "start")
+      hands.add(hands_in(deal)[0])
+      ways_back.add(rejoin_line(deal))
+      for player in ["ann", "bo"] { _ = send(player, "leave") }
+    }
+
+    expect hands.size > 1
+    expect ways_back.size == 12 and ways_back.all(line => line.size == "rejoin lar ".size + 32)
+  })
+}
+
 test "of connections that claim one place at once, just one keeps it" with scenarios {
   with_server(() => {
     gather(["ann", "bo"])
