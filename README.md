@@ -66,24 +66,47 @@ free one from A to Z. Their lines under the picture give it, as in `amy (M) is o
 
 ## What's proved, and what's tested
 
-These are proved of the game's rules, for every call that returns:
+The proofs cover every call that returns. Those about play compare the code with src/rulebook.stet,
+which states the rules with their numbers and calls none of the game's code.
 
-- A hold sags by each weight, once for each branch that supports them both, so with no weight there's
-  no sag. Each gibbon weighs only on the hold where it is now. Finding which branches support a hold,
-  and how much a gibbon weighs, is only tested.
-- A leap only succeeds if it's within reach from where the branches were at takeoff, unless it's along
-  one branch. The sums for distance, reach and momentum are only tested.
-- The infant is across, or with one adult who isn't. A leap only passes it between adults on one hold,
-  and only takes it across by carrying it there.
-- A game is won exactly when every adult is across, and then so is the infant.
-- A vote only starts a round if everyone still crossing is recorded as agreeing to that order, and a
-  gibbon can only act in its own turn. Recording votes and passing the turn on are only tested.
-- A refused move changes nothing. A move that doesn't start a new round costs just the card played.
-- No two gibbons are given the same mark. Which mark each gets, and showing it, are only tested.
+- **Sag.** An adult weighs 2 and the infant 1, and a hang adds its card. A hold sags by each gibbon's
+  weight, once for each branch that supports them both, and by nothing else.
+- **Leaps.** What a leap needs and reaches is as above, with the branches where they were at takeoff.
+  An action is accepted exactly when it's that gibbon's turn, it has the card, and any leap is
+  allowed. No amount of sag traps a gibbon.
+- **Moves.** A leap moves its own gibbon, and a carry the infant too, and nobody else. A hang lasts
+  until that gibbon's next turn. A move costs just the card played, and a refused one changes nothing.
+- **The infant** is across, or with one adult who isn't. It only changes hands on one hold, and only
+  gets across by being carried. A game is won exactly when every adult is across, and then so is it.
+- **Votes.** An order has to name each gibbon that's still crossing, once. Each vote is recorded,
+  another order starts the count again, and the round begins exactly when all of them want one order.
+- **Turns and rounds.** Turns follow that order, and momentum is as above. After the last turn, the
+  gaps widen by 1 and everyone draws 3 cards, to hold 5 at most, or after round 7, night falls.
+- **The holds that are offered** are just those that can be reached, each with the lowest card that
+  does it. Putting them into words, and the list of those that are too far, are only tested.
+- **`from`** has everyone just where a leap to that hold would leave them, if the turn goes on and the
+  leap doesn't take the infant from another adult. Which holds it lists, and its words, are only
+  tested, by comparing each number with the leap that follows in random games.
+- **Private cards.** Nothing that a family tells a player depends on which cards the others hold or
+  will draw, beyond how many they have and those that they play. That covers the deal, refusals,
+  `look`, `from`, votes, moves, talk, leaving and rejoining, in every round (src/privacy.stet). It
+  says nothing of timing, of whoever has a player's key, or of working out the seed, which decides
+  both the canopy and the cards. Getting each text to its connection, and that deals and keys don't
+  repeat, are only tested.
+- **The picture.** Drawing it always ends. Every gibbon, and the infant until it's across, is drawn in
+  the row or the column under its own hold, and nowhere else. None is behind a letter or touches
+  another hold's gibbons in a row, no gibbon is right under another hold's letter, and no two have the
+  same mark. Every hold's letter can be seen if no two holds are the same distance along, which is
+  only tested. So are which mark each gibbon gets, that a row is unbroken from its hold's letter on,
+  that `*` follows its holder, and turning the grid into lines. The tests read back who is where in
+  huddles, in families that are spread out, and at every turn of random games.
 
-The tests also compare random games with a plain model, and check that the holds shown are just those
-that can be reached, that cards stay private, and that a bot can usually win. The picture's layout is
-only tested, by reading back from it who is where in random crowds. Joining, rejoining and players who
-act at once are tested on a simulated network, and 100 crossings at once on the built server. Indexes
-and arithmetic that aren't proved safe are checked at run time, where a failure ends just that
-connection.
+These are only tested too: growing a canopy, reading commands and passing them to the game, and the
+words of reports and of the lines under the picture. The tests also compare random games with a plain
+model, and check that a bot can usually win. Joining, rejoining, players who act at once, and a whole
+crossing that must look the same whichever hand another player has are tested on a simulated network,
+and 100 crossings at once on the built server.
+
+It's checked at run time that a connection has no seat yet when it joins or rejoins, and that a pile
+has a card to draw. So are the indexes and arithmetic that aren't proved safe. A failure there ends
+just that connection.
