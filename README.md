@@ -88,18 +88,18 @@ which states the rules with their numbers and calls none of the game's code.
   leap doesn't take the infant from another adult. Which holds it lists, and its words, are only
   tested, by comparing each number with the leap that follows in random games.
 - **Private cards.** Nothing that a family tells a player depends on which cards the others hold or
-  will draw, beyond how many they have and those that they play. That covers the deal, refusals,
-  `look`, `from`, votes, moves, talk, leaving and rejoining, in every round (src/privacy.stet). It
-  says nothing of timing, of whoever has a player's key, or of working out the seed, which decides
-  both the canopy and the cards. Getting each text to its connection, and that deals and keys don't
-  repeat, are only tested.
-- **The picture.** Drawing it always ends. Every gibbon, and the infant until it's across, is drawn in
-  the row or the column under its own hold, and nowhere else. None is behind a letter or touches
-  another hold's gibbons in a row, no gibbon is right under another hold's letter, and no two have the
-  same mark. Every hold's letter can be seen if no two holds are the same distance along, which is
-  only tested. So are which mark each gibbon gets, that a row is unbroken from its hold's letter on,
-  that `*` follows its holder, and turning the grid into lines. The tests read back who is where in
-  huddles, in families that are spread out, and at every turn of random games.
+  will draw, beyond how many they have and those that they play. That covers showing a new deal,
+  refusals, `look`, `from`, votes, moves, talk, leaving and rejoining, in every round
+  (src/privacy.stet). It says nothing of timing, of whoever has a player's key, or of working out the
+  seed, which decides both the canopy and the cards. Getting each text to its connection is only
+  tested. So is that the seed isn't sent, and that deals and keys don't repeat.
+- **The picture.** Drawing it always ends. Every gibbon, and the infant until it's across, can be seen
+  in the row or the column under its own hold, and nowhere else. In the layout that it's drawn from,
+  two holds' gibbons never touch in a row, and no gibbon is right under another hold's letter. No two
+  are given the same mark. Every hold's letter can be seen if no two holds are the same distance
+  along, which is only tested. So are which mark each gibbon gets, that a row is unbroken from its
+  hold's letter on, that `*` follows its holder, and turning the grid into lines. The tests read back
+  who is where in huddles, in families that are spread out, and at every turn of random games.
 
 These are only tested too: growing a canopy, reading commands and passing them to the game, and the
 words of reports and of the lines under the picture. The tests also compare random games with a plain
