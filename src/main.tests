@@ -352,6 +352,18 @@ test "of connections that claim one place at once, just one keeps it" with scena
   })
 }
 
+test "a player who rejoins on their old connection and a new one keeps the crossing"
+    with scenarios {
+  with_server(() => {
+    gather(["ann", "bo"])
+    way_back = rejoin_line(send("bo", "start"))
+    close("ann")
+    for player in ["bo", "new"] { _ = receive(player) }
+    _ = simulate(only: [], () => tasks.map(["new", "bo"], player => send(player, way_back)))
+    expect hands_in(send("new", "look")) == ["2 2 3 4 4"]
+  })
+}
+
 test "a lost place is freed when the crossing ends, or when everyone has gone" with scenarios {
   with_server(() => {
     set_out(["ann", "bo", "cy"])
