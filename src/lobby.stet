@@ -51,6 +51,9 @@ pub fn Lobby.disconnect(edit self, edit tx: Tx, client: ClientId) {
 }
 
 pub fn Lobby.run(edit self, edit tx: Tx, client: ClientId, request: Command) {
+  // A connection that's being closed has no more say, even if its next line has already arrived.
+  claim if (old self).is_dismissed(client) { identical(self, old self) }
+
   var mail: Mail = []
   match request {
     :help => @tell(edit tx, client, help.commands)
@@ -111,6 +114,8 @@ fn Lobby.dismiss(edit self, edit tx: Tx, client: ClientId, last_words: Str) {
   @tell(edit tx, client, last_words)
   @clients.at_to_edit(client).outbox.is_last = true
 }
+
+fn Lobby.is_dismissed(self, client: ClientId) -> Bool { @clients.at(client).outbox.is_last }
 
 fn Lobby.deliver(edit self, edit tx: Tx, mail: Mail) {
   for letter in mail { @tell(edit tx, letter.to, letter.text) }
