@@ -54,6 +54,8 @@ pub fn Lobby.run(edit self, edit tx: Tx, client: ClientId, request: Command) {
   // A connection that's being closed has no more say, even if its next line has already arrived.
   claim if (old self).is_dismissed(client) { identical(self, old self) }
 
+  if @is_dismissed(client) { return }
+
   var mail: Mail = []
   match request {
     :help => @tell(edit tx, client, help.commands)
