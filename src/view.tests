@@ -142,10 +142,11 @@ test "`from` lets go of my own hang, as my turn will, but not of anyone else's" 
   expect state.act(1, :leap(:swing, far_twig, 1)) fails :blocked(:too_far(20, 5))
 }
 
-test "`from` leaves the infant with its holder, even if I could take it" {
+test "`from` says what a leap needs if I take the infant from its holder" {
   var state = with_hands([1, 2], [1, 2])
   for seat in 0..2 { state.propose(seat, [1, 0]) }
-  expect preview(state.family, 1, bough).ends_with("g needs 14")
+  expect preview(state.family, 1, bough).lines()[1].ends_with("g needs 14")
+  expect preview(state.family, 1, bough).ends_with("g needs 15")
   state.act(1, :leap(:carry, bough, 1))
   expect state.act(1, :leap(:carry, far_twig, 2)) fails :blocked(:too_far(15, 6))
 }
