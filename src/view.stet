@@ -145,13 +145,11 @@ fn imagine(family: Troop, seat: Size, from: Size) -> Troop {
 }
 
 // If a gibbon goes to a hold and its turn goes on, the family is just as `from` imagined it, so
-// each leap needs what `from` worked out. That leaves out a carry that takes the infant from
-// another.
+// each leap needs what `from` worked out.
 pub fn preview_comes_true(take state: Game, seat: Size, style: Style, to: Size, card: Card) -> Bool
     fails nothing {
   claim result
 
-  if style is :carry and state.family.infant != :held_by(seat) { return true }
   before = copy state
   state.act(seat, :leap(style, to, card)) catch _ { return true }
   if state.round != before.round or state.turn_of(seat) is none { return true }

@@ -91,42 +91,58 @@ test "a prompt gives the lowest card for each leap, and the holds ahead that are
   ]
 }
 
-// Reads each "c needs 7" in a text.
-fn needs_in(text: Str) -> List<(Size, Int)> {
+// Reads each "c needs 7" in a text. Where a hold has two numbers, the later one counts.
+fn needs_in(text: Str) -> Map<Size, Int> {
   words = text.words().list()
-  var needs = List<(Size, Int)>()
+  var needs = Map<Size, Int>()
   for at, word in words {
     if word != "needs" { continue }
     needed = words[at + 1].trim_suffix(",").to_int() else panic("a need is a number")
-    needs.push((words[at - 1][0] - 'a', needed))
+    needs[words[at - 1][0] - 'a'] = needed
   }
 
   needs
 }
 
+// Compares what `from` said in the game `asked` with the leaps that are allowed later in that turn.
+fn expect_true_preview(asked: Game, there: Game, seat: Size) {
+  turn = there.turn_of(seat) else return
+  if there.round != asked.round { return }
+
+  holds = there.family.trees.holds
+  via = there.family.gibbons[seat].hold
+  style: Style = if there.family.infant == :held_by(seat) { :carry } else { :swing }
+  card = there.cards(seat)[0]
+  reach = 4 + Int(card) + turn.momentum
+
+  // A player who leaves the infant where it is doesn't read what's said about taking it.
+  reply = preview(asked.family, seat, via)
+  has_taken_infant = there.family.infant != asked.family.infant
+  told = needs_in(if has_taken_infant { reply[..] } else { reply.cut_text("infant").0 })
+  next_trunk = holds.find_where(hold => hold.tree > holds[via].tree) else there.family.trees.home
+  expect told.has(next_trunk)
+  for to, needed in told {
+    refusal: Refusal? = if needed > reach { :blocked(:too_far(needed, reach)) } else { none }
+    expect there.refusal(seat, :leap(style, to, card)) == refusal
+  }
+}
+
 test "a leap needs what `from` said that it would" (seed: Int, size: FamilySize) {
   set_time_limit(120s)
   for (state, seat) in some_turns(seed, size) {
-    holds = state.family.trees.holds
-    usual: Style = if state.family.infant == :held_by(seat) { :carry } else { :swing }
     for first in wander.allowed_leaps(state, seat) {
-      :leap(style, via, _) = first else panic("it's a leap")
       var there = copy state
       there.act(seat, first)
-      turn = there.turn_of(seat) else continue
-      if style != usual or there.round != state.round { continue }
-
-      card = there.cards(seat)[0]
-      reach = 4 + Int(card) + turn.momentum
-      told = needs_in(preview(state.family, seat, via))
-      next_trunk =
-        holds.find_where(hold => hold.tree > holds[via].tree) else state.family.trees.home
-      expect told.any(((to, _)) => to == next_trunk)
-      for (to, needed) in told {
-        refusal: Refusal? = if needed > reach { :blocked(:too_far(needed, reach)) } else { none }
-        expect there.refusal(seat, :leap(style, to, card)) == refusal
-      }
+      expect_true_preview(state, there, seat)
     }
+  }
+}
+
+test "`from` is right however many leaps it takes to get there" (seed: Int, size: FamilySize) {
+  set_time_limit(120s)
+  turns = wander.turns(seed, size)
+  for at, (asked, seat) in turns {
+    for (there, _) in turns[at..] { expect_true_preview(asked, there, seat) }
   }
 }
 
