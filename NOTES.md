@@ -2,7 +2,6 @@
 
 ## Open questions
 - **May the infant's `*` be right under another hold's letter?** Taken as yes, when it directly follows its holder: that's only ruled out for gibbons, and a picture that breaks no rule has to stay as it is.
-- **Should `from` count the infant's weight when I could take it from another adult on my hold?** Taken as no: it stays with its holder, so after such a carry a leap can need more than `from` said.
 
 ## Rules that must always hold
 1. A branch sags by all the weight that hangs on it or beyond it, and springs back when that weight leaves.
@@ -18,7 +17,7 @@
 ## Other rules
 - Going along a branch isn't a leap, so no amount of sag can trap a gibbon.
 - In the picture, a gibbon is never right under another hold's letter, and two holds' gibbons never touch in a row. So where two holds are in neighboring columns, one's gibbons may begin lower down, below the other's.
-- `from` moves only me, with the infant if I have it. It lets go of my own hang, as my turn will, and keeps everyone else's.
+- `from` moves only me, with the infant if I have it. It lets go of my own hang, as my turn will, and keeps everyone else's. If another adult has the infant, it then lists the needs that would change if I brought it.
 - The member who has been in the family longest begins with the infant.
 - Anyone who knows a family's name can join it until it sets out, and any member can start it.
 - Names are 1 to 16 letters or digits. Case only matters in what's said.

@@ -84,8 +84,8 @@ which states the rules with their numbers and calls none of the game's code.
   gaps widen by 1 and everyone draws 3 cards, to hold 5 at most, or after round 7, night falls.
 - **The holds that are offered** are just those that can be reached, each with the lowest card that
   does it. Putting them into words, and the list of those that are too far, are only tested.
-- **`from`** has everyone just where a leap to that hold would leave them, if the turn goes on and the
-  leap doesn't take the infant from another adult. Which holds it lists, and its words, are only
+- **`from`** has everyone just where a leap to that hold would leave them, if the turn goes on, even
+  if the leap takes the infant from another adult. Which holds it lists, and its words, are only
   tested, by comparing each number with the leap that follows in random games.
 - **Private cards.** Nothing that a family tells a player depends on which cards the others hold or
   will draw, beyond how many they have and those that they play. That covers showing a new deal,

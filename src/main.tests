@@ -203,9 +203,14 @@ test "a player can size up a leap from another hold, with their own weight on it
   with_server(() => {
     set_out(["ann", "bo"])
     before = send("bo", "look")
-    expect send("bo", "from b")
-      == "From b:\n  c needs 0, d needs 9, e needs 13, f needs 8, g needs 15, h needs 13\n"
-    expect send("ann", "from b").contains("f needs 9")
+    expect send("bo", "from b").lines() == [
+      "From b:",
+      "  c needs 0, d needs 9, e needs 13, f needs 8, g needs 15, h needs 13",
+      "If you bring the infant:",
+      "  e needs 14, f needs 9, g needs 16, h needs 14",
+    ]
+    expect send("ann", "from b")
+      == "From b:\n  c needs 0, d needs 9, e needs 14, f needs 9, g needs 16, h needs 14\n"
     expect send("ann", "from s") == "There, you'd be across.\n"
     expect send("ann", "from z") == "No: there's no such hold.\n"
     expect send("bo", "look") == before

@@ -134,6 +134,21 @@ pub fn Troop.leap(edit self, seat: Size, style: Style, to: Size, reach: Int) {
   }
 }
 
+// The family as it would be with this gibbon ready to take off from `hold`, however it got there.
+pub fn Troop.imagine(self, seat: Size, hold: Size, takes_infant: Bool) -> Troop {
+  require seat < @gibbons.size and hold < @trees.holds.size and hold != @trees.home
+
+  // It has stopped hanging, and may have taken the infant. Everything else is as it is now.
+  claim result.gibbons == @gibbons.with_item_at(seat, Gibbon { hold })
+  claim result.infant == @infant or (takes_infant and result.infant == :held_by(seat))
+  claim result.trees == @trees and result.widening == @widening
+
+  var moved = copy self
+  moved.gibbons[seat] = Gibbon { hold }
+  if takes_infant and @infant is :held_by(_) { moved.infant = :held_by(seat) }
+  moved
+}
+
 pub fn Troop.set_pull(edit self, seat: Size, pull: Pull) { @gibbons[seat].pull = pull }
 
 pub fn Troop.widen_gaps(edit self) { @widening += 1 }

@@ -118,32 +118,6 @@ fn options(family: Troop, turn: Turn, cards: [Card]) -> Text {
   lines.join("\n")
 }
 
-// The family as it would be with this gibbon ready to take off from `from`.
-fn imagine(family: Troop, seat: Size, from: Size) -> Troop {
-  claim succeeds == (rulebook.is_crossing(family, seat) and from < family.trees.holds.size)
-
-  // It has stopped hanging, and keeps the infant if it has it. Everything else is as it is now.
-  claim if succeeds {
-    result.gibbons == family.gibbons.with_item_at(seat, Gibbon { hold: from })
-      and (from == family.trees.home or result.infant == family.infant)
-      and result.trees == family.trees
-      and result.widening == family.widening
-  }
-
-  if family.is_across(seat) { fail Refusal.already_across }
-  var moved = copy family
-  if from == family.gibbons[seat].hold {
-    moved.set_pull(seat, 0)
-  } else {
-    style: Style = if family.infant == :held_by(seat) { :carry } else { :swing }
-    moved.leap(seat, style, from, reach: Int.max_value()) catch obstacle {
-      fail Refusal.blocked(obstacle)
-    }
-  }
-
-  moved
-}
-
 // If a gibbon goes to a hold and its turn goes on, the family is just as `from` imagined it, so
 // each leap needs what `from` worked out.
 pub fn preview_comes_true(take state: Game, seat: Size, style: Style, to: Size, card: Card) -> Bool
@@ -153,22 +127,30 @@ pub fn preview_comes_true(take state: Game, seat: Size, style: Style, to: Size, 
   before = copy state
   state.act(seat, :leap(style, to, card)) catch _ { return true }
   if state.round != before.round or state.turn_of(seat) is none { return true }
-  (imagine(before.family, seat, to) catch _ { return false }) == state.family
+  before.family.imagine(seat, to, takes_infant: style is :carry) == state.family
 }
 
-// What this gibbon's leaps would need if it took off from `from`, with everyone else as they are.
+// What this gibbon's leaps would need if it took off from `from`, with everyone else as they are,
+// and then those that would change if it took the infant from another adult.
 pub fn preview(now: Troop, seat: Size, from: Size) -> Text {
-  family = imagine(now, seat, from)
-  var needs = List<Text>()
-  for to in 0..family.trees.holds.size {
-    if is_nearby(family, seat, to) { needs.push(need(family, seat, to)) }
+  claim succeeds == (rulebook.is_crossing(now, seat) and from < now.trees.holds.size)
+
+  if now.is_across(seat) { fail Refusal.already_across }
+  if from >= now.trees.holds.size { fail Refusal.blocked(:no_such_hold) }
+  if from == now.trees.home { return "There, you'd be across." }
+
+  moved = now.imagine(seat, from, takes_infant: false)
+  laden = now.imagine(seat, from, takes_infant: true)
+  var needs = List<Text>(), laden_needs = List<Text>()
+  for to in 0..now.trees.holds.size {
+    if not is_nearby(moved, seat, to) { continue }
+    needs.push(need(moved, seat, to))
+    if laden.needed(seat, to) != moved.needed(seat, to) { laden_needs.push(need(laden, seat, to)) }
   }
 
-  if needs.is_empty() {
-    "There, you'd be across."
-  } else {
-    "From {hold_name(from)}:\n{in_rows(needs)}"
-  }
+  var text = "From {hold_name(from)}:\n{in_rows(needs)}"
+  if not laden_needs.is_empty() { text += "\nIf you bring the infant:\n{in_rows(laden_needs)}" }
+  text
 }
 
 // Whether a hold is ahead of this gibbon, and no further than the next trunk.
