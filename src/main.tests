@@ -186,6 +186,35 @@ test "a family of any size can play to a win, and then play again" with scenario
   })
 }
 
+// Ann gets across with the infant, and it's bo's turn, one branch short of home.
+fn nearly_win() {
+  _ = look_after(["ann", "bo"], "bo ann", [
+    ("bo", "swing b 2\nswing f 2\nhang 4"),
+    ("ann", "carry f 3\ncarry e 1\ncarry j 3\ncarry k 4\ncarry m 4\norder ann bo"),
+    ("bo", "agree"),
+    ("ann", "carry l 1\ncarry q 2\ncarry r 2"),
+    ("bo", "swing e 1\nswing j 1\nswing m 3\nswing r 3\nswing t 4\norder ann bo"),
+    ("ann", "agree\ncarry t 1\ncarry s 2"),
+  ])
+  _ = receive("bo")
+}
+
+test "a gibbon that's across is told why it can't size up a leap" with scenarios {
+  with_server(() => {
+    nearly_win()
+    expect send("ann", "from t") == "No: you're across, so you have no more leaps to make.\n"
+  })
+}
+
+test "nobody is told to wait for a gibbon that's across" with scenarios {
+  with_server(() => {
+    nearly_win()
+    close("ann")
+    expect receive("bo") == "ann lost the connection, but is across, so play on.\n"
+    expect send("bo", "swing s 1").contains("You win!")
+  })
+}
+
 test "a family that dawdles is caught by the night" with scenarios {
   with_server(() => {
     set_out(["ann", "bo"])
