@@ -159,30 +159,61 @@ fn as_typed(action: Action) -> Text {
   }
 }
 
+const everyone: List<Str> = ["ann", "bo", "cy", "di", "ed"]
+
+// Types the bot's moves for a family that has set out, and returns the last reply. `meanwhile` runs
+// before each turn, and before each order is chosen.
+fn play_to_the_end(players: [Str], meanwhile: fn(game.Game)) -> Text {
+  var state = game.deal(0, players.size), reply = ""
+  while not state.is_over() {
+    meanwhile(state)
+    if copy state.phase is :acting(turn) {
+      for action in bot.choose_turn(state, turn.seat) {
+        expect not reply.contains("You win!")
+        reply = send(players[turn.seat], as_typed(action))
+        state.act(turn.seat, action)
+      }
+    } else {
+      order = bot.choose_order(state)
+      for seat in order {
+        _ = send(players[seat], "order {order.map(at => players[at]).join(" ")}")
+        state.propose(seat, order)
+      }
+    }
+  }
+
+  reply
+}
+
 test "a family of any size can play to a win, and then play again" with scenarios {
-  everyone: List<Str> = ["ann", "bo", "cy", "di", "ed"]
   players = everyone[..each(2..=5)]
   with_server(() => {
     set_out(players)
-    var state = game.deal(0, players.size), reply = ""
-    while not state.is_over() {
-      if copy state.phase is :acting(turn) {
-        for action in bot.choose_turn(state, turn.seat) {
-          expect not reply.contains("You win!")
-          reply = send(players[turn.seat], as_typed(action))
-          state.act(turn.seat, action)
-        }
-      } else {
-        order = bot.choose_order(state)
-        for seat in order {
-          _ = send(players[seat], "order {order.map(at => players[at]).join(" ")}")
-          state.propose(seat, order)
+    expect play_to_the_end(players, _ => {}).ends_with("You win!\nType start to play again.\n")
+    expect send("bo", "start").contains("== Round 1 of 7.")
+  })
+}
+
+test "all through a crossing, a gibbon is spoken of as across just when it is" with scenarios {
+  with_server(() => {
+    gather(everyone)
+    ways_back = everyone.map(player => rejoin_line(send(player, "start")))
+    last_reply = play_to_the_end(everyone, state => {
+      for seat, player in everyone {
+        is_across = state.family.is_across(seat)
+        friend = everyone[(seat + 1) % everyone.size]
+        _ = receive(friend)
+        close(player)
+        expect receive(friend).contains("Wait for them") == not is_across
+        expect send(player, ways_back[seat]).contains("\n{player} is across.") == is_across
+        expect send(player, "from t").contains("no more leaps") == is_across
+        if state.phase is :planning(_) {
+          expect send(player, "order").contains("the others choose their order") == is_across
         }
       }
-    }
+    })
 
-    expect reply.ends_with("You win!\nType start to play again.\n")
-    expect send("bo", "start").contains("== Round 1 of 7.")
+    expect last_reply.contains("You win!")
   })
 }
 
