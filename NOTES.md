@@ -25,7 +25,7 @@
 - A gibbon that's across takes no turns and has no vote. The last one left needs no order.
 - A turn also ends with its last card, or on getting across. It has no time limit.
 - Everyone sees how many cards each gibbon has, and each card that's played. Players may say what they hold.
-- Leaving or quitting calls the crossing off. A lost connection doesn't: the game waits for that player, for as long as another is connected.
+- Leaving or quitting calls the crossing off. A lost connection doesn't: the game waits for that player, unless they're across, for as long as another is connected.
 - Rejoining closes any other connection that has the same place. Lines from a connection that's being closed are ignored.
 - A bad line, or one over 1,024 bytes, is refused, and the connection stays open.
 - A client is dropped if it falls 64 KB behind, or stalls for a minute partway through a line.

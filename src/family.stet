@@ -66,13 +66,21 @@ pub fn Family.leave(edit self, edit mail: Mail, client: ClientId) {
   if was_crossing { @announce(edit mail, "The crossing is called off.") }
 }
 
-// During a crossing, the gibbon stays where it is and the game waits for its player.
+// During a crossing, the gibbon stays where it is. Unless it's across, the game waits for its
+// player.
 pub fn Family.lose_connection(edit self, edit mail: Mail, client: ClientId) {
-  if @crossing is none { return @leave(edit mail, client) }
+  state = @crossing else return @leave(edit mail, client)
 
   seat = @seat_of(client)
+  name = @members[seat].name
+  news = if state.family.is_across(seat) {
+    "{name} lost the connection, but is across, so play on."
+  } else {
+    "{name} lost the connection. Wait for them, or type leave."
+  }
+
   @members[seat].client = none
-  @announce(edit mail, "{@members[seat].name} lost the connection. Wait for them, or type leave.")
+  @announce(edit mail, news)
 }
 
 // Returns the client that had this place, since a dead connection may not have been noticed yet.

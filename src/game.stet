@@ -25,6 +25,7 @@ pub type Action = leap(style: Style, to: Size, card: Card) | hang(card: Card) | 
 pub type Refusal =
   | not_planning
   | already_across
+  | no_more_leaps
   | incomplete_order
   | nothing_proposed
   | not_your_turn

@@ -135,7 +135,7 @@ pub fn preview_comes_true(take state: Game, seat: Size, style: Style, to: Size, 
 pub fn preview(now: Troop, seat: Size, from: Size) -> Text {
   claim succeeds == (rulebook.is_crossing(now, seat) and from < now.trees.holds.size)
 
-  if now.is_across(seat) { fail Refusal.already_across }
+  if now.is_across(seat) { fail Refusal.no_more_leaps }
   if from >= now.trees.holds.size { fail Refusal.blocked(:no_such_hold) }
   if from == now.trees.home { return "There, you'd be across." }
 
@@ -212,6 +212,7 @@ pub fn explain(refusal: Refusal) -> Text {
   match refusal {
     :not_planning => "this round's order is settled"
     :already_across => "you're across, so the others choose their order"
+    :no_more_leaps => "you're across, so you have no more leaps to make"
     :incomplete_order => "name each gibbon that's still crossing, once"
     :nothing_proposed => "nobody has proposed an order yet"
     :not_your_turn => "it isn't your turn"
