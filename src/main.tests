@@ -6,6 +6,8 @@ import ./game { Action }
 import ./picture { hold_name }
 import ./reader
 
+const everyone: List<Str> = ["ann", "bo", "cy", "di", "ed"]
+
 fn with_seed(seed: Int, scenario: fn()) {
   scenarios.run(main, settings: ["--listen", "127.0.0.1:8090", "--seed", "{seed}"], scenario)
 }
@@ -116,6 +118,21 @@ test "players who agree at once start the round once" with scenarios {
   })
 }
 
+test "each of five players votes for themselves alone" with scenarios {
+  proposer = everyone[each(0..5)]
+  with_server(() => {
+    set_out(everyone)
+    var reply = send(proposer, "order ed di cy bo ann")
+    others = everyone.filter(player => player != proposer)
+    for at, player in others {
+      expect reply.ends_with("Waiting for {others[at..].join(", ")} to type: agree\n")
+      reply = send(player, "agree")
+    }
+
+    expect reply.contains("The order is agreed.")
+  })
+}
+
 test "a move is told to the family, and a refused one only to its player" with scenarios {
   with_server(() => {
     set_out(["ann", "bo"])
@@ -158,8 +175,6 @@ fn as_typed(action: Action) -> Text {
     :rest => "rest"
   }
 }
-
-const everyone: List<Str> = ["ann", "bo", "cy", "di", "ed"]
 
 // Types the bot's moves for a family that has set out, and returns the last reply. `meanwhile` runs
 // before each turn, and before each order is chosen.
@@ -342,6 +357,26 @@ test "a lost connection keeps its place, which only its key gets back" with scen
     expect send("new", "look") == "No: first, type join FAMILY NAME.\n"
     expect hands_in(send("new", way_back)) == ["2 2 3 4 4"]
     expect send("new", "swing b 2").starts_with("bo swings to b")
+  })
+}
+
+test "each of five players is told their own key, and only all of it will do" with scenarios {
+  with_server(() => {
+    gather(everyone)
+    deals = everyone.map(player => send(player, "start"))
+    for seat, player in everyone {
+      way_back = rejoin_line(deals[seat])
+      key = way_back.trim_prefix("rejoin lar ")
+      expect deals.count(deal => deal.contains(key)) == 1
+      close(player)
+      for near_miss in [way_back[..way_back.size - 1], "{way_back}0"] {
+        expect send(player, near_miss).ends_with("No: that key fits no place in that family.\n")
+      }
+
+      cards = game.deal(0, 5).cards(seat).map(card => "{card}").join(" ")
+      reply = send(player, way_back)
+      expect reply.starts_with("{player} is back.\n") and hands_in(reply) == [cards]
+    }
   })
 }
 

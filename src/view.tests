@@ -120,7 +120,10 @@ fn expect_true_preview(asked: Game, there: Game, seat: Size) {
   has_taken_infant = there.family.infant != asked.family.infant
   told = needs_in(if has_taken_infant { reply[..] } else { reply.cut_text("infant").0 })
   next_trunk = holds.find_where(hold => hold.tree > holds[via].tree) else there.family.trees.home
-  expect told.has(next_trunk)
+  for to, hold in holds {
+    expect told.has(to) == (holds[via].at_rest.x < hold.at_rest.x <= holds[next_trunk].at_rest.x)
+  }
+
   for to, needed in told {
     refusal: Refusal? = if needed > reach { :blocked(:too_far(needed, reach)) } else { none }
     expect there.refusal(seat, :leap(style, to, card)) == refusal
