@@ -2,6 +2,12 @@
 
 ## Open questions
 - **May the infant's `*` be right under another hold's letter?** Taken as yes, when it directly follows its holder: that's only ruled out for gibbons, and a picture that breaks no rule has to stay as it is.
+- **Should a gibbon that's across be free to quit?** Taken as no: that calls the crossing off, like anyone's leaving, though if it just drops its connection the rest can play on.
+- **Should `agree` count for an order that I haven't seen?** Taken as yes: if another order is proposed just before my `agree` arrives, I've voted for that one, and the round may begin. Typing the order out is safe, and could be made the only way once an order has been replaced.
+- **Should `from` look ahead to the next round once I've had my turn?** Taken as no: it uses the gaps as they are, and each will be 1 wider by my next turn.
+- **Must the picture fit 80 columns?** Taken as no. With four or five players it can be wider in rounds 6 and 7, and a terminal that wraps it makes it hard to read. It could be squeezed, or the gaps narrowed.
+- **May a stranger who guesses a family's name join it and start?** Taken as yes. That shuts out friends who are late, and the rest can only leave for a new name. A family could have a password.
+- **Should every end of a hang be announced?** Taken as no: "stops hanging" isn't said when a vote begins that gibbon's turn, or when the last one left hangs, which spends a card for nothing. The picture and its lines are right.
 
 ## Rules that must always hold
 1. A branch sags by all the weight that hangs on it or beyond it, and springs back when that weight leaves.

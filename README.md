@@ -85,14 +85,18 @@ which states the rules with their numbers and calls none of the game's code.
 - **The holds that are offered** are just those that can be reached, each with the lowest card that
   does it. Putting them into words, and the list of those that are too far, are only tested.
 - **`from`** has everyone just where a leap to that hold would leave them, if the turn goes on, even
-  if the leap takes the infant from another adult. Which holds it lists, and its words, are only
-  tested, by comparing each number with the leap that follows in random games.
+  if the leap takes the infant from another adult. It says nothing of a later turn, when others may
+  have moved or the gaps widened. Which holds it lists, and its words, are only tested, by comparing
+  each number with the leap that follows, after one leap or several, in random games.
 - **Private cards.** Nothing that a family tells a player depends on which cards the others hold or
   will draw, beyond how many they have and those that they play. That covers showing a new deal,
   refusals, `look`, `from`, votes, moves, talk, leaving and rejoining, in every round
   (src/privacy.stet). It says nothing of timing, of whoever has a player's key, or of working out the
   seed, which decides both the canopy and the cards. Getting each text to its connection is only
-  tested. So is that the seed isn't sent, and that deals and keys don't repeat.
+  tested. So is that each key goes to its own player alone, that the seed isn't sent, and that deals
+  and keys don't repeat.
+- **A connection that's marked for closing** can't change anything by a command. That a rejoin marks
+  the old connection is only tested.
 - **The picture.** Drawing it always ends. Every gibbon, and the infant until it's across, can be seen
   in the row or the column under its own hold, and nowhere else. In the layout that it's drawn from,
   two holds' gibbons never touch in a row, and no gibbon is right under another hold's letter. No two
@@ -101,11 +105,13 @@ which states the rules with their numbers and calls none of the game's code.
   hold's letter on, that `*` follows its holder, and turning the grid into lines. The tests read back
   who is where in huddles, in families that are spread out, and at every turn of random games.
 
-These are only tested too: growing a canopy, reading commands and passing them to the game, and the
-words of reports and of the lines under the picture. The tests also compare random games with a plain
-model, and check that a bot can usually win. Joining, rejoining, players who act at once, and a whole
-crossing that must look the same whichever hand another player has are tested on a simulated network,
-and 100 crossings at once on the built server.
+These are only tested too: growing a canopy, reading commands and passing them to the game, including
+whose vote each is, and the words of reports and of the lines under the picture.
+
+The tests also compare random games with a plain model, and check that a bot can usually win.
+Joining, rejoining, players who act at once, and a whole crossing that must look the same whichever
+hand another player has are tested on a simulated network, and 100 crossings at once on the built
+server.
 
 It's checked at run time that a connection has no seat yet when it joins or rejoins, and that a pile
 has a card to draw. So are the indexes and arithmetic that aren't proved safe. A failure there ends
