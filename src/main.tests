@@ -261,6 +261,32 @@ test "nobody is told to wait for a gibbon that's across" with scenarios {
   })
 }
 
+// Bo gets across at the start of round 2, and it's ann's turn. Returns bo's line for rejoining.
+fn send_a_scout_home() -> Text {
+  gather(["ann", "bo"])
+  way_back = rejoin_line(send("bo", "start"))
+  _ = send("ann", "order bo ann")
+  _ = send("bo", "agree\nswing b 2\nswing f 2\nswing i 4\nswing m 3\nswing t 4")
+  _ = send("ann", "rest\norder bo ann")
+  _ = send("bo", "agree\nswing s 1")
+  expect receive("ann").contains("bo is across!")
+  way_back
+}
+
+test "a scout who's across can quit, and come back" with scenarios {
+  with_server(() => {
+    way_back = send_a_scout_home()
+    expect send("bo", "quit") == "Goodbye.\n"
+    expect receive("ann") == "bo leaves, but is across, so play on.\n"
+    board = send("ann", "look")
+    expect reader.crowds(picture_in(board)) == ["a: A*", "s: B"]
+    expect board.contains("\nbo is across.\n")
+    expect send("ann", "carry b 1").starts_with("ann carries the infant to b")
+    _ = receive("new")
+    expect send("new", way_back).starts_with("bo is back.\n")
+  })
+}
+
 test "a family that dawdles is caught by the night" with scenarios {
   with_server(() => {
     set_out(["ann", "bo"])
