@@ -83,6 +83,23 @@ pub fn Family.lose_connection(edit self, edit mail: Mail, client: ClientId) {
   @announce(edit mail, news)
 }
 
+// Nothing that a player does once they're across changes the crossing, or anyone's place in it.
+pub proof fn being_across_spoils_nothing(family: Family, client: ClientId, event: Event) {
+  require family.crossing is some(state)
+    and not state.is_over()
+    and family.find_seat(client) is some(seat)
+    and state.family.gibbons.get(seat)?.hold == state.family.trees.home
+  claim if outcome(family, client, event) returns after {
+    after.family.crossing == family.crossing
+      and after.family.members.size == family.members.size
+      and every seat, member in family.members {
+        after.family.members[seat] == member
+          or (member.client == client
+            and after.family.members[seat] == Member { ..member, client: none })
+      }
+  }
+}
+
 // Returns the client that had this place, since a dead connection may not have been noticed yet.
 pub fn Family.rejoin(edit self, edit mail: Mail, client: ClientId, key: Str) -> ClientId? {
   require @find_seat(client) is none

@@ -287,6 +287,34 @@ test "a scout who's across can quit, and come back" with scenarios {
   })
 }
 
+test "a family of any size still wins if each player goes on getting across" with scenarios {
+  players = everyone[..each(2..=5)]
+  farewell = each("leave", "quit")
+  with_server(() => {
+    set_out(players)
+    var staying = players.map(player => "{player}")
+    last_reply = play_to_the_end(players, state => {
+      for seat, player in players {
+        if not state.family.is_across(seat) or not staying.has(player) { continue }
+        for listener in staying { _ = receive(listener) }
+        staying.retain(other => other != player)
+        expect send(player, farewell)
+          == if farewell == "quit" { "Goodbye.\n" } else { "You've left the family.\n" }
+        for other in staying {
+          expect receive(other) == "{player} leaves, but is across, so play on.\n"
+        }
+      }
+    })
+
+    [last] = staying else panic("all but one have gone")
+    expect last_reply.ends_with("You win!\nType start to play again.\n")
+    expect send(last, "start") == "No: it takes 2 to 5 gibbons.\n"
+    if farewell == "leave" {
+      for player in players { expect receive(player) == "" }
+    }
+  })
+}
+
 test "a family that dawdles is caught by the night" with scenarios {
   with_server(() => {
     set_out(["ann", "bo"])
