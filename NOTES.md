@@ -2,7 +2,6 @@
 
 ## Open questions
 - **May the infant's `*` be right under another hold's letter?** Taken as yes, when it directly follows its holder: that's only ruled out for gibbons, and a picture that breaks no rule has to stay as it is.
-- **Should a gibbon that's across be free to quit?** Taken as no: that calls the crossing off, like anyone's leaving, though if it just drops its connection the rest can play on.
 - **Should `agree` count for an order that I haven't seen?** Taken as yes: if another order is proposed just before my `agree` arrives, I've voted for that one, and the round may begin. Typing the order out is safe, and could be made the only way once an order has been replaced.
 - **Should `from` look ahead to the next round once I've had my turn?** Taken as no: it uses the gaps as they are, and each will be 1 wider by my next turn.
 - **Must the picture fit 80 columns?** Taken as no. With four or five players it can be wider in rounds 6 and 7, and a terminal that wraps it makes it hard to read. It could be squeezed, or the gaps narrowed.
@@ -19,6 +18,7 @@
 7. Nobody else sees my cards.
 8. However we crowd together, I can find every hold, every gibbon and the infant in the picture, until the infant is across.
 9. The picture never puts a gibbon on a hold that it isn't on, and no two gibbons look alike.
+10. While another player is connected, my going once I'm across changes nothing in their crossing.
 
 ## Other rules
 - Going along a branch isn't a leap, so no amount of sag can trap a gibbon.
@@ -31,7 +31,9 @@
 - A gibbon that's across takes no turns and has no vote. The last one left needs no order.
 - A turn also ends with its last card, or on getting across. It has no time limit.
 - Everyone sees how many cards each gibbon has, and each card that's played. Players may say what they hold.
-- Leaving or quitting calls the crossing off. A lost connection doesn't: the game waits for that player, unless they're across, for as long as another is connected.
+- Leaving or quitting while I'm still crossing calls the crossing off. A lost connection doesn't: the game waits for me, for as long as another player is connected.
+- Once I'm across, I can leave, quit or lose my connection, and the others are told to play on. My gibbon stays in the picture and counts towards the win, I'm free to join another family, and my key works until the crossing ends.
+- A family with nobody connected is forgotten.
 - Rejoining closes any other connection that has the same place. Lines from a connection that's being closed are ignored.
 - A bad line, or one over 1,024 bytes, is refused, and the connection stays open.
 - A client is dropped if it falls 64 KB behind, or stalls for a minute partway through a line.

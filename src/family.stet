@@ -22,7 +22,8 @@ spec fn heard(mail: [Letter], client: ClientId) -> [Text] {
   mail.filter(letter => letter.to == client).map(letter => letter.text)
 }
 
-// A member whose connection was lost during a crossing has no client. Its key wins its place back.
+// During a crossing, a member has no client if its connection was lost, or it left once it was
+// across. Its key wins its place back.
 data Member { name: Name, key: Text, client: ClientId? }
 
 // During a crossing, a member's position in `members` is its seat.
@@ -58,8 +59,15 @@ pub fn Family.join(edit self, edit mail: Mail, client: ClientId, name: Name) {
   @announce(edit mail, "{name} joins. {@roll_call()}")
 }
 
+// Leaving calls a crossing off, unless this gibbon is across. Then it keeps its place.
 pub fn Family.leave(edit self, edit mail: Mail, client: ClientId) {
-  member = @members.remove(@seat_of(client))
+  seat = @seat_of(client)
+  if @crossing is some(state) and state.family.is_across(seat) {
+    @members[seat].client = none
+    return @announce(edit mail, "{@members[seat].name} leaves, but is across, so play on.")
+  }
+
+  member = @members.remove(seat)
   was_crossing = @crossing is not none
   @end_crossing()
   @announce(edit mail, "{member.name} leaves. {@roll_call()}")

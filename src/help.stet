@@ -19,6 +19,7 @@ pub const commands = """
   say TEXT            talk to your family
   rejoin FAMILY KEY   take your place back after a lost connection
   leave, quit         leave the family or the server, calling off any crossing
+                      unless you're already across
   rules, help
   """
 

@@ -287,6 +287,38 @@ test "a scout who's across can quit, and come back" with scenarios {
   })
 }
 
+test "a scout who has left is free to join another family, and hears only that one" with scenarios {
+  with_server(() => {
+    way_back = send_a_scout_home()
+    expect send("bo", "leave") == "You've left the family.\n"
+    expect send("bo", "join siamang bo") == "bo joins. The family: bo.\n"
+    _ = send("ann", "say hoo\ncarry b 1")
+    expect send("new", way_back).contains("\nbo is across.\n")
+    _ = send("ann", "leave")
+    expect receive("new").ends_with("ann leaves. The family: bo.\nThe crossing is called off.\n")
+    expect send("bo", "say hoo") == "<bo> hoo\n"
+  })
+}
+
+test "a family is forgotten if the last one connected leaves from home" with scenarios {
+  with_server(() => {
+    way_back = send_a_scout_home()
+    close("ann")
+    _ = receive("bo")
+    _ = send("bo", "leave")
+    expect send("bo", way_back) == "No: there's no such family.\n"
+  })
+}
+
+test "a scout's going doesn't spoil a move that's made at the same time" with scenarios {
+  with_server(() => {
+    _ = send_a_scout_home()
+    moves: List<(Text, Text)> = [("bo", "quit"), ("ann", "carry b 1")]
+    _ = simulate(only: [], () => tasks.map(moves, ((player, line)) => send(player, line)))
+    expect reader.crowds(picture_in(send("ann", "look"))) == ["b: A*", "s: B"]
+  })
+}
+
 test "a family of any size still wins if each player goes on getting across" with scenarios {
   players = everyone[..each(2..=5)]
   farewell = each("leave", "quit")
