@@ -133,6 +133,28 @@ test "each of five players votes for themselves alone" with scenarios {
   })
 }
 
+test "agree doesn't vote for an order that replaced the one I saw" with scenarios {
+  with_server(() => {
+    set_out(["ann", "bo"])
+    _ = send("ann", "order ann bo")
+    _ = receive("bo")
+    news = send("ann", "order bo ann")
+    expect receive("bo") == news
+    for line in ["agree", "agree 1", "agree 3"] {
+      expect send("bo", line) == "No: the proposed order is bo, ann, so type agree 2.\n"
+    }
+
+    expect receive("ann") == ""
+    expect news == "ann votes. Proposed order: bo, ann. Waiting for bo to type: agree 2\n"
+    expect send("bo", "agree 2").starts_with("The order is agreed.")
+
+    // The next round counts from 1 again.
+    _ = send("bo", "rest")
+    expect send("ann", "rest\norder ann bo").ends_with("Waiting for bo to type: agree\n")
+    expect send("bo", "agree").contains("The order is agreed.")
+  })
+}
+
 test "a move is told to the family, and a refused one only to its player" with scenarios {
   with_server(() => {
     set_out(["ann", "bo"])
