@@ -1,10 +1,12 @@
 // These tests run the real main on a simulated network and clock.
+import random
 import tasks
 import server/scenarios { checkpoint, close, send_sigterm, wait, write_bytes }
 import ./bot
 import ./game { Action }
 import ./picture { hold_name }
 import ./reader
+import ./troop { FamilySize }
 
 const everyone: List<Str> = ["ann", "bo", "cy", "di", "ed"]
 
@@ -152,6 +154,56 @@ test "agree doesn't vote for an order that replaced the one I saw" with scenario
     _ = send("bo", "rest")
     expect send("ann", "rest\norder ann bo").ends_with("Waiting for bo to type: agree\n")
     expect send("bo", "agree").contains("The order is agreed.")
+  })
+}
+
+// An order that a player has read, and what its prompt told them to type.
+data Ballot { order: Text, line: Text }
+
+fn ballot_in(text: Str) -> Ballot? {
+  last_line = try text.lines().last()
+  proposal = try last_line.cut_text("Proposed order: ").1
+  Ballot { order: proposal.cut('.').0, line: try proposal.cut_text("to type: ").1 }
+}
+
+test "however stale the prompt that I answer, my vote only counts for its order" (
+  seed: Int,
+  size: FamilySize,
+) with scenarios {
+  players = everyone[..size]
+  orders: List<Text> = [players.join(", "), players.reversed().join(", ")]
+  var rng = random.new(seed)
+  with_server(() => {
+    set_out(players)
+    var ballots = List<Ballot>(), wanted: List<Text> = List.filled(size, "")
+    for _ in 0..30 {
+      seat = rng.below(size)
+      order = orders[rng.below(2)]
+      vote = if ballots.is_empty() or rng.below(4) == 0 {
+        Ballot { order, line: "order {order.replace(",", "")}" }
+      } else {
+        ballots[rng.below(ballots.size)]
+      }
+
+      reply = send(players[seat], vote.line)
+      others_heard = players.map(player => receive(player)).join("")
+      if reply.starts_with("No: ") {
+        expect vote != ballots[ballots.size - 1] and vote.line.starts_with("agree")
+        expect others_heard == ""
+        continue
+      }
+
+      wanted[seat] = vote.order
+      if reply.starts_with("The order is agreed.") {
+        expect wanted.all(other => other == vote.order)
+        expect others_heard.ends_with("Then: {vote.order.cut_text(", ").1 else ""}.\n")
+        return
+      }
+
+      ballot = ballot_in(reply) else panic("a vote is announced")
+      expect ballot.order == vote.order
+      ballots.push(ballot)
+    }
   })
 }
 
