@@ -2,7 +2,6 @@
 
 ## Open questions
 - **May the infant's `*` be right under another hold's letter?** Taken as yes, when it directly follows its holder: that's only ruled out for gibbons, and a picture that breaks no rule has to stay as it is.
-- **Should `agree` count for an order that I haven't seen?** Taken as yes: if another order is proposed just before my `agree` arrives, I've voted for that one, and the round may begin. Typing the order out is safe, and could be made the only way once an order has been replaced.
 - **Should `from` look ahead to the next round once I've had my turn?** Taken as no: it uses the gaps as they are, and each will be 1 wider by my next turn.
 - **Must the picture fit 80 columns?** Taken as no. With four or five players it can be wider in rounds 6 and 7, and a terminal that wraps it makes it hard to read. It could be squeezed, or the gaps narrowed.
 - **May a stranger who guesses a family's name join it and start?** Taken as yes. That shuts out friends who are late, and the rest can only leave for a new name. A family could have a password.
@@ -13,7 +12,7 @@
 2. My leap is judged from where the branches are as I take off, and the holds that I'm shown are just those that I can reach.
 3. The infant is always with exactly one adult, or safely across.
 4. We win when all of us are across, infant included, and never before.
-5. Nobody moves until we've all agreed on the order, and then only in their own turn.
+5. Nobody moves until everyone who's still crossing has voted for that very order, and then only in their own turn.
 6. A move costs the one card that I played, and a refused move costs nothing.
 7. Nobody else sees my cards.
 8. However we crowd together, I can find every hold, every gibbon and the infant in the picture, until the infant is across.
@@ -27,7 +26,8 @@
 - The member who has been in the family longest begins with the infant.
 - Anyone who knows a family's name can join it until it sets out, and any member can start it.
 - Names are 1 to 16 letters or digits. Case only matters in what's said.
-- Proposing the order that's already proposed agrees to it. Another order starts the count again. `agree` applies to the latest proposal.
+- Each round's proposals are numbered from 1. Proposing the standing order agrees to it, and keeps its number. Any other starts the count again and takes the next number, even if it was proposed earlier.
+- `agree N` votes for proposal N, and plain `agree` for proposal 1. The prompt gives the number from 2 on. Any number but the standing one, however large, is refused with what to type, after `agree`'s other refusals. Anything but digits for N is a bad line.
 - A gibbon that's across takes no turns and has no vote. The last one left needs no order.
 - A turn also ends with its last card, or on getting across. It has no time limit.
 - Everyone sees how many cards each gibbon has, and each card that's played. Players may say what they hold.

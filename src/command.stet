@@ -20,7 +20,12 @@ pub type Command =
   | play(Play)
 
 // A command that needs a crossing to be under way.
-pub type Play = look | from(hold: Size) | order(List<Name>) | agree | act(Action)
+pub type Play =
+  | look
+  | from(hold: Size)
+  | order(List<Name>)
+  | agree(number: Int?)  // none if it's too large for any proposal to have
+  | act(Action)
 
 // Why a line did nothing, in words for the player who typed it.
 pub data Refused { reason: Text }
@@ -41,7 +46,10 @@ pub fn parse(line: [u8]) -> Command {
     ["look"] => :play(:look)
     ["from", hold] => :play(:from(parse_hold(hold)))
     ["order", ..] => :play(:order(words[1..].map(word => parse_name(word))))
-    ["agree"] => :play(:agree)
+    ["agree"] => :play(:agree(1))
+    ["agree", number] if number.bytes.all(byte => byte.is_digit()) => {
+      :play(:agree(number.parse_digits(10)))
+    }
     ["swing", hold, card] => :play(:act(:leap(:swing, parse_hold(hold), parse_card(card))))
     ["carry", hold, card] => :play(:act(:leap(:carry, parse_hold(hold), parse_card(card))))
     ["hang", card] => :play(:act(:hang(parse_card(card))))

@@ -160,7 +160,7 @@ pub fn Family.play(edit self, edit mail: Mail, client: ClientId, play: Play) {
     @report(edit mail, before, after, seat, play)
     @go_on(edit mail, after)
   } catch Refusal(refusal) {
-    fail Refused { reason: view.explain(refusal) }
+    fail Refused { reason: view.explain(refusal, @names()) }
   }
 }
 
@@ -168,7 +168,7 @@ fn Family.advance(self, take state: Game, seat: Size, play: Play) -> Game {
   match play {
     :look | :from(_) => {}
     :order(names) => state.propose(seat, @seats_named(names))
-    :agree => state.agree(seat)
+    :agree(number) => state.agree(seat, number)
     :act(action) => state.act(seat, action)
   }
 
@@ -190,7 +190,7 @@ fn Family.report(self, edit mail: Mail, before: Game, after: Game, seat: Size, p
   match play {
     :look => @show(edit mail, after, seat)
     :from(hold) => @tell(edit mail, seat, view.preview(after.family, seat, hold))
-    :order(_) | :agree => @report_vote(edit mail, after, seat)
+    :order(_) | :agree(_) => @report_vote(edit mail, after, seat)
     :act(action) => {
       @announce(edit mail, view.describe(before, after, @names(), seat, action))
       if after.round == before.round and after.turn_of(seat) is not none {

@@ -13,8 +13,8 @@ pub const last_round = 7
 pub const arm_reach = 4  // what a leap reaches before its card is added
 pub const momentum_per_swing = 2
 
-// `agreed` lists the seats that want this order.
-pub data Proposal { order: List<Size>, agreed: List<Size> }
+// Each round's proposals are numbered from 1. `agreed` lists the seats that want this order.
+pub data Proposal { number: Int, order: List<Size>, agreed: List<Size> }
 
 // `waiting` lists the seats that have yet to act in this round.
 pub data Turn { seat: Size, waiting: List<Size>, momentum: Int = 0 }
@@ -28,6 +28,7 @@ pub type Refusal =
   | no_more_leaps
   | incomplete_order
   | nothing_proposed
+  | wrong_number(standing: Proposal)
   | not_your_turn
   | no_such_card(Card)
   | blocked(Obstacle)
@@ -115,6 +116,7 @@ pub fn Game.propose(edit self, seat: Size, order: [Size]) {
 
   claim if succeeds { rulebook.has_voted(before.phase, @phase, seat, order) }
   claim if succeeds { has_only_voted(before, self, seat) }
+  claim if succeeds { rulebook.is_numbered(before.phase, @phase) }
 
   :planning(proposal) = @phase else fail Refusal.not_planning
   if @family.is_across(seat) { fail Refusal.already_across }
@@ -122,30 +124,40 @@ pub fn Game.propose(edit self, seat: Size, order: [Size]) {
   proof whole_orders_sort_alike(@family, order, crossing)
   if order.sorted() != crossing { fail Refusal.incomplete_order }
 
-  var agreed = List<Size>()
-  if proposal is some(current) and current.order == order { agreed = current.agreed }
+  var number = 1, agreed = List<Size>()
+  if proposal is some(current) {
+    number = current.number
+    if current.order == order { agreed = current.agreed } else { number += 1 }
+  }
+
   agreed.push_unique(seat)
   if crossing.all(other => agreed.has(other)) {
     @phase = :acting(begin_turn(edit @family, order))
   } else {
-    @phase = :planning(Proposal { order, agreed })
+    @phase = :planning(Proposal { number, order, agreed })
   }
 }
 
-pub fn Game.agree(edit self, seat: Size) {
+pub fn Game.agree(edit self, seat: Size, number: Int?) {
   spec before = old self
 
-  // Agreeing is a vote for the latest proposal.
-  claim if before.phase is :planning(some(latest)) and rulebook.is_crossing(before.family, seat) {
+  // Agreeing is a vote for the proposal with that number, and only while it stands.
+  claim if before.phase is :planning(some(latest))
+      and number == latest.number
+      and rulebook.is_crossing(before.family, seat) {
     succeeds
       and rulebook.has_voted(before.phase, @phase, seat, latest.order)
       and has_only_voted(before, self, seat)
+      and rulebook.is_numbered(before.phase, @phase)
   } else {
     fails and identical(self, before)
   }
 
   :planning(proposal) = @phase else fail Refusal.not_planning
-  @propose(seat, (proposal else fail Refusal.nothing_proposed).order)
+  standing = proposal else fail Refusal.nothing_proposed
+  if @family.is_across(seat) { fail Refusal.already_across }
+  if number != standing.number { fail Refusal.wrong_number(standing) }
+  @propose(seat, standing.order)
 }
 
 // A vote costs nothing and moves nobody, though it may begin a turn and so end a hang.

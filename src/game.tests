@@ -21,14 +21,14 @@ fn Game.scout(edit self) {
 
 test "nobody moves until all agree, and a new proposal starts the count again" {
   var game = new_game(3)
-  expect game.agree(0) fails :nothing_proposed
+  expect game.agree(0, 1) fails :nothing_proposed
   game.propose(0, [0, 1, 2])
-  game.agree(1)
-  game.agree(1)
+  game.agree(1, 1)
+  game.agree(1, 1)
   game.propose(2, [2, 1, 0])
-  game.agree(0)
+  game.agree(0, 2)
   expect game.act(2, :rest) fails :not_your_turn
-  game.agree(1)
+  game.agree(1, 2)
   expect game.phase == :acting(Turn { seat: 2, waiting: [1, 0] })
   expect game.act(0, :rest) fails :not_your_turn
   expect game.propose(0, [0, 1, 2]) fails :not_planning
@@ -117,6 +117,9 @@ test "a gibbon that's across has no turn and no say in the order" {
   game.act(2, :rest)
   expect game.propose(1, [0, 2]) fails :already_across
   expect game.propose(0, [0, 1, 2]) fails :incomplete_order
+  expect game.agree(1, 2) fails :nothing_proposed
+  game.propose(0, [0, 2])
+  for number in [1, 2] { expect game.agree(1, number) fails :already_across }
   game.settle([2, 0])
   expect game.phase is :acting(_)
 }

@@ -9,7 +9,8 @@ pub const commands = """
   join FAMILY NAME    join a family, or found it
   start               set out, once 2 to 5 have joined
   order NAME NAME...  propose this round's order
-  agree               accept the order that's proposed
+  agree               accept the round's first proposal
+  agree NUMBER        accept a later one, by the number that its prompt gives
   swing HOLD CARD     go to a hold and gain momentum, as in: swing b 2
   carry HOLD CARD     go to a hold with the infant
   hang CARD           pull your branch down, and end your turn

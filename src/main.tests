@@ -157,6 +157,58 @@ test "agree doesn't vote for an order that replaced the one I saw" with scenario
   })
 }
 
+test "an order that comes back takes a new number, and keeps it while it stands" with scenarios {
+  with_server(() => {
+    gather(["ann", "bo", "cy"])
+    way_back = rejoin_line(send("cy", "start"))
+    _ = send("ann", "order ann bo cy")
+    _ = send("bo", "order bo ann cy")
+    expect send("ann", "order ann bo cy").ends_with("Waiting for bo, cy to type: agree 3\n")
+    expect send("cy", "agree")
+      .ends_with("No: the proposed order is ann, bo, cy, so type agree 3.\n")
+    expect send("bo", "order ann bo cy").ends_with("Waiting for cy to type: agree 3\n")
+    _ = receive("cy")
+    expect send("cy", "look").ends_with("Waiting for cy to type: agree 3\n")
+    close("cy")
+    expect send("cy", way_back).ends_with("Waiting for cy to type: agree 3\n")
+    expect send("cy", "agree 3").starts_with("The order is agreed.")
+  })
+}
+
+test "agree takes any digits, and nothing else" with scenarios {
+  with_server(() => {
+    gather(["ann", "bo"])
+    expect send("bo", "agree 2") == "No: you haven't set out, so type start.\n"
+    _ = send("bo", "start")
+    expect send("bo", "agree 2") == "No: nobody has proposed an order yet.\n"
+    _ = send("ann", "order bo ann")
+    _ = receive("bo")
+    for number in ["0", "2", "257", "18446744073709551617", "9".repeat(1000)] {
+      expect send("bo", "agree {number}") == "No: the proposed order is bo, ann, so type agree.\n"
+    }
+
+    for word in ["+1", "-1", "1.0", "1x", "one", "1 1", "１"] {
+      expect send("bo", "agree {word}") == "No: that isn't a whole command, so type help.\n"
+    }
+
+    expect receive("ann") == ""
+    expect send("bo", "agree {"0".repeat(30)}1").starts_with("The order is agreed.")
+    expect send("bo", "agree 2") == "No: this round's order is settled.\n"
+  })
+}
+
+test "an agree that races a new order never begins the round on that one" with scenarios {
+  with_server(() => {
+    set_out(["ann", "bo"])
+    _ = send("ann", "order ann bo")
+    votes: List<(Text, Text)> = [("ann", "order bo ann"), ("bo", "agree")]
+    _ = simulate(only: [], () => tasks.map(votes, ((player, line)) => send(player, line)))
+    board = send("bo", "look")
+    expect board.ends_with("It's ann's turn. Then: bo.\n")
+      or board.ends_with("Proposed order: bo, ann. Waiting for bo to type: agree 2\n")
+  })
+}
+
 // An order that a player has read, and what its prompt told them to type.
 data Ballot { order: Text, line: Text }
 

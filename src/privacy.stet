@@ -138,7 +138,7 @@ proof fn reports_match(
       and reported(other, before.1, after.1, seat, play) returns second {
     prove if play is :look { heard(first, viewer) == heard(second, viewer) }
     prove if play is :from(_) { heard(first, viewer) == heard(second, viewer) }
-    prove if play is :order(_) | :agree { heard(first, viewer) == heard(second, viewer) }
+    prove if play is :order(_) | :agree(_) { heard(first, viewer) == heard(second, viewer) }
     prove if play is :act(_) { heard(first, viewer) == heard(second, viewer) }
   }
 }

@@ -129,6 +129,14 @@ pub spec fn has_voted(before: Phase, after: Phase, voter: Size, order: [Size]) -
   }
 }
 
+// A round's first proposal is number 1. An order keeps its number while it stands, and one that
+// replaces it takes the next, so no number stands for two orders in a round.
+pub spec fn is_numbered(before: Phase, after: Phase) -> Bool {
+  :planning(some(standing)) = after else return true
+  :planning(some(earlier)) = before else return standing.number == 1
+  standing.number == earlier.number + if standing.order == earlier.order { 0 } else { 1 }
+}
+
 // Where everyone is once `seat` has taken an action, and the game has gone on to `phase`. A leap
 // moves its own gibbon and nobody else, and a hang lasts until that gibbon's next turn begins.
 pub spec fn has_moved(

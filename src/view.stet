@@ -1,5 +1,5 @@
 // Puts a game into words. `names` has a name for each seat.
-import ./game { Action, Game, Refusal, Turn, last_round }
+import ./game { Action, Game, Proposal, Refusal, Turn, last_round }
 import ./hand { Card }
 import ./picture { hold_name }
 import ./rulebook
@@ -203,18 +203,26 @@ pub fn vote(state: Game, names: [Text]) -> Text {
     else return "Choose your order together, as in: order {crossing.reversed().map(seat => names[seat]).join(" ")}"
 
   undecided = crossing.filter(seat => not proposal.agreed.has(seat))
-  "Proposed order: {list(names, proposal.order)}. Waiting for {list(names, undecided)} to type: agree"
+  waiting = "Waiting for {list(names, undecided)} to type: {agree_line(proposal)}"
+  "Proposed order: {list(names, proposal.order)}. {waiting}"
+}
+
+fn agree_line(proposal: Proposal) -> Text {
+  if proposal.number == 1 { "agree" } else { "agree {proposal.number}" }
 }
 
 fn list(names: [Text], seats: [Size]) -> Text { seats.map(seat => names[seat]).join(", ") }
 
-pub fn explain(refusal: Refusal) -> Text {
+pub fn explain(refusal: Refusal, names: [Text]) -> Text {
   match refusal {
     :not_planning => "this round's order is settled"
     :already_across => "you're across, so the others choose their order"
     :no_more_leaps => "you're across, so you have no more leaps to make"
     :incomplete_order => "name each gibbon that's still crossing, once"
     :nothing_proposed => "nobody has proposed an order yet"
+    :wrong_number(standing) => {
+      "the proposed order is {list(names, standing.order)}, so type {agree_line(standing)}"
+    }
     :not_your_turn => "it isn't your turn"
     :no_such_card(card) => "you don't have a {card}"
     :blocked(:no_such_hold) => "there's no such hold"
