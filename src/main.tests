@@ -751,6 +751,14 @@ test "a gibbon isn't drawn right under the next hold" with scenarios {
   })
 }
 
+test "a row isn't drawn right under another hold's gibbon" with scenarios {
+  with_server(() => {
+    board = look_after(["ann", "bo", "cy"], "ann bo cy", [("ann", "rest"), ("bo", "swing b 3")])
+    expect picture_in(board).lines()[3..].map(line => line.first_bytes(6).trim_end())
+      == [`  b--c`, `a-B`, `A`, `*`, `C`]
+  })
+}
+
 test "a family that has just set out is drawn in one row" with scenarios {
   with_server(() => {
     expect picture_in(look_after(four, "ann bo cy di", [])).lines() == [
