@@ -47,8 +47,8 @@ spec fn lowest_row(cells: [Cell]) -> Int {
   max(last.row, lowest_row(cells[..cells.size - 1]))
 }
 
-// No figure is behind a hold's letter or runs into another hold's crowd, and no gibbon is right
-// under the letter of another hold.
+// No figure is behind a hold's letter or right under another hold's, and none is beside, above or
+// below a figure of another hold.
 spec fn is_clear(figures: [Figure], holds: [Cell]) -> Bool {
   every figure in figures {
     (every letter in holds { is_clear_of_letter(figure, letter, holds) })
@@ -60,12 +60,11 @@ spec fn is_clear(figures: [Figure], holds: [Cell]) -> Bool {
 
 spec fn is_clear_of_letter(figure: Figure, letter: Cell, holds: [Cell]) -> Bool {
   is_right_under = figure.cell.column == letter.column and figure.cell.row == letter.row + 1
-  figure.cell != letter
-    and if is_right_under { holds.get(figure.hold) == letter or figure.mark == '*' }
+  figure.cell != letter and if is_right_under { holds.get(figure.hold) == letter }
 }
 
 spec fn are_apart(one: Cell, other: Cell) -> Bool {
-  one.row != other.row or (one.column - other.column).abs() >= 2
+  (one.row - other.row).abs() + (one.column - other.column).abs() >= 2
 }
 
 // Whether this mark stands for a gibbon that's on this hold, or for the infant that one is holding.

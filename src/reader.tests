@@ -24,7 +24,8 @@ pub fn crowds(picture: Str) -> List<Text> {
       if not is_figure(char) { continue }
       hold = hold_of(lines, row, column)
       above = char_at(lines, row - 1, column)
-      if is_gibbon(char) and is_hold(above) and above != hold {
+      hold_above = if is_figure(above) { hold_of(lines, row - 1, column) } else { above }
+      if is_hold(hold_above) and hold_above != hold {
         fail Misleading { reason: "{Char(char)} is right under {Char(above)}" }
       }
 
