@@ -1,7 +1,6 @@
 # Notes
 
 ## Open questions
-- **May the infant's `*` be right under another hold's letter?** Taken as yes, when it directly follows its holder: that's only ruled out for gibbons, and a picture that breaks no rule has to stay as it is.
 - **Should `from` look ahead to the next round once I've had my turn?** Taken as no: it uses the gaps as they are, and each will be 1 wider by my next turn.
 - **Must the picture fit 80 columns?** Taken as no. With four or five players it can be wider in rounds 6 and 7, and a terminal that wraps it makes it hard to read. It could be squeezed, or the gaps narrowed.
 - **May a stranger who guesses a family's name join it and start?** Taken as yes. That shuts out friends who are late, and the rest can only leave for a new name. A family could have a password.
@@ -16,12 +15,12 @@
 6. A move costs the one card that I played, and a refused move costs nothing.
 7. Nobody else sees my cards.
 8. However we crowd together, I can find every hold, every gibbon and the infant in the picture, until the infant is across.
-9. The picture never puts a gibbon on a hold that it isn't on, and no two gibbons look alike.
+9. The picture never seems to put anyone on a hold that they aren't on, and no two gibbons look alike.
 10. While another player is connected, my going once I'm across changes nothing in their crossing.
 
 ## Other rules
 - Going along a branch isn't a leap, so no amount of sag can trap a gibbon.
-- In the picture, a gibbon is never right under another hold's letter, and two holds' gibbons never touch in a row. So where two holds are in neighboring columns, one's gibbons may begin lower down, below the other's.
+- In the picture, neither a gibbon nor the infant is ever right under another hold's letter, or right under or beside anyone on another hold. So where two holds are in neighboring columns, one's gibbons may begin lower down, below the other's.
 - `from` moves only me, with the infant if I have it. It lets go of my own hang, as my turn will, and keeps everyone else's. If another adult has the infant, it then lists the needs that would change if I brought it.
 - The member who has been in the family longest begins with the infant.
 - Anyone who knows a family's name can join it until it sets out, and any member can start it.

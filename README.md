@@ -56,8 +56,8 @@ a run-up and pulls f down for her:
     ann: carry f 3
 
 Holds are small letters. The gibbons on a hold are in a row that begins right under its letter, and
-the infant's `*` follows its holder. When a row would run into another hold or its gibbons, each
-hold's gibbons are drawn in a column under it instead.
+the infant's `*` follows its holder. When a row would run into another hold or its gibbons, or lie
+right under them, each hold's gibbons are drawn in a column under it instead.
 
 Each gibbon has a mark of its own for the whole crossing. It's the first character of its name, as a
 capital, unless the name of someone who joined earlier begins the same way. The rest, in the order
@@ -99,8 +99,8 @@ which states the rules with their numbers and calls none of the game's code.
   the old connection is only tested.
 - **The picture.** Drawing it always ends. Every gibbon, and the infant until it's across, can be seen
   in the row or the column under its own hold, and nowhere else. In the layout that it's drawn from,
-  two holds' gibbons never touch in a row, and no gibbon is right under another hold's letter. No two
-  are given the same mark. Every hold's letter can be seen if no two holds are the same distance
+  no gibbon or infant is right under another hold's letter, or right under or beside anyone on another
+  hold. No two are given the same mark. Every hold's letter can be seen if no two holds are the same distance
   along, which is only tested. So are which mark each gibbon gets, that a row is unbroken from its
   hold's letter on, that `*` follows its holder, and turning the grid into lines. The tests read back
   who is where in huddles, in families that are spread out, and at every turn of random games.

@@ -252,11 +252,10 @@ fn is_readable(figures: [Figure], holds: [Cell]) -> Bool {
   figures.all(figure => {
     Cell { row, column } = figure.cell
     above = Cell { row: row - 1, column }
-    is_under_another = figure.mark != '*' and holds.has(above) and holds.get(figure.hold) != above
+    is_under_another = holds.has(above) and holds.get(figure.hold) != above
     runs_into_another = figures.any(other => {
       other.hold != figure.hold
-        and other.cell.row == row
-        and (other.cell.column - column).abs() <= 1
+        and (other.cell.row - row).abs() + (other.cell.column - column).abs() <= 1
     })
 
     not (holds.has(figure.cell) or runs_into_another or is_under_another)
