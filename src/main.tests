@@ -811,3 +811,32 @@ test "a new mark is a free letter of the name, or else of the alphabet" with sce
     }) == ["ann", "amy (Y)", "mo", "a (B)", "am (C)"]
   })
 }
+
+test "a late round's picture fits 80 columns, and the early ones are at full size" with scenarios {
+  with_seed(5, () => {
+    set_out(everyone)
+    var pictures = List<Text>()
+    for _ in 1..=7 {
+      _ = receive("ann")
+      pictures.push(picture_in(send("ann", "look")))
+      for player in everyone { _ = send(player, "order ann bo cy di ed") }
+      for player in everyone { _ = send(player, "rest") }
+    }
+
+    expect pictures[..5].map(drawn => reader.width(drawn)) == [66, 69, 72, 75, 78]
+    expect pictures[4].lines() == [
+      `                   h             k                        r`,
+      `                    \           /            o\          /            v`,
+      `     c               g--f   i--j               --n   p--q              \`,
+      `    /                    \ /                      \ /                   u--t`,
+      `  /b---d                  e                   m----l                        \`,
+      `a-                        |                        |                         s`,
+      `A*BCDE                    |                        |                         |`,
+    ]
+    for drawn in pictures {
+      expect reader.width(drawn) <= 80
+      expect reader.left_to_right(drawn) == reader.left_to_right(pictures[0])
+      expect reader.holds(drawn).size == 22 and reader.crowds(drawn) == ["a: A*BCDE"]
+    }
+  })
+}

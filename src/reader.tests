@@ -15,6 +15,27 @@ pub fn holds(picture: Str) -> Text {
   picture.bytes.filter(char => is_hold(char)).sorted().utf8_lossy()
 }
 
+// The column of each hold's letter.
+pub fn columns(picture: Str) -> Map<u8, Int> {
+  var found = Map<u8, Int>()
+  for line in picture.lines() {
+    for column, char in line.bytes {
+      if is_hold(char) { found[char] = column }
+    }
+  }
+
+  found
+}
+
+// The letters of the holds, from left to right. No two may be in one column.
+pub fn left_to_right(picture: Str) -> Text {
+  found = columns(picture)
+  if Set.of(found.values()).size < found.size { fail Misleading { reason: "holds share a column" } }
+  found.entry_list().sorted_by(entry => entry.value).map(entry => entry.key).utf8_lossy()
+}
+
+pub fn width(picture: Str) -> Int { picture.lines().map(line => line.size).max() else 0 }
+
 // Who seems to be on each hold, as in ["a: D", "b: A*BC"]. The * follows its holder.
 pub fn crowds(picture: Str) -> List<Text> {
   lines = picture.lines()
