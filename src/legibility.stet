@@ -14,6 +14,16 @@ spec fn hangs_from(cell: Cell, holds: [Cell], hold: Size) -> Bool {
     or (cell.row > letter.row and cell.column == letter.column)
 }
 
+// One hold's letter is left of another's just when that hold is less far along.
+spec fn is_in_order(family: Troop, holds: [Cell]) -> Bool {
+  every one, left in holds {
+    every other, right in holds {
+      (left.column < right.column)
+        == (rulebook.distance(family, one) < rulebook.distance(family, other))
+    }
+  }
+}
+
 spec fn never_overlap(figures: [Figure]) -> Bool {
   every one in figures {
     every other in figures {

@@ -83,6 +83,10 @@ fn paint(family: Troop, seat_marks: [u8]) -> Painting {
   require seat_marks.size == family.gibbons.size
   claim result.holds.size == family.trees.holds.size
 
+  // It fits a terminal, with the holds in their true order from left to right.
+  claim every row in result.canvas.rows { row.size <= 80 }
+  claim is_in_order(family, result.holds)
+
   // Every gibbon can be seen under its own hold, and so can the infant until it's across.
   claim every seat, gibbon in family.gibbons { result.shows(gibbon.hold, seat_marks[seat]) }
   claim if family.infant is :held_by(seat) { result.shows(family.gibbons[seat].hold, '*') }

@@ -95,6 +95,35 @@ fn expect_readable(family: Troop) {
   drawn = draw(family, names[..family.gibbons.size])
   expect reader.holds(drawn) == all_holds
   expect reader.crowds(drawn) == true_crowds(family)
+  expect reader.left_to_right(drawn)
+    == left_to_right(family).map(hold => all_holds[hold]).utf8_lossy()
+
+  // It's at full size, unless it had to be narrowed, and then by no more than it takes to fit.
+  width = reader.width(drawn)
+  is_full_size =
+    reader.columns(drawn).all((letter, column) => column == family.position(letter - 'a').x)
+  expect width == 80 or (width < 80 and is_full_size)
+}
+
+test "the widest canopy fits in every round, however many are home or nearly there" {
+  // This seed was found by a search. All of its limbs and gaps are as long as they can be.
+  var family = copy game.deal(236, 5).family
+  home = family.trees.home
+  expect family.position(home).x == 3 * (7 + 8 + 7)
+
+  for _ in 0..each(0..game.last_round) { family.widen_gaps() }
+  across = each(0..=5)
+  nearby = home + each(1..=3)
+  for seat in reverse 0..5 {
+    family.leap(
+      seat,
+      if seat == 0 { :carry } else { :swing },
+      if seat < 5 - across { nearby } else { home },
+      999,
+    )
+  }
+
+  expect_readable(family)
 }
 
 test "a player reads from the picture just where everyone is" (huddle: Huddle) {
