@@ -2,7 +2,6 @@
 
 ## Open questions
 - **Should `from` look ahead to the next round once I've had my turn?** Taken as no: it uses the gaps as they are, and each will be 1 wider by my next turn.
-- **Must the picture fit 80 columns?** Taken as no. With four or five players it can be wider in rounds 6 and 7, and a terminal that wraps it makes it hard to read. It could be squeezed, or the gaps narrowed.
 - **May a stranger who guesses a family's name join it and start?** Taken as yes. That shuts out friends who are late, and the rest can only leave for a new name. A family could have a password.
 - **Should every end of a hang be announced?** Taken as no: "stops hanging" isn't said when a vote begins that gibbon's turn, or when the last one left hangs, which spends a card for nothing. The picture and its lines are right.
 
@@ -15,7 +14,7 @@
 6. A move costs the one card that I played, and a refused move costs nothing.
 7. Nobody else sees my cards.
 8. However we crowd together, I can find every hold, every gibbon and the infant in the picture, until the infant is across.
-9. The picture never seems to put anyone on a hold that they aren't on, and no two gibbons look alike.
+9. The picture fits 80 columns, and never seems to put anyone on a hold that they aren't on. No two gibbons look alike.
 10. While another player is connected, my going once I'm across changes nothing in their crossing.
 
 ## Other rules

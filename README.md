@@ -57,7 +57,8 @@ a run-up and pulls f down for her:
 
 Holds are small letters. The gibbons on a hold are in a row that begins right under its letter, and
 the infant's `*` follows its holder. When a row would run into another hold or its gibbons, or lie
-right under them, each hold's gibbons are drawn in a column under it instead.
+right under them, each hold's gibbons are drawn in a column under it instead. A picture that would be
+wider than 80 columns is drawn with its widest gaps narrowed until it fits. That changes no need.
 
 Each gibbon has a mark of its own for the whole crossing. It's the first character of its name, as a
 capital, unless the name of someone who joined earlier begins the same way. The rest, in the order

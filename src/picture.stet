@@ -6,6 +6,7 @@ import ./rulebook
 import ./troop { Troop }
 
 const max_rows = 14  // When branches sag further than this shows, the picture is squeezed.
+const max_columns = 80
 
 // Players know the holds as a, b, c and so on.
 pub fn hold_name(hold: Size) -> Char { Char(u8(hold) + 'a') }
@@ -109,16 +110,46 @@ fn paint(family: Troop, seat_marks: [u8]) -> Painting {
   }
 
   holds = family.trees.holds
-  cells = place(List.filled_by(holds.size, hold => family.position(hold)))
+  var cells = place(List.filled_by(holds.size, hold => family.position(hold)))
   crowds = List.filled_by(holds.size, hold => crowd_on(family, seat_marks, hold))
-  figures = arrange(cells, crowds)
-  var canvas = scenery(holds, cells, figures)
-  canvas.put_figures(figures)
-  canvas.put_letters(cells)
-  painting = Painting { canvas, holds: cells }
-  proof crowds_are_shown(painting, figures, crowds)
-  painting
+
+  // Its width depends on whether the crowds are in rows, so it's measured once it has been drawn.
+  loop {
+    invariant cells.size == holds.size and is_in_order(family, cells)
+    decreases rightmost(cells)
+
+    figures = arrange(cells, crowds)
+    var canvas = scenery(holds, cells, figures)
+    canvas.put_figures(figures)
+    canvas.put_letters(cells)
+    if canvas.rows.all(row => row.size <= max_columns) {
+      painting = Painting { canvas, holds: cells }
+      proof crowds_are_shown(painting, figures, crowds)
+      return painting
+    }
+
+    cells = narrowed(cells)
+  }
 }
+
+// Takes out the column that's furthest from any hold. That's in a gap, so trees keep their shapes.
+fn narrowed(holds: [Cell]) -> List<Cell> {
+  claim result.size == holds.size and 0 <= rightmost(result) < rightmost(holds)
+  claim every one in 0..holds.size {
+    every other in 0..holds.size {
+      (result[one].column < result[other].column) == (holds[one].column < holds[other].column)
+    }
+  }
+
+  spare = List
+    .filled_by(rightmost(holds), column => column)
+    .filter(column => holds.all(cell => cell.column != column))
+  cut = spare.max_by(column => lowest(holds.map(cell => (cell.column - column).abs())))
+    else panic("a canopy has far fewer holds than a terminal has columns")
+  holds.map(cell => if cell.column > cut { Cell { ..cell, column: cell.column - 1 } } else { cell })
+}
+
+fn rightmost(cells: [Cell]) -> Int { highest(cells.map(cell => cell.column)) }
 
 // The branches, and trunks that reach below the lowest figure.
 fn scenery(holds: [Hold], cells: [Cell], figures: [Figure]) -> Canvas {
@@ -276,6 +307,8 @@ fn place(points: [Point]) -> List<Cell> {
 }
 
 fn highest(numbers: [Int]) -> Int { numbers.max() else panic("a canopy has holds") }
+
+fn lowest(numbers: [Int]) -> Int { numbers.min() else panic("a canopy has holds") }
 
 fn crowd_on(family: Troop, seat_marks: [u8], hold: Size) -> List<u8> {
   require seat_marks.size == family.gibbons.size
