@@ -504,6 +504,51 @@ test "a player can size up a leap from another hold, with their own weight on it
   })
 }
 
+test "after my turn, from gives the numbers that I'll have next round" with scenarios {
+  with_server(() => {
+    set_out(["ann", "bo"])
+    for player in ["ann", "bo"] { _ = send(player, "order bo ann") }
+    _ = send("bo", "swing b 2")
+    during = send("bo", "from b")
+    expect during.starts_with("From b:\n") and during.contains("f needs 8")
+
+    _ = send("bo", "rest")
+    needs = """
+        c needs 0, d needs 9, e needs 14, f needs 9, g needs 16, h needs 14
+      If you bring the infant:
+        e needs 15, f needs 10, g needs 17, h needs 15
+      """
+    expect send("bo", "from b") == "From b, next round:\n{needs}\n"
+    expect send("bo", "from s") == "There, you'd be across.\n"
+    expect send("bo", "from z") == "No: there's no such hold.\n"
+    _ = receive("ann")
+    anns = send("ann", "from a")
+    expect anns.starts_with("From a:\n") and anns.contains("f needs 12")
+
+    _ = send("ann", "rest")
+    _ = receive("bo")
+    expect send("bo", "from b") == "From b:\n{needs}\n"
+  })
+}
+
+test "after my turn in the last round, from is refused" with scenarios {
+  with_server(() => {
+    set_out(["ann", "bo"])
+    for round in 1..=7 {
+      for player in ["ann", "bo"] { _ = send(player, "order bo ann") }
+      _ = send("bo", "rest")
+      if round < 7 { _ = send("ann", "rest") }
+    }
+
+    for hold in ["b", "s", "z"] {
+      expect send("bo", "from {hold}") == "No: you have no more turns.\n"
+    }
+
+    _ = receive("ann")
+    expect send("ann", "from b").starts_with("From b:\n")
+  })
+}
+
 test "talk stays in the family, and can't pass for the server" with scenarios {
   with_server(() => {
     gather(["ann", "bo"])
