@@ -189,7 +189,7 @@ fn Family.go_on(edit self, edit mail: Mail, take state: Game) {
 fn Family.report(self, edit mail: Mail, before: Game, after: Game, seat: Size, play: Play) {
   match play {
     :look => @show(edit mail, after, seat)
-    :from(hold) => @tell(edit mail, seat, view.preview(after.family, seat, hold))
+    :from(hold) => @tell(edit mail, seat, view.preview(after, seat, hold))
     :order(_) | :agree(_) => @report_vote(edit mail, after, seat)
     :act(action) => {
       @announce(edit mail, view.describe(before, after, @names(), seat, action))

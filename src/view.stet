@@ -118,6 +118,34 @@ fn options(family: Troop, turn: Turn, cards: [Card]) -> Text {
   lines.join("\n")
 }
 
+// The family that `from` starts with.
+fn outlook(state: Game, _seat: Size) -> Troop { state.family }
+
+// While a gibbon waits, no vote or move changes the gaps that `from` uses. So they're the ones that
+// it will have in its next turn.
+pub fn previewed_gaps_last(
+  take state: Game,
+  seat: Size,
+  other: Size,
+  order: [Size],
+  action: Action,
+) -> Bool fails nothing {
+  claim result
+
+  before = copy state
+  {
+    if state.phase is :planning(_) { state.propose(other, order) } else { state.act(other, action) }
+  } catch _ {
+    return true
+  }
+
+  if before.turn_of(seat) is not none or state.is_over() or state.family.is_across(seat) {
+    return true
+  }
+
+  outlook(state, seat).widening == outlook(before, seat).widening
+}
+
 // If a gibbon goes to a hold and its turn goes on, the family is just as `from` imagined it, so
 // each leap needs what `from` worked out.
 pub fn preview_comes_true(take state: Game, seat: Size, style: Style, to: Size, card: Card) -> Bool
@@ -127,22 +155,24 @@ pub fn preview_comes_true(take state: Game, seat: Size, style: Style, to: Size, 
   before = copy state
   state.act(seat, :leap(style, to, card)) catch _ { return true }
   if state.round != before.round or state.turn_of(seat) is none { return true }
-  before.family.imagine(seat, to, takes_infant: style is :carry) == state.family
+  outlook(before, seat).imagine(seat, to, takes_infant: style is :carry) == state.family
 }
 
 // What this gibbon's leaps would need if it took off from `from`, with everyone else as they are,
 // and then those that would change if it took the infant from another adult.
-pub fn preview(now: Troop, seat: Size, from: Size) -> Text {
-  claim succeeds == (rulebook.is_crossing(now, seat) and from < now.trees.holds.size)
+pub fn preview(state: Game, seat: Size, from: Size) -> Text {
+  claim succeeds
+    == (rulebook.is_crossing(state.family, seat) and from < state.family.trees.holds.size)
 
-  if now.is_across(seat) { fail Refusal.no_more_leaps }
-  if from >= now.trees.holds.size { fail Refusal.blocked(:no_such_hold) }
-  if from == now.trees.home { return "There, you'd be across." }
+  family = outlook(state, seat)
+  if family.is_across(seat) { fail Refusal.no_more_leaps }
+  if from >= family.trees.holds.size { fail Refusal.blocked(:no_such_hold) }
+  if from == family.trees.home { return "There, you'd be across." }
 
-  moved = now.imagine(seat, from, takes_infant: false)
-  laden = now.imagine(seat, from, takes_infant: true)
+  moved = family.imagine(seat, from, takes_infant: false)
+  laden = family.imagine(seat, from, takes_infant: true)
   var needs = List<Text>(), laden_needs = List<Text>()
-  for to in 0..now.trees.holds.size {
+  for to in 0..family.trees.holds.size {
     if not is_nearby(moved, seat, to) { continue }
     needs.push(need(moved, seat, to))
     if laden.needed(seat, to) != moved.needed(seat, to) { laden_needs.push(need(laden, seat, to)) }

@@ -116,7 +116,7 @@ fn expect_true_preview(asked: Game, there: Game, seat: Size) {
   reach = 4 + Int(card) + turn.momentum
 
   // A player who leaves the infant where it is doesn't read what's said about taking it.
-  reply = preview(asked.family, seat, via)
+  reply = preview(asked, seat, via)
   has_taken_infant = there.family.infant != asked.family.infant
   told = needs_in(if has_taken_infant { reply[..] } else { reply.cut_text("infant").0 })
   next_trunk = holds.find_where(hold => hold.tree > holds[via].tree) else there.family.trees.home
@@ -149,6 +149,50 @@ test "`from` is right however many leaps it takes to get there" (seed: Int, size
   }
 }
 
+// Everyone else rests until it's this gibbon's turn, and it goes first in any new round. Returns
+// none if night falls before then.
+fn at_next_turn(take state: Game, seat: Size) -> Game? {
+  while state.turn_of(seat) is none {
+    match copy state.phase {
+      :acting(turn) => state.act(turn.seat, :rest)
+      :planning(_) => {
+        order = state.crossing().sorted_by(other => other != seat)
+        for voter in order { state.propose(voter, order) }
+      }
+      :won | :lost => return none
+    }
+  }
+
+  state
+}
+
+test "while I wait, `from` uses the gaps of my next turn" (seed: Int, size: FamilySize) {
+  set_time_limit(120s)
+  var rng = random.stream(seed, 2)
+  for (asked, _) in wander.turns(seed, size) {
+    seat = asked.crossing()[rng.below(asked.crossing().size)]
+    from = rng.below(asked.family.trees.holds.size)
+    if from == asked.family.trees.home { continue }
+    later = at_next_turn(asked, seat) else {
+      expect preview(asked, seat, from) fails _
+      continue
+    }
+
+    reply = preview(asked, seat, from)
+    when = if later.round > asked.round { ", next round" } else { "" }
+    expect reply.starts_with("From {hold_name(from)}{when}:\n")
+
+    // `from` keeps another's hang, even if that will have ended by then.
+    var as_they_are = copy later.family
+    for other, gibbon in asked.family.gibbons { as_they_are.set_pull(other, gibbon.pull) }
+    for takes_infant in [false, true] {
+      there = as_they_are.imagine(seat, from, takes_infant)
+      told = needs_in(if takes_infant { reply[..] } else { reply.cut_text("infant").0 })
+      expect not told.is_empty() and told.all((to, needed) => needed == there.needed(seat, to))
+    }
+  }
+}
+
 test "`from` lets go of my own hang, as my turn will, but not of anyone else's" {
   var state = with_hands([1, 2], [1, 2])
   for seat in 0..2 { state.propose(seat, [0, 1]) }
@@ -156,7 +200,7 @@ test "`from` lets go of my own hang, as my turn will, but not of anyone else's" 
   state.act(0, :hang(2))
   state.act(1, :leap(:swing, bough, 2))
   state.act(1, :hang(1))
-  expect preview(state.family, 1, bough).ends_with("g needs 20")
+  expect preview(state, 1, bough).ends_with("g needs 20")
   for seat in 0..2 { state.propose(seat, [1, 0]) }
   expect state.act(1, :leap(:swing, far_twig, 1)) fails :blocked(:too_far(20, 5))
 }
@@ -164,8 +208,8 @@ test "`from` lets go of my own hang, as my turn will, but not of anyone else's" 
 test "`from` says what a leap needs if I take the infant from its holder" {
   var state = with_hands([1, 2], [1, 2])
   for seat in 0..2 { state.propose(seat, [1, 0]) }
-  expect preview(state.family, 1, bough).lines()[1].ends_with("g needs 14")
-  expect preview(state.family, 1, bough).ends_with("g needs 15")
+  expect preview(state, 1, bough).lines()[1].ends_with("g needs 14")
+  expect preview(state, 1, bough).ends_with("g needs 15")
   state.act(1, :leap(:carry, bough, 1))
   expect state.act(1, :leap(:carry, far_twig, 2)) fails :blocked(:too_far(15, 6))
 }
