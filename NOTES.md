@@ -1,7 +1,6 @@
 # Notes
 
 ## Open questions
-- **Should `from` look ahead to the next round once I've had my turn?** Taken as no: it uses the gaps as they are, and each will be 1 wider by my next turn.
 - **May a stranger who guesses a family's name join it and start?** Taken as yes. That shuts out friends who are late, and the rest can only leave for a new name. A family could have a password.
 - **Should every end of a hang be announced?** Taken as no: "stops hanging" isn't said when a vote begins that gibbon's turn, or when the last one left hangs, which spends a card for nothing. The picture and its lines are right.
 
@@ -21,6 +20,7 @@
 - Going along a branch isn't a leap, so no amount of sag can trap a gibbon.
 - In the picture, neither a gibbon nor the infant is ever right under another hold's letter, or right under or beside anyone on another hold. So where two holds are in neighboring columns, one's gibbons may begin lower down, below the other's.
 - `from` moves only me, with the infant if I have it. It lets go of my own hang, as my turn will, and keeps everyone else's. If another adult has the infant, it then lists the needs that would change if I brought it.
+- Once my turn in a round is over, both of `from`'s lists use the next round's gaps, and it begins `From b, next round:`. After my turn in round 7 it's refused, whichever hold I name. If I'm across, that's the reason given, in any round.
 - The member who has been in the family longest begins with the infant.
 - Anyone who knows a family's name can join it until it sets out, and any member can start it.
 - Names are 1 to 16 letters or digits. Case only matters in what's said.

@@ -26,6 +26,7 @@ pub type Refusal =
   | not_planning
   | already_across
   | no_more_leaps
+  | no_more_turns
   | incomplete_order
   | nothing_proposed
   | wrong_number(standing: Proposal)
@@ -180,6 +181,15 @@ pub fn Turn.reach(self, style: Style, card: Card) -> Int {
 
 pub fn Game.turn_of(self, seat: Size) -> Turn? {
   if @phase is :acting(turn) and turn.seat == seat { turn } else { none }
+}
+
+// Whether this seat has nothing more to do in this round.
+pub fn Game.has_had_turn(self, seat: Size) -> Bool {
+  match @phase {
+    :planning(_) => false
+    :acting(turn) => turn.seat != seat and not turn.waiting.has(seat)
+    :won | :lost => true
+  }
 }
 
 // Why this seat can't take this action right now, or none if it can.

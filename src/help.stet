@@ -16,7 +16,8 @@ pub const commands = """
   hang CARD           pull your branch down, and end your turn
   rest                end your turn, and keep your cards
   look                show the canopy, your cards and what's in reach
-  from HOLD           show what your leaps would need from another hold
+  from HOLD           show what your leaps would need from another hold,
+                      with next round's gaps once your turn is over
   say TEXT            talk to your family
   rejoin FAMILY KEY   take your place back after a lost connection
   leave, quit         leave the family or the server, calling off any crossing

@@ -204,6 +204,13 @@ pub spec fn has_begun(phase: Phase, order: [Size]) -> Bool {
   phase is :acting(turn) and [turn.seat] + turn.waiting == order and turn.momentum == 0
 }
 
+// A gibbon that's still crossing has a turn in each of 7 rounds.
+pub spec fn has_turn_left(round: Int, phase: Phase, seat: Size) -> Bool {
+  round < 7
+    or phase is :planning(_)
+    or (phase is :acting(turn) and ([turn.seat] + turn.waiting).has(seat))
+}
+
 // A round begins with nothing proposed, except that the last gibbon left needs no order.
 pub spec fn is_new_round(family: Troop, phase: Phase) -> Bool {
   if phase is :acting(turn) {

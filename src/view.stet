@@ -118,8 +118,15 @@ fn options(family: Troop, turn: Turn, cards: [Card]) -> Text {
   lines.join("\n")
 }
 
-// The family that `from` starts with.
-fn outlook(state: Game, _seat: Size) -> Troop { state.family }
+// The family as it is now, but with the gaps that this gibbon will have when it next moves.
+fn outlook(state: Game, seat: Size) -> Troop {
+  claim result.gibbons == state.family.gibbons and result.infant == state.family.infant
+  claim result.trees == state.family.trees
+
+  var family = copy state.family
+  if state.has_had_turn(seat) { family.widen_gaps() }
+  family
+}
 
 // While a gibbon waits, no vote or move changes the gaps that `from` uses. So they're the ones that
 // it will have in its next turn.
@@ -162,10 +169,13 @@ pub fn preview_comes_true(take state: Game, seat: Size, style: Style, to: Size, 
 // and then those that would change if it took the infant from another adult.
 pub fn preview(state: Game, seat: Size, from: Size) -> Text {
   claim succeeds
-    == (rulebook.is_crossing(state.family, seat) and from < state.family.trees.holds.size)
+    == (rulebook.is_crossing(state.family, seat)
+      and rulebook.has_turn_left(state.round, state.phase, seat)
+      and from < state.family.trees.holds.size)
 
   family = outlook(state, seat)
   if family.is_across(seat) { fail Refusal.no_more_leaps }
+  if state.has_had_turn(seat) and state.round == last_round { fail Refusal.no_more_turns }
   if from >= family.trees.holds.size { fail Refusal.blocked(:no_such_hold) }
   if from == family.trees.home { return "There, you'd be across." }
 
@@ -178,7 +188,8 @@ pub fn preview(state: Game, seat: Size, from: Size) -> Text {
     if laden.needed(seat, to) != moved.needed(seat, to) { laden_needs.push(need(laden, seat, to)) }
   }
 
-  var text = "From {hold_name(from)}:\n{in_rows(needs)}"
+  when = if state.has_had_turn(seat) { ", next round" } else { "" }
+  var text = "From {hold_name(from)}{when}:\n{in_rows(needs)}"
   if not laden_needs.is_empty() { text += "\nIf you bring the infant:\n{in_rows(laden_needs)}" }
   text
 }
@@ -248,6 +259,7 @@ pub fn explain(refusal: Refusal, names: [Text]) -> Text {
     :not_planning => "this round's order is settled"
     :already_across => "you're across, so the others choose their order"
     :no_more_leaps => "you're across, so you have no more leaps to make"
+    :no_more_turns => "you have no more turns"
     :incomplete_order => "name each gibbon that's still crossing, once"
     :nothing_proposed => "nobody has proposed an order yet"
     :wrong_number(standing) => {

@@ -174,7 +174,7 @@ test "while I wait, `from` uses the gaps of my next turn" (seed: Int, size: Fami
     from = rng.below(asked.family.trees.holds.size)
     if from == asked.family.trees.home { continue }
     later = at_next_turn(asked, seat) else {
-      expect preview(asked, seat, from) fails _
+      expect preview(asked, seat, from) fails :no_more_turns
       continue
     }
 
