@@ -1,8 +1,7 @@
 # Notes
 
 ## Open questions
-- **May a stranger who guesses a family's name join it and start?** Taken as yes. That shuts out friends who are late, and the rest can only leave for a new name. A family could have a password.
-- **Should every end of a hang be announced?** Taken as no: "stops hanging" isn't said when a vote begins that gibbon's turn, or when the last one left hangs, which spends a card for nothing. The picture and its lines are right.
+None.
 
 ## Rules that must always hold
 1. A branch sags by all the weight that hangs on it or beyond it, and springs back when that weight leaves.
@@ -19,14 +18,16 @@
 ## Other rules
 - Going along a branch isn't a leap, so no amount of sag can trap a gibbon.
 - In the picture, neither a gibbon nor the infant is ever right under another hold's letter, or right under or beside anyone on another hold. So where two holds are in neighboring columns, one's gibbons may begin lower down, below the other's.
+- Only the picture itself is held to 80 columns. With long names, the lines under it and the prompts can be wider.
 - `from` moves only me, with the infant if I have it. It lets go of my own hang, as my turn will, and keeps everyone else's. If another adult has the infant, it then lists the needs that would change if I brought it.
 - Once my turn in a round is over, both of `from`'s lists use the next round's gaps, and it begins `From b, next round:`. After my turn in round 7 it's refused, whichever hold I name. If I'm across, that's the reason given, in any round.
 - The member who has been in the family longest begins with the infant.
-- Anyone who knows a family's name can join it until it sets out, and any member can start it.
+- Nobody can join a family once it has set out.
 - Names are 1 to 16 letters or digits. Case only matters in what's said.
 - Each round's proposals are numbered from 1. Proposing the standing order agrees to it, and keeps its number. Any other starts the count again and takes the next number, even if it was proposed earlier.
 - `agree N` votes for proposal N, and plain `agree` for proposal 1. The prompt gives the number from 2 on. Any number but the standing one, however large, is refused with what to type, after `agree`'s other refusals. Anything but digits for N is a bad line.
 - A gibbon that's across takes no turns and has no vote. The last one left needs no order.
+- "Stops hanging" isn't said when a vote begins that gibbon's turn, or when the last one left hangs.
 - A turn also ends with its last card, or on getting across. It has no time limit.
 - Everyone sees how many cards each gibbon has, and each card that's played. Players may say what they hold.
 - Leaving or quitting while I'm still crossing calls the crossing off. A lost connection doesn't: the game waits for me, for as long as another player is connected.

@@ -9,9 +9,10 @@ Hanging from a branch bends it, which opens and closes leaps for the rest of the
     tmp/main --listen 127.0.0.1:7000
 
 Each player connects, as with `nc 127.0.0.1 7000`, and types `join FAMILY NAME`. One of them then
-types `start`. `help` lists the commands, and `rules` explains the game. Many families can play at
-once. Games are kept in memory, and end with the server. Add `--seed 0`, or any other number, to get
-the same canopy and cards every time.
+types `start`. Anyone who knows a family's name can join it and start it, so choose a name that's hard
+to guess. `help` lists the commands, and `rules` explains the game. Many families can play at once.
+Games are kept in memory, and end with the server. Add `--seed 0`, or any other number, to get the
+same canopy and cards every time.
 
 ## Playing
 
@@ -81,14 +82,20 @@ which states the rules with their numbers and calls none of the game's code.
   gets across by being carried. A game is won exactly when every adult is across, and then so is it.
 - **Votes.** An order has to name each gibbon that's still crossing, once. Each vote is recorded,
   another order starts the count again, and the round begins exactly when all of them want one order.
+  A round's proposals are numbered from 1, and `agree` only counts if it has the standing one's
+  number. That the prompt gives that number is only tested.
+- **Once I'm across,** nothing that I do to my family changes the crossing or anyone else's place, and
+  my gibbon and key stay. What everyone is told, and that the server keeps the family while another
+  player is connected, are only tested.
 - **Turns and rounds.** Turns follow that order, and momentum is as above. After the last turn, the
   gaps widen by 1 and everyone draws 3 cards, to hold 5 at most, or after round 7, night falls.
 - **The holds that are offered** are just those that can be reached, each with the lowest card that
   does it. Putting them into words, and the list of those that are too far, are only tested.
 - **`from`** has everyone just where a leap to that hold would leave them, if the turn goes on, even
-  if the leap takes the infant from another adult. It says nothing of a later turn, when others may
-  have moved or the gaps widened. Which holds it lists, and its words, are only tested, by comparing
-  each number with the leap that follows, after one leap or several, in random games.
+  if the leap takes the infant from another adult. While I wait, it has the gaps of my next turn, with
+  everyone else as they are now, though they may move before then. It's refused just when I'm across
+  or have no turn left, or there's no such hold. Which holds it lists, and its numbers and words, are
+  only tested, by comparing each number with the turn or the leap that follows, in random games.
 - **Private cards.** Nothing that a family tells a player depends on which cards the others hold or
   will draw, beyond how many they have and those that they play. That covers showing a new deal,
   refusals, `look`, `from`, votes, moves, talk, leaving and rejoining, in every round
@@ -99,12 +106,15 @@ which states the rules with their numbers and calls none of the game's code.
 - **A connection that's marked for closing** can't change anything by a command. That a rejoin marks
   the old connection is only tested.
 - **The picture.** Drawing it always ends. Every gibbon, and the infant until it's across, can be seen
-  in the row or the column under its own hold, and nowhere else. In the layout that it's drawn from,
-  no gibbon or infant is right under another hold's letter, or right under or beside anyone on another
-  hold. No two are given the same mark. Every hold's letter can be seen if no two holds are the same distance
-  along, which is only tested. So are which mark each gibbon gets, that a row is unbroken from its
-  hold's letter on, that `*` follows its holder, and turning the grid into lines. The tests read back
-  who is where in huddles, in families that are spread out, and at every turn of random games.
+  in the row or the column under its own hold, and nowhere else. The holds are in their true order
+  from left to right. In the layout that it's drawn from, no gibbon or infant is right under another
+  hold's letter, or right under or beside anyone on another hold. No two are given the same mark.
+  That it fits 80 columns is checked each time that it's drawn. That it can always be narrowed enough,
+  and is never narrowed more than it has to be, is only tested. Every hold's letter can be seen if no
+  two holds are the same distance along, which is only tested. So are which mark each gibbon gets,
+  that a row is unbroken from its hold's letter on, that `*` follows its holder, and turning the grid
+  into lines. The tests read back who is where in huddles, in families that are spread out, in the
+  widest canopy, and at every turn of random games.
 
 These are only tested too: growing a canopy, reading commands and passing them to the game, including
 whose vote each is, and the words of reports and of the lines under the picture.
