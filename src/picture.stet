@@ -115,6 +115,7 @@ fn paint(family: Troop, seat_marks: [u8]) -> Painting {
 
   // Its width depends on whether the crowds are in rows, so it's measured once it has been drawn.
   loop {
+    // Narrowing never changes the holds' order, so no letter comes to hide another.
     invariant cells.size == holds.size and is_in_order(family, cells)
     decreases rightmost(cells)
 
