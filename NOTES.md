@@ -14,6 +14,9 @@ None.
 8. However we crowd together, I can find every hold, every gibbon and the infant in the picture, until the infant is across.
 9. The picture fits 80 columns, and never seems to put anyone on a hold that they aren't on. No two gibbons look alike.
 10. While another player is connected, my going once I'm across changes nothing in their crossing.
+11. Planning never changes the real crossing, and nobody else learns anything of my plan until I share it.
+12. A plan comes true. If we play its steps, holding those cards, each is accepted and leaves every gibbon, branch and the infant as the plan showed.
+13. Nothing that a plan tells me depends on a card that I can't see, even one that I'll draw myself.
 
 ## Other rules
 - Going along a branch isn't a leap, so no amount of sag can trap a gibbon.
@@ -32,6 +35,11 @@ None.
 - Everyone sees how many cards each gibbon has, and each card that's played. Players may say what they hold.
 - Leaving or quitting while I'm still crossing calls the crossing off. A lost connection doesn't: the game waits for me, for as long as another player is connected.
 - Once I'm across, I can leave, quit or lose my connection, and the others are told to play on. My gibbon stays in the picture and counts towards the win, I'm free to join another family, and my key works until the crossing ends.
+- A step's report starts from where its gibbon's turn has begun, as a real move's does. So "stops hanging" isn't said when a gibbon's turn begins with its own first step.
+- While several gibbons may go next, a plan shows them all still hanging. In real play the order is known by then, so the next one has already let go. That's the only way in which rule 12's pictures differ.
+- `Your plan no longer fits.` comes after all else that the move or vote tells me. If I'm not connected then, I'm not told later.
+- Leaving once I'm across keeps my plan, as it keeps my place.
+- `try` with no steps shows the crossing as it stands. `share` tells the steps once, and gives nobody a copy.
 - A family with nobody connected is forgotten.
 - Rejoining closes any other connection that has the same place. Lines from a connection that's being closed are ignored.
 - A bad line, or one over 1,024 bytes, is refused, and the connection stays open.
