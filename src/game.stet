@@ -87,14 +87,7 @@ pub fn Game.card_counts(self) -> List<Size> { @hands.map(held => held.cards.size
 
 pub fn Game.is_over(self) -> Bool { @phase is :won | :lost }
 
-// The seats that aren't across yet.
-pub fn Game.crossing(self) -> List<Size> {
-  claim rulebook.is_whole_order(@family, result) and result.is_sorted()
-
-  List
-    .filled_by(@family.gibbons.size, seat => Size(seat))
-    .filter(seat => not @family.is_across(seat))
-}
+pub fn Game.crossing(self) -> List<Size> { @family.crossing() }
 
 // Proposing the order that's already proposed agrees to it. Any other order replaces that one.
 pub fn Game.propose(edit self, seat: Size, order: [Size]) {
@@ -169,7 +162,7 @@ spec fn has_only_voted(before: Game, after: Game, seat: Size) -> Bool {
 }
 
 // A gibbon hangs on until its next turn, so one that goes last can hold a branch down for everyone.
-fn begin_turn(edit family: Troop, order: [Size]) -> Turn {
+pub fn begin_turn(edit family: Troop, order: [Size]) -> Turn {
   family.set_pull(order[0], 0)
   Turn { seat: order[0], waiting: order[1..] }
 }
@@ -177,6 +170,31 @@ fn begin_turn(edit family: Troop, order: [Size]) -> Turn {
 // With the infant in one arm, a gibbon can't use its momentum.
 pub fn Turn.reach(self, style: Style, card: Card) -> Int {
   arm_reach + Int(card) + if style is :swing { @momentum } else { 0 }
+}
+
+// Why the gibbon whose turn this is can't take an action with these cards, or none if it can.
+pub fn Turn.refusal(self, family: Troop, cards: [Card], action: Action) -> Refusal? {
+  if action is :leap(_, _, card) | :hang(card) and not cards.has(card) {
+    return :no_such_card(card)
+  }
+
+  :leap(style, to, card) = action else return none
+  :blocked(try family.obstacle(@seat, style, to, @reach(style, card)))
+}
+
+// What an action that isn't refused does, apart from costing a card and ending the turn.
+pub fn Turn.perform(edit self, edit family: Troop, action: Action) {
+  match action {
+    :leap(style, to, card) => {
+      family.leap(@seat, style, to, @reach(style, card)) catch _ {
+        panic("a leap that isn't refused has no obstacle")
+      }
+
+      @momentum = if style is :swing { @momentum + momentum_per_swing } else { 0 }
+    }
+    :hang(card) => family.set_pull(@seat, card)
+    :rest => {}
+  }
 }
 
 pub fn Game.turn_of(self, seat: Size) -> Turn? {
@@ -195,12 +213,7 @@ pub fn Game.has_had_turn(self, seat: Size) -> Bool {
 // Why this seat can't take this action right now, or none if it can.
 pub fn Game.refusal(self, seat: Size, action: Action) -> Refusal? {
   turn = @turn_of(seat) else return :not_your_turn
-  if action is :leap(_, _, card) | :hang(card) and not @cards(seat).has(card) {
-    return :no_such_card(card)
-  }
-
-  :leap(style, to, card) = action else return none
-  :blocked(try @family.obstacle(seat, style, to, turn.reach(style, card)))
+  turn.refusal(@family, @cards(seat), action)
 }
 
 pub fn Game.act(edit self, seat: Size, action: Action) {
@@ -250,21 +263,8 @@ pub fn Game.act(edit self, seat: Size, action: Action) {
 
   if @refusal(seat, action) is some(refusal) { fail refusal }
   var turn = @turn_of(seat) else panic("it's this seat's turn")
-  match action {
-    :leap(style, to, card) => {
-      @family.leap(seat, style, to, turn.reach(style, card)) catch _ {
-        panic("a leap that isn't refused has no obstacle")
-      }
-
-      @hands[seat].spend(card)
-      turn.momentum = if style is :swing { turn.momentum + momentum_per_swing } else { 0 }
-    }
-    :hang(card) => {
-      @family.set_pull(seat, card)
-      @hands[seat].spend(card)
-    }
-    :rest => {}
-  }
+  turn.perform(edit @family, action)
+  if action is :leap(_, _, card) | :hang(card) { @hands[seat].spend(card) }
 
   can_go_on = not @family.is_across(seat) and not @hands[seat].cards.is_empty()
   if @family.is_everyone_across() {

@@ -7,16 +7,13 @@ import ./troop { Gibbon, Style, Troop }
 
 // What everyone may know. It has the size of each hand, but none of the cards.
 pub fn board(state: Game, names: [Text]) -> Text {
-  public_board(state.family, state.round, state.card_counts(), names)
+  home = hold_name(state.family.trees.home)
+  heading = "Round {state.round} of {last_round}. Get everyone to {home}."
+  public_board(heading, state.family, state.card_counts(), names)
 }
 
-fn public_board(family: Troop, round: Int, card_counts: [Size], names: [Text]) -> Text {
-  home = hold_name(family.trees.home)
-  var lines: List<Text> = [
-    "",
-    "== Round {round} of {last_round}. Get everyone to {home}. ==",
-    picture.draw(family, names),
-  ]
+fn public_board(heading: Str, family: Troop, card_counts: [Size], names: [Text]) -> Text {
+  var lines: List<Text> = ["", "== {heading} ==", picture.draw(family, names)]
   for seat, mark in picture.marks(names) {
     name = names[seat]
     label = if mark == picture.initial(name) { name } else { "{name} ({Char(mark)})" }
@@ -211,6 +208,19 @@ fn in_rows(items: [Text]) -> Text { items.chunks(6).map(row => "  {row.join(", "
 
 // What an action did, which everyone is told.
 pub fn describe(before: Game, after: Game, names: [Text], seat: Size, action: Action) -> Text {
+  next: Size? = if after.phase is :acting(turn) { turn.seat } else { none }
+  report(before.family, after.family, next, names, seat, action)
+}
+
+// `next` is the seat whose turn it is afterwards, if one has begun.
+fn report(
+  before: Troop,
+  after: Troop,
+  next: Size?,
+  names: [Text],
+  seat: Size,
+  action: Action,
+) -> Text {
   name = names[seat]
   var text = match action {
     :leap(:swing, to, card) => "{name} swings to {hold_name(to)} with a {card}."
@@ -219,21 +229,21 @@ pub fn describe(before: Game, after: Game, names: [Text], seat: Size, action: Ac
     :rest => "{name} rests."
   }
 
-  if after.family.is_across(seat) { text += " {name} is across!" }
-  if after.phase is :acting(turn) and before.family.gibbons[turn.seat].pull > 0 {
-    text += " {names[turn.seat]} stops hanging."
+  if after.is_across(seat) { text += " {name} is across!" }
+  if next is some(mover) and before.gibbons[mover].pull > 0 {
+    text += " {names[mover]} stops hanging."
   }
 
   var moved = List<Text>()
-  for hold in 0..after.family.trees.holds.size {
-    dip = after.family.sag(hold) - before.family.sag(hold)
+  for hold in 0..after.trees.holds.size {
+    dip = after.sag(hold) - before.sag(hold)
     if dip != 0 {
       moved.push("{hold_name(hold)} {if dip > 0 { "dips" } else { "rises" }} {dip.abs()}")
     }
   }
 
   if not moved.is_empty() { text += " ({moved.join(", ")})" }
-  if after.round > before.round { text += "\nThe wind rises, and every gap widens by 1." }
+  if after.widening > before.widening { text += "\nThe wind rises, and every gap widens by 1." }
   text
 }
 
