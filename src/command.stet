@@ -18,6 +18,7 @@ pub type Command =
   | say(Text)
   | start
   | play(Play)
+  | plan(PlanRequest)
 
 // A command that needs a crossing to be under way.
 pub type Play =
@@ -26,6 +27,9 @@ pub type Play =
   | order(List<Name>)
   | agree(number: Int?)  // none if it's too large for any proposal to have
   | act(Action)
+
+// What a player can do with their private plan, during a crossing.
+pub type PlanRequest = add(Name, Action) | options(Name)
 
 // Why a line did nothing, in words for the player who typed it.
 pub data Refused { reason: Text }
@@ -50,16 +54,30 @@ pub fn parse(line: [u8]) -> Command {
     ["agree", number] if number.bytes.all(byte => byte.is_digit()) => {
       :play(:agree(number.parse_digits(10)))
     }
-    ["swing", hold, card] => :play(:act(:leap(:swing, parse_hold(hold), parse_card(card))))
-    ["carry", hold, card] => :play(:act(:leap(:carry, parse_hold(hold), parse_card(card))))
-    ["hang", card] => :play(:act(:hang(parse_card(card))))
-    ["rest"] => :play(:act(:rest))
+    ["try", name] => :plan(:options(parse_name(name)))
+    ["try", name, ..] => :plan(:add(parse_name(name), parse_action(words[2..])))
+    else => :play(:act(parse_action(words)))
+  }
+}
+
+fn parse_action(words: [Str]) -> Action {
+  match words {
+    ["swing", hold, card] => :leap(:swing, parse_hold(hold), parse_card(card))
+    ["carry", hold, card] => :leap(:carry, parse_hold(hold), parse_card(card))
+    ["hang", card] => :hang(parse_card(card))
+    ["rest"] => :rest
     else => fail Refused { reason: "that isn't a whole command, so type help" }
   }
 }
 
 fn parse_name(word: Str) -> Name {
   Name.of(word) else fail Refused { reason: "a name is 1 to {max_name_size} letters a-z or digits" }
+}
+
+// The seat of the gibbon that a command names. `names` has a name for each seat.
+pub fn seat_named(names: [Text], name: Str) -> Size {
+  names.find_where(other => other == name)
+    else fail Refused { reason: "nobody here is called {name}" }
 }
 
 fn parse_hold(word: Str) -> Size {

@@ -3,8 +3,10 @@ part privacy
 
 import codec
 import sha256
-import ./command { Name, Play, Refused }
+import ./command { Name, PlanRequest, Play, Refused, seat_named }
+import ./forecast { Forecast }
 import ./game { Game, Refusal }
+import ./plan { Plan }
 import ./troop { FamilySize }
 import ./view
 
@@ -26,8 +28,13 @@ spec fn heard(mail: [Letter], client: ClientId) -> [Text] {
 // across. Its key wins its place back.
 data Member { name: Name, key: Text, client: ClientId? }
 
-// During a crossing, a member's position in `members` is its seat.
-pub type Family { name: Name, members: List<Member> = [], crossing: Game? = none }
+// During a crossing, a member's position in `members` is its seat, and each seat has a plan.
+pub type Family {
+  name: Name,
+  members: List<Member> = [],
+  crossing: Game? = none,
+  plans: List<Plan> = [],
+}
   // No connection has two seats, which would show it two hands.
   claim every seat, member in @members {
     if member.client is not none {
@@ -122,6 +129,7 @@ pub fn Family.rejoin(edit self, edit mail: Mail, client: ClientId, key: Str) -> 
 
 fn Family.end_crossing(edit self) {
   @crossing = none
+  @plans = []
   @members.retain(member => member.client is not none)
 }
 
@@ -142,6 +150,7 @@ pub fn Family.start(edit self, edit mail: Mail, seed: Int) {
 fn Family.set_out(edit self, edit mail: Mail, take state: Game) {
   @show_everyone(edit mail, state)
   @crossing = state
+  @plans = List.filled(@members.size, Plan {})
 }
 
 pub fn Family.play(edit self, edit mail: Mail, client: ClientId, play: Play) {
@@ -153,14 +162,38 @@ pub fn Family.play(edit self, edit mail: Mail, client: ClientId, play: Play) {
     (old @crossing)?.phase is some(:acting(turn)) and (old self).find_seat(client) == turn.seat
   }
 
-  before = @crossing else fail Refused { reason: "you haven't set out, so type start" }
+  before = @crossing else fail not_set_out()
   seat = @seat_of(client)
   {
     after = @advance(before, seat, play)
     @report(edit mail, before, after, seat, play)
     @go_on(edit mail, after)
+    @update_plans(edit mail, before, play)
   } catch Refusal(refusal) {
     fail Refused { reason: view.explain(refusal, @names()) }
+  }
+}
+
+pub fn Family.plan(edit self, edit mail: Mail, client: ClientId, request: PlanRequest) {
+  state = @crossing else fail not_set_out()
+  seat = @seat_of(client)
+  names = @names()
+  reply = @plans[seat].answer(Forecast(state, seat), names, request)
+  @tell(edit mail, seat, reply)
+}
+
+fn not_set_out() -> Refused { Refused { reason: "you haven't set out, so type start" } }
+
+// A move or an agreed order clears every plan.
+fn Family.update_plans(edit self, edit mail: Mail, before: Game, play: Play) {
+  state = @crossing else return
+  is_newly_agreed = before.phase is :planning(_) and state.phase is :acting(_)
+  if play is not :act(_) and not is_newly_agreed { return }
+
+  for seat in 0..@plans.size {
+    if @plans[seat].steps.is_empty() { continue }
+    @plans[seat] = Plan {}
+    @tell(edit mail, seat, "Your plan no longer fits.")
   }
 }
 
@@ -246,11 +279,9 @@ fn Family.show(self, edit mail: Mail, state: Game, seat: Size) {
   @tell(edit mail, seat, view.prompt(state, @names(), seat))
 }
 
-fn Family.seats_named(self, names: [Name]) -> List<Size> { names.map(name => @seat_named(name)) }
-
-fn Family.seat_named(self, name: Str) -> Size {
-  @members.find_where(member => member.name == name)
-    else fail Refused { reason: "nobody here is called {name}" }
+fn Family.seats_named(self, names: [Name]) -> List<Size> {
+  everyone = @names()
+  names.map(name => seat_named(everyone, name))
 }
 
 fn Family.find_seat(self, client: ClientId) -> Size? {

@@ -87,6 +87,7 @@ pub fn Lobby.run(edit self, edit tx: Tx, client: ClientId, request: Command) {
       @families.at_to_edit(@family_of(client)).start(edit mail, seed)
     }
     :play(play) => @families.at_to_edit(@family_of(client)).play(edit mail, client, play)
+    :plan(wish) => @families.at_to_edit(@family_of(client)).plan(edit mail, client, wish)
   }
 
   @deliver(edit tx, mail)

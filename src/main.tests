@@ -885,3 +885,122 @@ test "a late round's picture fits 80 columns, and the early ones are at full siz
     }
   })
 }
+
+const opening: List<Str> = ["bo swing b 2", "bo swing f 2", "bo hang 4", "ann carry f 3"]
+
+// Adds these steps to a player's plan, and returns the reply to the last.
+fn try_steps(player: Str, steps: [Str]) -> Text {
+  var reply = ""
+  for step in steps {
+    reply = send(player, "try {step}")
+    expect reply.starts_with("Step ")
+  }
+
+  reply
+}
+
+test "a step gets its real report and what's next, and changes nothing real" with scenarios {
+  with_server(() => {
+    set_out(["ann", "bo"])
+    looks = ["ann", "bo"].map(player => send(player, "look"))
+    expect send("ann", "try bo swing b 2").lines() == [
+      "Step 1: bo swings to b with a 2. (b dips 2, c dips 2, d dips 2)",
+      "Next: bo.",
+      "Momentum 2. In reach:",
+      "  a needs 0: swing with 1+",
+      "  c needs 0: swing with 1+",
+      "  d needs 9: swing with 3+",
+      "  f needs 8: swing with 2+",
+      "Too far:",
+      "  e needs 13, g needs 15, h needs 13",
+    ]
+    expect try_steps("ann", opening[1..3]).lines() == [
+      "Step 3: bo hangs with a 4. (f dips 4)",
+      "Next: ann.",
+      "Momentum 0. In reach:",
+      "  b needs 0: carry with 1+",
+      "  f needs 6: carry with 3+",
+      "Too far:",
+      "  c needs 9, d needs 15, e needs 17, g needs 19, h needs 17",
+    ]
+    expect send("ann", "TRY Ann Carry F 3").starts_with("Step 4: ann carries the infant to f")
+    expect receive("bo") == ""
+    expect ["ann", "bo"].map(player => send(player, "look")) == looks
+  })
+}
+
+const into_round_two: List<Str> = ["ann rest", "ann carry e 3", "ann carry f 3"]
+
+test "a plan goes on into the next round, where my new card is unseen" with scenarios {
+  with_server(() => {
+    set_out(["ann", "bo"])
+    _ = try_steps("ann", opening)
+    expect send("ann", "try ann rest").lines()
+      == ["Step 5: ann rests.", "The wind rises, and every gap widens by 1.", "Next: ann, bo."]
+    anns = send("ann", "try ann")
+    expect anns.starts_with("Momentum 0. In reach:\n") and anns.contains("g needs 16")
+    expect send("ann", "try bo").contains("g needs 12")
+    expect send("ann", "try ann") == anns
+    expect send("ann", "try ann carry e 3").starts_with("Step 6: ")
+    expect send("ann", "try ann carry f 3").starts_with("Step 7: ")
+    expect send("ann", "try ann carry e 2") == "No: as ann, you don't have a 2.\n"
+  })
+}
+
+test "a plan tells of a hang's end just when the real move would" with scenarios {
+  with_server(() => {
+    set_out(["ann", "bo"])
+    for player in ["ann", "bo"] { _ = try_steps(player, opening[..3] + ["ann rest"]) }
+    expect send("ann", "try ann rest")
+      .starts_with("Step 5: ann rests. bo stops hanging. (f rises 4)\nNext: bo.\n")
+
+    // A refused step doesn't begin the turn.
+    waiting = send("bo", "try ann")
+    expect send("bo", "try bo swing f 1") == "No: as bo, you're already there.\n"
+    expect send("bo", "try ann") == waiting
+    expect send("bo", "try bo rest").starts_with("Step 5: bo rests.\nNext: ann.\n")
+  })
+}
+
+test "a plan for three has an open order, until just one is left" with scenarios {
+  with_server(() => {
+    expect send("cy", "try cy").ends_with("No: first, type join FAMILY NAME.\n")
+    gather(["ann", "bo", "cy"])
+    expect send("cy", "try di rest") == "No: you haven't set out, so type start.\n"
+    expect hands_in(send("cy", "start")) == ["1 2 2 3 3"]
+    expect try_steps("cy", ["bo swing b 3", "bo rest"]).ends_with("\nNext: ann, cy.\n")
+    expect send("cy", "try ann").contains("c needs 7: carry with 3+\n")
+    expect send("cy", "try cy").contains("c needs 7: swing with 3+, carry with 3+\n")
+    expect send("cy", "try bo") == "No: as bo, it isn't your turn.\n"
+    for line in ["try di rest", "try di"] {
+      expect send("cy", line) == "No: nobody here is called di.\n"
+    }
+
+    for line in ["try cy look", "try cy hang", "try cy rest 1", "try cy try cy rest"] {
+      expect send("cy", line) == "No: that isn't a whole command, so type help.\n"
+    }
+
+    expect send("cy", "try c:y rest") == "No: a name is 1 to 16 letters a-z or digits.\n"
+    expect send("cy", "try cy swing 2 b") == "No: a hold is one letter.\n"
+    expect send("cy", "try cy hang 5") == "No: a card is a number from 1 to 4.\n"
+    expect send("cy", "try cy swing z 1") == "No: as cy, there's no such hold.\n"
+    anns = send("cy", "try ann")
+    expect send("cy", "try cy rest") == "Step 3: cy rests.\nNext: ann.\n{anns}"
+  })
+}
+
+test "an order that's agreed against my plan clears it, and binds the next" with scenarios {
+  with_server(() => {
+    set_out(["ann", "bo"])
+    _ = try_steps("ann", opening)
+    expect not send("ann", "order ann bo").contains("Your plan")
+    expect send("ann", "try ann").starts_with("Momentum 0.")
+    expect not send("bo", "agree").contains("Your plan")
+    expect receive("ann").ends_with("\nYour plan no longer fits.\n")
+    for line in ["try bo swing b 2", "try bo"] {
+      expect send("ann", line) == "No: as bo, it isn't your turn.\n"
+    }
+
+    expect try_steps("ann", ["ann rest", "bo swing b 2"]).starts_with("Step 2: ")
+  })
+}

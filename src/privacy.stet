@@ -27,6 +27,7 @@ spec fn seem_the_same(one: Outcome, other: Outcome, viewer: ClientId) -> Bool {
 // new method that the lobby calls.
 pub type Event =
   | play(Play)
+  | plan(PlanRequest)
   | start(seed: Int)
   | say(Text)
   | leave
@@ -38,6 +39,7 @@ fn outcome(take family: Family, client: ClientId, event: Event) -> Outcome {
   {
     match event {
       :play(play) => family.play(edit mail, client, play)
+      :plan(request) => family.plan(edit mail, client, request)
       :start(seed) => family.start(edit mail, seed)
       :say(text) => family.say(edit mail, client, text)
       :leave => family.leave(edit mail, client)

@@ -1,4 +1,5 @@
 // Puts a game into words. `names` has a name for each seat.
+import ./forecast { Forecast, Step }
 import ./game { Action, Game, Proposal, Refusal, Turn, last_round }
 import ./hand { Card }
 import ./picture { hold_name }
@@ -263,6 +264,26 @@ fn agree_line(proposal: Proposal) -> Text {
 }
 
 fn list(names: [Text], seats: [Size]) -> Text { seats.map(seat => names[seat]).join(", ") }
+
+// What a plan's step would do. `before` has its gibbon's turn begun, as it is before a real move.
+pub fn describe_step(before: Forecast, after: Forecast, names: [Text], step: Step) -> Text {
+  next: Size? = if after.stage is :acting(turn) { turn.seat } else { none }
+  report(before.family, after.family, next, names, step.seat, step.action)
+}
+
+// Who may move at the end of a plan, or how the crossing would end.
+pub fn whats_next(ahead: Forecast, names: [Text]) -> Text {
+  match ahead.stage {
+    :open(seats) => "Next: {list(names, seats)}."
+    :acting(turn) => "Next: {names[turn.seat]}.\n{planned_options(ahead, turn)}"
+    :won => "You would win."
+    :lost => "You would lose."
+  }
+}
+
+pub fn planned_options(ahead: Forecast, turn: Turn) -> Text {
+  options(ahead.family, turn, ahead.playable(turn.seat))
+}
 
 pub fn explain(refusal: Refusal, names: [Text]) -> Text {
   match refusal {

@@ -1,0 +1,45 @@
+// A player's private plan. It's kept as its steps alone, which are tried again from the crossing as
+// it stands whenever they're needed.
+import ./command { PlanRequest, Refused, seat_named }
+import ./forecast { Forecast, Step }
+import ./game { Refusal }
+import ./view
+
+pub data Plan { steps: List<Step> = [] }
+
+// Where the steps lead from `now`, or none if one of them is impossible.
+fn replay(take now: Forecast, steps: [Step]) -> Forecast? {
+  for step in steps {
+    now = now.after(step) catch _ { return none }
+  }
+
+  now
+}
+
+fn Plan.outcome(self, now: Forecast) -> Forecast {
+  replay(now, @steps) else panic("a plan that no longer fits has been cleared")
+}
+
+// Carries out a request of the plan's owner, and returns the reply.
+pub fn Plan.answer(edit self, now: Forecast, names: [Text], request: PlanRequest) -> Text {
+  match request {
+    :add(name, action) => {
+      step = Step { seat: seat_named(names, name), action }
+      var before = @outcome(now)
+      _ = before.begin(step.seat) catch refusal { fail refused_as(name, refusal, names) }
+      after = before.after(step) catch refusal { fail refused_as(name, refusal, names) }
+      @steps.push(step)
+      "Step {@steps.size}: {view.describe_step(before, after, names, step)}\n{view.whats_next(after, names)}"
+    }
+    :options(name) => {
+      seat = seat_named(names, name)
+      var ahead = @outcome(now)
+      turn = ahead.begin(seat) catch refusal { fail refused_as(name, refusal, names) }
+      view.planned_options(ahead, turn)
+    }
+  }
+}
+
+fn refused_as(name: Str, refusal: Refusal, names: [Text]) -> Refused {
+  Refused { reason: "as {name}, {view.explain(refusal, names)}" }
+}
