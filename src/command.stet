@@ -29,7 +29,7 @@ pub type Play =
   | act(Action)
 
 // What a player can do with their private plan, during a crossing.
-pub type PlanRequest = add(Name, Action) | options(Name)
+pub type PlanRequest = add(Name, Action) | options(Name) | show | undo | undo_all | share
 
 // Why a line did nothing, in words for the player who typed it.
 pub data Refused { reason: Text }
@@ -54,8 +54,12 @@ pub fn parse(line: [u8]) -> Command {
     ["agree", number] if number.bytes.all(byte => byte.is_digit()) => {
       :play(:agree(number.parse_digits(10)))
     }
+    ["try"] => :plan(:show)
     ["try", name] => :plan(:options(parse_name(name)))
     ["try", name, ..] => :plan(:add(parse_name(name), parse_action(words[2..])))
+    ["untry"] => :plan(:undo)
+    ["untry", "all"] => :plan(:undo_all)
+    ["share"] => :plan(:share)
     else => :play(:act(parse_action(words)))
   }
 }

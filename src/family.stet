@@ -178,8 +178,8 @@ pub fn Family.plan(edit self, edit mail: Mail, client: ClientId, request: PlanRe
   state = @crossing else fail not_set_out()
   seat = @seat_of(client)
   names = @names()
-  reply = @plans[seat].answer(Forecast(state, seat), names, request)
-  @tell(edit mail, seat, reply)
+  reply = @plans[seat].answer(Forecast(state, seat), names, seat, request)
+  if request is :share { @announce(edit mail, reply) } else { @tell(edit mail, seat, reply) }
 }
 
 fn not_set_out() -> Refused { Refused { reason: "you haven't set out, so type start" } }

@@ -886,10 +886,10 @@ test "a late round's picture fits 80 columns, and the early ones are at full siz
   })
 }
 
-const opening: List<Str> = ["bo swing b 2", "bo swing f 2", "bo hang 4", "ann carry f 3"]
+const opening: List<Text> = ["bo swing b 2", "bo swing f 2", "bo hang 4", "ann carry f 3"]
 
 // Adds these steps to a player's plan, and returns the reply to the last.
-fn try_steps(player: Str, steps: [Str]) -> Text {
+fn try_steps(player: Str, steps: [Text]) -> Text {
   var reply = ""
   for step in steps {
     reply = send(player, "try {step}")
@@ -928,8 +928,6 @@ test "a step gets its real report and what's next, and changes nothing real" wit
     expect ["ann", "bo"].map(player => send(player, "look")) == looks
   })
 }
-
-const into_round_two: List<Str> = ["ann rest", "ann carry e 3", "ann carry f 3"]
 
 test "a plan goes on into the next round, where my new card is unseen" with scenarios {
   with_server(() => {
@@ -1002,5 +1000,101 @@ test "an order that's agreed against my plan clears it, and binds the next" with
     }
 
     expect try_steps("ann", ["ann rest", "bo swing b 2"]).starts_with("Step 2: ")
+  })
+}
+
+// The numbered lines with which `try` begins.
+fn listed_steps(player: Str) -> List<Text> {
+  _ = receive(player)
+  (steps, rest) = send(player, "try").cut_text("\n== Plan: round ")
+  expect rest is not none
+  steps.lines().map(line => "{line}")
+}
+
+test "try lists my steps, and shows the crossing as they leave it" with scenarios {
+  with_server(() => {
+    set_out(["ann", "bo"])
+    look = send("ann", "look")
+    empty = send("ann", "try")
+    expect empty.starts_with("\n== Plan: round 1 of 7 ==\n")
+      and picture_in(empty) == picture_in(look)
+    expect empty.ends_with("\nbo is on a, and has 5 cards.\nNext: ann, bo.\n")
+
+    next = try_steps("ann", opening).cut('\n').1 else ""
+    expect listed_steps("ann")
+      == ["1. bo swing b 2", "2. bo swing f 2", "3. bo hang 4", "4. ann carry f 3"]
+    shown = send("ann", "try")
+    expect reader.crowds(picture_in(shown)) == ["f: A*B"]
+    expect shown.contains("\nann is on f (down 9) with the infant, and has 4 cards.\n")
+    expect shown.ends_with("\nbo is on f (down 9), hanging with a 4, and has 2 cards.\n{next}")
+    expect receive("bo") == "" and listed_steps("bo") == []
+    expect send("ann", "look") == look
+    expect send("ann", "try ann rest\ntry").contains("\n== Plan: round 2 of 7 ==\n")
+  })
+}
+
+test "untry takes steps back, and a refused step changes nothing" with scenarios {
+  with_server(() => {
+    set_out(["ann", "bo"])
+    _ = try_steps("ann", opening)
+    expect send("ann", "untry").starts_with("Your plan has 3 steps.\nNext: ann.\n")
+    expect send("ann", "untry").starts_with("Your plan has 2 steps.\nNext: bo.\nMomentum 4.")
+    expect send("ann", "try bo hang 1").starts_with("Step 3: ")
+    shown = send("ann", "try")
+    expect send("ann", "try ann carry f 3") == "No: as ann, that leap needs 9, and you'd reach 7.\n"
+    expect send("ann", "try ann carry b 2") == "No: as ann, you don't have a 2.\n"
+    expect send("ann", "try bo rest") == "No: as bo, it isn't your turn.\n"
+    expect send("bo", "try bo hang 1") == "No: as bo, you don't have a 1.\n"
+    for line in ["untry 2", "untry all all", "share bo"] {
+      expect send("ann", line) == "No: that isn't a whole command, so type help.\n"
+    }
+
+    expect send("ann", "try") == shown
+    expect send("ann", "untry\nuntry").contains("\nYour plan has 1 step.\nNext: bo.\n")
+    expect send("ann", "untry") == "Your plan has 0 steps.\nNext: ann, bo.\n"
+  })
+}
+
+test "share tells my steps to my family alone, and needs some steps" with scenarios {
+  with_server(() => {
+    _ = send("cy", "join siamang cy")
+    for line in ["try", "untry", "untry all", "share"] {
+      expect send("cy", line) == "No: you haven't set out, so type start.\n"
+    }
+
+    set_out(["ann", "bo"])
+    _ = try_steps("ann", opening)
+    for line in ["untry", "untry all", "share"] {
+      expect send("bo", line) == "No: your plan is empty.\n"
+    }
+
+    shared_line = "ann's plan: bo swing b 2, bo swing f 2, bo hang 4, ann carry f 3\n"
+    expect send("ann", "share") == shared_line and receive("bo") == shared_line
+    expect listed_steps("ann").size == 4 and listed_steps("bo") == []
+    expect receive("cy") == ""
+  })
+}
+
+test "a plan can run to a win or to nightfall, and the real game still waits" with scenarios {
+  with_server(() => {
+    set_out(["ann", "bo"])
+    _ = try_steps("ann", opening)
+    _ = try_steps(
+      "ann",
+      ["e 1", "j 3", "k 4", "m 4", "l 1", "p 1", "t 4"].map(to => "ann carry {to}"),
+    )
+    _ = try_steps("ann", ["e 1", "i 1", "m 3", "t 4", "s 1"].map(to => "bo swing {to}"))
+    last = send("ann", "try ann carry s 1")
+    expect last.starts_with("Step 17: ") and last.ends_with("\nYou would win.\n")
+    expect send("ann", "try").ends_with("\nThe infant is safely across.\nYou would win.\n")
+    for line in ["try ann rest", "try ann"] {
+      expect send("ann", line) == "No: as ann, it isn't your turn.\n"
+    }
+
+    expect send("ann", "look").ends_with("Choose your order together, as in: order bo ann\n")
+    expect send("ann", "untry all") == "Your plan has 0 steps.\nNext: ann, bo.\n"
+    rests = List.filled_by(14, at => "{everyone[at % 2]} rest")
+    expect try_steps("ann", rests) == "Step 14: bo rests.\nYou would lose.\n"
+    expect receive("bo") == ""
   })
 }

@@ -21,7 +21,17 @@ fn Plan.outcome(self, now: Forecast) -> Forecast {
 }
 
 // Carries out a request of the plan's owner, and returns the reply.
-pub fn Plan.answer(edit self, now: Forecast, names: [Text], request: PlanRequest) -> Text {
+pub fn Plan.answer(
+  edit self,
+  now: Forecast,
+  names: [Text],
+  owner: Size,
+  request: PlanRequest,
+) -> Text {
+  if request is :undo | :undo_all | :share and @steps.is_empty() {
+    fail Refused { reason: "your plan is empty" }
+  }
+
   match request {
     :add(name, action) => {
       step = Step { seat: seat_named(names, name), action }
@@ -29,7 +39,8 @@ pub fn Plan.answer(edit self, now: Forecast, names: [Text], request: PlanRequest
       _ = before.begin(step.seat) catch refusal { fail refused_as(name, refusal, names) }
       after = before.after(step) catch refusal { fail refused_as(name, refusal, names) }
       @steps.push(step)
-      "Step {@steps.size}: {view.describe_step(before, after, names, step)}\n{view.whats_next(after, names)}"
+      report = view.describe_step(before, after, names, step)
+      "Step {@steps.size}: {report}\n{view.whats_next(after, names)}"
     }
     :options(name) => {
       seat = seat_named(names, name)
@@ -37,6 +48,13 @@ pub fn Plan.answer(edit self, now: Forecast, names: [Text], request: PlanRequest
       turn = ahead.begin(seat) catch refusal { fail refused_as(name, refusal, names) }
       view.planned_options(ahead, turn)
     }
+    :show => view.whole_plan(@steps, @outcome(now), names)
+    :undo | :undo_all => {
+      @steps.truncate(if request is :undo { @steps.size - 1 } else { 0 })
+      left = @steps.size.with_noun("step", "steps")
+      "Your plan has {left}.\n{view.whats_next(@outcome(now), names)}"
+    }
+    :share => "{names[owner]}'s plan: {@steps.map(step => view.as_typed(step, names)).join(", ")}"
   }
 }
 

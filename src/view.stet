@@ -271,6 +271,24 @@ pub fn describe_step(before: Forecast, after: Forecast, names: [Text], step: Ste
   report(before.family, after.family, next, names, step.seat, step.action)
 }
 
+// A plan's steps, and then the crossing as they leave it.
+pub fn whole_plan(steps: [Step], ahead: Forecast, names: [Text]) -> Text {
+  var lines = List.filled_by(steps.size, at => "{at + 1}. {as_typed(steps[at], names)}")
+  heading = "Plan: round {ahead.round} of {last_round}"
+  lines.push(public_board(heading, ahead.family, ahead.card_counts(), names))
+  lines.push(whats_next(ahead, names))
+  lines.join("\n")
+}
+
+pub fn as_typed(step: Step, names: [Text]) -> Text {
+  name = names[step.seat]
+  match step.action {
+    :leap(style, to, card) => "{name} {style.name} {hold_name(to)} {card}"
+    :hang(card) => "{name} hang {card}"
+    :rest => "{name} rest"
+  }
+}
+
 // Who may move at the end of a plan, or how the crossing would end.
 pub fn whats_next(ahead: Forecast, names: [Text]) -> Text {
   match ahead.stage {
