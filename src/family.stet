@@ -4,7 +4,7 @@ part privacy
 import codec
 import sha256
 import ./command { Name, PlanRequest, Play, Refused, seat_named }
-import ./forecast { Forecast }
+import ./forecast { Forecast, Step }
 import ./game { Game, Refusal }
 import ./plan { Plan }
 import ./troop { FamilySize }
@@ -168,7 +168,11 @@ pub fn Family.play(edit self, edit mail: Mail, client: ClientId, play: Play) {
     after = @advance(before, seat, play)
     @report(edit mail, before, after, seat, play)
     @go_on(edit mail, after)
-    @update_plans(edit mail, before, play)
+    if play is :act(action) {
+      @update_plans(edit mail, Step { seat, action })
+    } else if before.phase is :planning(_) and after.phase is :acting(_) {
+      @update_plans(edit mail, none)
+    }
   } catch Refusal(refusal) {
     fail Refused { reason: view.explain(refusal, @names()) }
   }
@@ -184,16 +188,14 @@ pub fn Family.plan(edit self, edit mail: Mail, client: ClientId, request: PlanRe
 
 fn not_set_out() -> Refused { Refused { reason: "you haven't set out, so type start" } }
 
-// A move or an agreed order clears every plan.
-fn Family.update_plans(edit self, edit mail: Mail, before: Game, play: Play) {
+// Call this after each move, and with none once an order is agreed.
+fn Family.update_plans(edit self, edit mail: Mail, played: Step?) {
   state = @crossing else return
-  is_newly_agreed = before.phase is :planning(_) and state.phase is :acting(_)
-  if play is not :act(_) and not is_newly_agreed { return }
-
   for seat in 0..@plans.size {
     if @plans[seat].steps.is_empty() { continue }
-    @plans[seat] = Plan {}
-    @tell(edit mail, seat, "Your plan no longer fits.")
+    left = @plans[seat].remainder(Forecast(state, seat), played)
+    if left is none { @tell(edit mail, seat, "Your plan no longer fits.") }
+    @plans[seat] = left else Plan {}
   }
 }
 

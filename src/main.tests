@@ -1098,3 +1098,101 @@ test "a plan can run to a win or to nightfall, and the real game still waits" wi
     expect receive("bo") == ""
   })
 }
+
+test "my own draw clears my plan just if it makes a step impossible" with scenarios {
+  card = each(2, 3)
+  with_server(() => {
+    set_out(["ann", "bo"])
+    _ = try_steps("ann", opening + ["ann rest", "ann carry e 3", "ann carry f {card}"])
+    var heard = send("ann", "order bo ann")
+    expect not send("bo", "agree\nswing b 2\nswing f 2\nhang 4").contains("Your plan")
+    heard += send("ann", "carry f 3")
+    expect not heard.contains("Your plan")
+
+    reply = send("ann", "rest")
+    expect hands_in(reply) == ["1 2 3 4 4"] and not receive("bo").contains("Your plan")
+    if card == 3 {
+      expect reply.ends_with("\nYour plan no longer fits.\n") and listed_steps("ann") == []
+    } else {
+      expect not reply.contains("Your plan")
+      expect listed_steps("ann") == ["1. ann carry e 3", "2. ann carry f 2"]
+    }
+  })
+}
+
+test "a plan follows real play, and outlasts a lost connection" with scenarios {
+  with_server(() => {
+    gather(["ann", "bo"])
+    way_back = rejoin_line(send("ann", "start"))
+    _ = try_steps("ann", opening)
+    _ = send("ann", "share\norder bo ann")
+    expect send("bo", "agree\nswing b 2\nswing f 1").ends_with("No: you don't have a 1.\n")
+    left: List<Text> = ["1. bo swing f 2", "2. bo hang 4", "3. ann carry f 3"]
+    expect listed_steps("ann") == left
+    close("ann")
+    _ = send("ann", way_back)
+    expect listed_steps("ann") == left
+
+    expect not send("bo", "swing f 3").contains("Your plan")
+    expect receive("ann").ends_with("\nYour plan no longer fits.\n")
+    for line in ["share", "untry"] { expect send("ann", line) == "No: your plan is empty.\n" }
+  })
+}
+
+test "a plan that's played out goes without a word, even while I'm away" with scenarios {
+  with_server(() => {
+    gather(["ann", "bo"])
+    way_back = rejoin_line(send("ann", "start"))
+    for player in ["ann", "bo"] {
+      _ = send(player, "order bo ann")
+      _ = try_steps(player, opening[..if player == "ann" { 2 } else { 1 }])
+    }
+
+    close("ann")
+    expect not send("bo", "swing b 2").contains("Your plan") and listed_steps("bo") == []
+    _ = send("ann", way_back)
+    expect listed_steps("ann") == ["1. bo swing f 2"]
+    _ = send("bo", "swing f 2\nrest")
+    expect not receive("ann").contains("Your plan") and listed_steps("ann") == []
+  })
+}
+
+test "I can plan once I'm across, and my plan goes without a word at the end" with scenarios {
+  ending = each("swing s 1", "leave")
+  with_server(() => {
+    nearly_win()
+    expect send("ann", "try ann rest") == "No: as ann, it isn't your turn.\n"
+    expect send("ann", "try bo rest").contains("widens by 1.\nNext: bo.\nMomentum 0.")
+    _ = send("bo", ending)
+    expect not receive("ann").contains("Your plan")
+    expect send("ann", "try") == "No: you haven't set out, so type start.\n"
+    set_out(["cy"])
+    expect listed_steps("ann") == []
+  })
+}
+
+test "a scout who leaves from home finds their plan on coming back" with scenarios {
+  with_server(() => {
+    way_back = send_a_scout_home()
+    _ = try_steps("bo", ["ann carry b 1", "ann rest"])
+    _ = send("bo", "leave")
+    _ = send("ann", "carry b 1")
+    _ = send("bo", way_back)
+    expect listed_steps("bo") == ["1. ann rest"]
+  })
+}
+
+test "steps that race a real move are tried before it or after it" with scenarios {
+  with_server(() => {
+    players: List<Text> = ["ann", "bo", "cy"]
+    set_out(everyone[..3])
+    for player in players { _ = send(player, "order bo ann cy") }
+    for player in players { _ = receive(player) }
+    lines: List<Text> = ["try bo swing b 1", "rest", "try bo rest\ntry ann rest"]
+    heard = simulate(only: [], () => tasks.map_index(3, seat => send(players[seat], lines[seat])))
+    is_too_late = heard[0].contains("No: as bo, it isn't your turn.")
+    expect heard[0].contains("Your plan no longer fits.") != is_too_late
+    expect listed_steps("ann") == [] and listed_steps("bo") == []
+    expect not heard[2].contains("Your plan") and listed_steps("cy") == ["1. ann rest"]
+  })
+}

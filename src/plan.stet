@@ -20,6 +20,14 @@ fn Plan.outcome(self, now: Forecast) -> Forecast {
   replay(now, @steps) else panic("a plan that no longer fits has been cleared")
 }
 
+// What's left of a plan once play has gone on to `now`, or none if it no longer fits. `played` is
+// the move that was made, or none if an order was agreed.
+pub fn Plan.remainder(self, now: Forecast, played: Step?) -> Plan? {
+  if played is not none and played != @steps.first() { return none }
+  steps = if played is none { @steps[..] } else { @steps[1..] }
+  if replay(now, steps) is none { none } else { Plan { steps } }
+}
+
 // Carries out a request of the plan's owner, and returns the reply.
 pub fn Plan.answer(
   edit self,
