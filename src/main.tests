@@ -651,7 +651,9 @@ fn overheard(seed: Int) -> Text {
     for round in 0..7 {
       heard += send("ann", "agree\nrest\norder bo ann")
       _ = send("bo", "agree\nlook\nfrom b\nswing s 1\nswing s 2\nsay hoo")
+      _ = send("bo", "try bo hang 1\ntry ann rest\ntry")
       heard += send("ann", "look\nfrom b\nhang 2\nstart")
+      heard += send("ann", "try bo\ntry bo swing c 2\ntry bo hang 1\ntry ann rest\ntry\nuntry")
       heard += send("cy", "join lar cy\nrejoin lar 00\nlook")
       close("bo")
       _ = send("bo", bos_way_back)
@@ -678,6 +680,7 @@ test "nobody else can tell which of two hands bo was dealt" with scenarios {
   heard = overheard(one)
   expect heard.count("bo is back.") == 7 and heard.count("ann is back.") == 7
   expect heard.contains("bo swings to a with a 3.") and heard.contains("Night falls")
+  expect heard.count("bo hangs with a 1.") == 7 and heard.count("Your plan no longer fits.") == 7
   expect overheard(other) == heard
 }
 

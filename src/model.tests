@@ -2,9 +2,11 @@
 // moves, most of them bad, are played on both.
 import random
 import ./canopy { Hold }
+import ./forecast { Forecast, Step }
 import ./game { Action, Game }
 import ./hand { Card }
-import ./troop { FamilySize }
+import ./troop { FamilySize, Troop }
+import ./wander
 
 data Ape { hold: Int = 0, pull: Int = 0, has_infant: Bool }
 data Model { holds: List<Hold>, home: Int, apes: List<Ape>, round: Int = 1, swings: Int = 0 }
@@ -83,15 +85,15 @@ fn random_action(edit rng: random.Rng, model: Model, seat: Int, cards: [Card]) -
   }
 }
 
-fn expect_same(state: Game, model: Model) {
+fn expect_same(family: Troop, model: Model) {
   for hold in 0..model.holds.size {
-    point = state.family.position(hold)
+    point = family.position(hold)
     expect (point.x, point.y) == model.place(hold)
   }
 
   for seat, ape in model.apes {
-    expect state.family.gibbons[seat].hold == ape.hold
-    expect (state.family.infant == :held_by(seat)) == ape.has_infant
+    expect family.gibbons[seat].hold == ape.hold
+    expect (family.infant == :held_by(seat)) == ape.has_infant
   }
 }
 
@@ -100,7 +102,7 @@ fn play_turn(edit rng: random.Rng, edit state: Game, edit model: Model, seat: In
   model.swings = 0
   var cards = copy state.cards(seat)
   while not cards.is_empty() and model.apes[seat].hold != model.home {
-    expect_same(state, model)
+    expect_same(state.family, model)
     var action = random_action(edit rng, model, seat, cards)
     while not model.act(seat, action) {
       expect state.act(seat, action) fails :blocked(_)
@@ -139,4 +141,110 @@ test "a game agrees with the model" (seed: Int, size: FamilySize) {
 
   is_won = model.apes.all(ape => ape.hold == model.home)
   expect state.phase == if is_won { :won } else { :lost }
+}
+
+const unseen = 0
+
+// A plan, from the words of its rules. `to_go` lists those whose turns in this round aren't over,
+// and `mover` is the one whose turn has begun.
+data PlanModel {
+  world: Model,
+  hands: List<List<Int>>,
+  to_go: List<Int>,
+  is_bound: Bool,
+  mover: Int?,
+}
+
+fn PlanModel.may_move(self) -> List<Int> {
+  if @mover is some(seat) { [seat] } else if @is_bound { @to_go.first_items(1) } else { @to_go }
+}
+
+fn PlanModel.begin(edit self, seat: Int) {
+  if @mover == seat { return }
+  @mover = seat
+  @world.apes[seat].pull = 0
+  @world.swings = 0
+}
+
+// Returns none if the step is illegal.
+fn PlanModel.after(take self, seat: Int, action: Action) -> PlanModel? {
+  if not @may_move().has(seat) { return none }
+  @begin(seat)
+  if action is :leap(_, _, card) | :hang(card) {
+    at = try (@hands[seat].find(Int(card)) else @hands[seat].find(unseen))
+    _ = @hands[seat].remove(at)
+  }
+
+  if not @world.act(seat, action) { return none }
+  is_across = @world.apes[seat].hold == @world.home
+  if action is :leap(_, _, _) and not is_across and not @hands[seat].is_empty() { return self }
+
+  @mover = none
+  @to_go.retain(other => other != seat)
+  crossing = List
+    .filled_by(@hands.size, other => other)
+    .filter(other => @world.apes[other].hold != @world.home)
+  if @to_go.is_empty() and not crossing.is_empty() and @world.round < 7 {
+    @world.round += 1
+    @to_go = crossing
+    @is_bound = false
+    for edit cards in @hands { cards = (cards + [unseen, unseen, unseen]).first_items(5) }
+  }
+
+  if @may_move() is [only] { @begin(only) }
+  self
+}
+
+fn plan_model(state: Game, viewer: Size) -> PlanModel {
+  family = state.family
+  apes = List.filled_by(family.gibbons.size, seat => Ape {
+    hold: family.gibbons[seat].hold,
+    pull: family.gibbons[seat].pull,
+    has_infant: family.infant == :held_by(seat),
+  })
+
+  hands = List.filled_by(apes.size, seat => {
+    state.cards(seat).map(card => if seat == viewer { Int(card) } else { unseen })
+  })
+
+  var world = Model { holds: family.trees.holds, home: family.trees.home, apes, round: state.round }
+  :acting(turn) = state.phase else {
+    to_go = state.crossing().map(seat => Int(seat))
+    return PlanModel { world, hands, to_go, is_bound: false, mover: none }
+  }
+
+  world.swings = turn.momentum / 2
+  to_go = ([turn.seat] + turn.waiting).map(seat => Int(seat))
+  PlanModel { world, hands, to_go, is_bound: true, mover: turn.seat }
+}
+
+test "a plan agrees with the model" (seed: Int, size: FamilySize, is_from_the_deal: Bool) {
+  set_time_limit(120s)
+  var rng = random.stream(seed, 2)
+  turns = wander.turns(seed, size)
+  state = if is_from_the_deal { game.deal(seed, size) } else { turns[rng.below(turns.size)].0 }
+  viewer = rng.below(size)
+  var ahead = Forecast(state, viewer), model = plan_model(state, viewer)
+  while not model.to_go.is_empty() {
+    movers = model.may_move()
+    expect movers == match ahead.stage {
+      :open(seats) => seats.map(seat => Int(seat))
+      :acting(turn) => [Int(turn.seat)]
+      :won | :lost => []
+    }
+
+    seat = if rng.below(4) == 0 { rng.below(size) } else { movers[rng.below(movers.size)] }
+    action = random_action(edit rng, model.world, seat, [1, 2, 3, 4])
+    model = model.after(seat, action) else {
+      expect ahead.after(Step { seat, action }) fails _
+      continue
+    }
+
+    ahead = ahead.after(Step { seat, action })
+    expect_same(ahead.family, model.world)
+    expect ahead.card_counts() == model.hands.map(cards => Size(cards.size))
+  }
+
+  is_won = model.world.apes.all(ape => ape.hold == model.world.home)
+  expect ahead.stage == if is_won { :won } else { :lost }
 }

@@ -1,0 +1,81 @@
+import random
+import ./command { Name }
+import ./game { Game }
+import ./troop { FamilySize }
+import ./wander
+
+const everyone: List<Text> = ["ann", "bo", "cy", "di", "ed"]
+
+// A move, or else an order that's agreed.
+data Happening { before: Game, played: Step?, after: Game }
+
+fn random_crossing(seed: Int, size: FamilySize) -> List<Happening> {
+  var state = game.deal(seed, size), rng = random.stream(seed, 1), story = List<Happening>()
+  while not state.is_over() {
+    before = copy state
+    var played: Step? = none
+    if before.phase is :acting(turn) {
+      action = wander.choose_action(edit rng, state, turn.seat)
+      state.act(turn.seat, action)
+      played = Step { seat: turn.seat, action }
+    } else {
+      var order = state.crossing()
+      rng.shuffle(edit order)
+      for seat in order { state.propose(seat, order) }
+    }
+
+    story.push(Happening { before, played, after: state })
+  }
+
+  story
+}
+
+// Checks a step's reply against the real move. Only an open order makes them differ, since the
+// plan can't know whose hang ends next.
+fn expect_true_reply(reply: Str, ahead: Forecast, real: Happening, step: Step, names: [Text]) {
+  expect ahead.round == real.after.round and ahead.card_counts() == real.after.card_counts()
+  expect reply.ends_with("You would win.") == (real.after.phase is :won)
+  expect reply.ends_with("You would lose.") == (real.after.phase is :lost)
+  var shown = copy ahead
+  if real.after.phase is :acting(turn) { expect shown.begin(turn.seat).momentum == turn.momentum }
+  expect shown.family == real.after.family
+  if shown.family == ahead.family {
+    report = view.describe(real.before, real.after, names, step.seat, step.action)
+    expect reply.contains(": {report}\n")
+  } else {
+    expect ahead.stage is :open(seats) and seats.size > 1
+  }
+}
+
+// Plans all that happens from `story[0]` on, and then follows it as it's played.
+fn expect_to_come_true(story: [Happening], viewer: Size) {
+  names = everyone[..story[0].before.card_counts().size]
+  now = Forecast(story[0].before, viewer)
+  var plan = Plan {}
+  for real in story {
+    step = real.played else continue
+    name = Name.of(names[step.seat]) else panic("it's a good name")
+    reply = plan.answer(now, names, viewer, :add(name, step.action))
+    expect_true_reply(reply, plan.outcome(now), real, step, names)
+  }
+
+  for at, real in story {
+    plan = plan.remainder(Forecast(real.after, viewer), real.played) else panic("it still fits")
+    expect plan.steps == story[at + 1..].filter_map(later => later.played)
+  }
+}
+
+test "whatever really happens could have been planned, and goes as the plan showed" (
+  seed: Int,
+  size: FamilySize,
+) {
+  set_time_limit(120s)
+  story = random_crossing(seed, size)
+  var rng = random.stream(seed, 2)
+  expect_to_come_true(story[rng.below(story.size)..].first_items(25), rng.below(size))
+}
+
+test "a plan of a whole crossing comes true" {
+  set_time_limit(120s)
+  expect_to_come_true(random_crossing(each(0..3), each(2..=5)), 1)
+}
