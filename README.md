@@ -66,6 +66,46 @@ capital, unless the name of someone who joined earlier begins the same way. The 
 that they joined, each take the first letter of their name that's nobody's mark yet, or else the first
 free one from A to Z. Their lines under the picture give it, as in `amy (M) is on a, and has 5 cards.`
 
+## Planning
+
+Each player has a private plan: steps by any gibbons, tried from the crossing as it stands. You can
+plan at any time in a crossing, even once you're across, and it changes nothing real.
+
+| Command | What it does |
+|-|-|
+| `try NAME MOVE` | Adds a swing, carry, hang or rest, and gives its report and what's next. |
+| `try NAME` | Gives that gibbon's momentum and lists of holds, if it may move next. |
+| `try` | Lists the steps, and shows the picture as they leave it. |
+| `untry`, `untry all` | Takes back the last step, or every step. |
+| `share` | Tells the family your steps. |
+
+So before anyone spends a card, ann can see what bo's hang would open for her:
+
+    ann: try bo swing b 2
+    ann: try bo swing f 2
+    ann: try bo hang 4
+
+    Step 3: bo hangs with a 4. (f dips 4)
+    Next: ann.
+    Momentum 0. In reach:
+      b needs 0: carry with 1+
+      f needs 6: carry with 3+
+    Too far:
+      c needs 9, d needs 15, e needs 17, g needs 19, h needs 17
+
+Steps follow the real rules, through later rounds to a win or a loss. Only two things differ.
+
+- **Order.** An agreed order binds its round. In any other round, anyone who's still crossing and
+  hasn't had a turn may go next. If just one may, its turn begins at once. Otherwise a gibbon's turn
+  begins, and its hang ends, with its first step.
+- **Cards.** You see only the cards that you hold now. The others' cards, and all that are drawn in
+  the plan, are unseen and may be any number, though nobody can play more than they'd have. Your own
+  step spends a seen card if it can.
+
+A real move that's your plan's first step takes that step off. Any other move clears your plan, and
+so does an agreed order or a draw of yours that makes a step impossible. You alone are then told
+`Your plan no longer fits.` A plan outlasts a lost connection, and goes when the crossing ends.
+
 ## What's proved, and what's tested
 
 The proofs cover every call that returns. Those about play compare the code with src/rulebook.stet,

@@ -18,6 +18,11 @@ pub const commands = """
   look                show the canopy, your cards and what's in reach
   from HOLD           show what your leaps would need from another hold,
                       with next round's gaps once your turn is over
+  try NAME MOVE       add a step to your private plan, as in: try bo swing b 2
+  try NAME            show what would be in that gibbon's reach after your plan
+  try                 list your plan, and show the canopy as it would leave it
+  untry, untry all    take back your plan's last step, or every step
+  share               tell your family your plan
   say TEXT            talk to your family
   rejoin FAMILY KEY   take your place back after a lost connection
   leave, quit         leave the family or the server, calling off any crossing
@@ -40,6 +45,12 @@ pub const rules: Text = """
   CARRY     Reaches {arm_reach} + card, and is the only way to move with the infant. You
             can take the infant from an adult on your own hold.
   HANG      Adds the card to your weight until your next turn begins.
+  PLANS     With try, you can plan any gibbon's moves in private, by these rules.
+            In a round with no agreed order, anyone who has yet to move may go
+            next. Others' cards, and any that are drawn in the plan, are unseen,
+            and may be any number. Playing your plan's first step takes it off.
+            Any other move clears the plan, and so does an agreed order or a
+            draw of yours that makes a step impossible.
 
   In the picture, holds are small letters, gibbons are capitals under them, and *
   is the infant. Your mark is the first character of your name. If someone who

@@ -589,6 +589,10 @@ test "help and rules need no family, and fit a terminal" with scenarios {
     text = send("ann", "help\nrules")
     expect text.contains("swing HOLD CARD") and text.contains("Reaches 4 + card + momentum")
     expect text.contains("amy (M) is on a")
+    for words in ["try NAME MOVE", "untry all", "\nshare ", "\nPLANS "] {
+      expect text.contains(words)
+    }
+
     for line in text.lines() { expect line.size <= 80 }
   })
 }
