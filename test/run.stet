@@ -50,11 +50,48 @@ fn main() {
     for players in families { exchange(players[seat], lines, wanted) }
   }
 
+  make_the_longest_plan(port)
+
   // On Windows, :term is a kill.
   stopped = exec.stop(server, :term, 10s)
   if stopped is not :exited(0) and Process.system() is not :windows {
     panic("the server didn't stop cleanly")
   }
+}
+
+// Five gibbons with the longest names go to and fro all crossing, and each keeps a card back so
+// that it can rest as well.
+fn make_the_longest_plan(port: net.Port) {
+  names = List.filled_by(5, seat => "{seat}".repeat(16))
+  var players = List<net.Conn>()
+  for name in names {
+    players.push(net.connect("127.0.0.1", port))
+    exchange(players[players.size - 1], "join planners {name}", "{name} joins")
+  }
+
+  exchange(players[0], "start", "Your cards: 1 3 3 4 4")
+  var steps = List<Text>(), leaps_so_far = 0
+  for round in 1..=7 {
+    cards: List<Int> = if round == 1 { [1, 3, 3, 4] } else { [2, 2, 2] }
+    for seat, name in names {
+      style = if seat == 0 { "carry" } else { "swing" }
+      for at, card in cards {
+        steps.push("{name} {style} {if (leaps_so_far + at) % 2 == 0 { "b" } else { "a" }} {card}")
+      }
+
+      steps.push("{name} rest")
+    }
+
+    leaps_so_far += cards.size
+  }
+
+  for at, step in steps { exchange(players[0], "try {step}", "Step {at + 1}: ") }
+  exchange(players[0], "try", "145. {names[4]} rest")
+  exchange(players[0], "share", "'s plan: ")
+  exchange(players[4], "order {names.join(" ")}", "'s plan: {steps.join(", ")}\n")
+  for seat in 1..4 { exchange(players[seat], "agree", "{names[seat]} votes") }
+  exchange(players[0], "agree", "Your turn")
+  exchange(players[0], "carry b 1\nuntry", "Your plan has 143 steps.")
 }
 
 fn exchange(player: net.Conn, lines: Str, wanted: Str) {
