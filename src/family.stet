@@ -11,6 +11,7 @@ import ./troop { FamilySize }
 import ./view
 
 const max_members = 5
+const plan_cleared = "Your plan no longer fits."
 
 pub data ClientId { number: Int }
 pub data Letter { to: ClientId, text: Text }
@@ -41,6 +42,9 @@ pub type Family {
       every earlier in 0..seat { @members[earlier].client != member.client }
     }
   }
+
+  // No plan outlasts its crossing.
+  claim if @crossing is none { @plans.is_empty() }
 
 pub fn Family.new(name: Name) -> Family { Family { name } }
 
@@ -167,18 +171,27 @@ pub fn Family.play(edit self, edit mail: Mail, client: ClientId, play: Play) {
   {
     after = @advance(before, seat, play)
     @report(edit mail, before, after, seat, play)
-    @go_on(edit mail, after)
-    if play is :act(action) {
-      @update_plans(edit mail, Step { seat, action })
-    } else if before.phase is :planning(_) and after.phase is :acting(_) {
-      @update_plans(edit mail, none)
-    }
+    @follow_up(edit mail, before, after, seat, play)
   } catch Refusal(refusal) {
     fail Refused { reason: view.explain(refusal, @names()) }
   }
 }
 
 pub fn Family.plan(edit self, edit mail: Mail, client: ClientId, request: PlanRequest) {
+  // Planning changes nothing but my own plan, and nobody else hears of it unless I share it.
+  claim identical(self, Family { ..old self, plans: @plans }) and @plans.size == (old @plans).size
+  claim every other, was in old @plans {
+    if @find_seat(client) != other { @plans[other] == was }
+  }
+
+  claim if request is not :share {
+    every other: ClientId {
+      other == client or heard(mail, other) == heard(old mail, other)
+    }
+  }
+
+  claim if fails { identical(self, old self) and mail == old mail }
+
   state = @crossing else fail not_set_out()
   seat = @seat_of(client)
   names = @names()
@@ -188,13 +201,50 @@ pub fn Family.plan(edit self, edit mail: Mail, client: ClientId, request: PlanRe
 
 fn not_set_out() -> Refused { Refused { reason: "you haven't set out, so type start" } }
 
-// Call this after each move, and with none once an order is agreed.
-fn Family.update_plans(edit self, edit mail: Mail, played: Step?) {
-  state = @crossing else return
+// `played` is the move that led to `state`, or none for an agreed order. Once the crossing has
+// ended, there are no plans to update.
+fn Family.update_plans(edit self, edit mail: Mail, state: Game, played: Step?) {
+  spec before = old self
+  claim identical(self, Family { ..before, plans: @plans }) and @plans.size == before.plans.size
+  claim every seat, was in before.plans {
+    was.remainder(state, seat, played) returns _
+      and @plans[seat] == (was.remainder(state, seat, played) else Plan {})
+  }
+
+  claim every client: ClientId {
+    if @find_seat(client) is some(own)
+        and own < @plans.size
+        and before.plans[own].remainder(state, own, played) is none {
+      heard(mail, client) == heard(old mail, client) + [plan_cleared]
+    } else {
+      heard(mail, client) == heard(old mail, client)
+    }
+  }
+
   for seat in 0..@plans.size {
-    if @plans[seat].steps.is_empty() { continue }
-    left = @plans[seat].remainder(Forecast(state, seat), played)
-    if left is none { @tell(edit mail, seat, "Your plan no longer fits.") }
+    invariant identical(self, Family { ..before, plans: @plans })
+      and @plans.size == before.plans.size
+    invariant every other, was in before.plans {
+      if other < seat {
+        was.remainder(state, other, played) returns _
+          and @plans[other] == (was.remainder(state, other, played) else Plan {})
+      } else {
+        @plans[other] == was
+      }
+    }
+
+    invariant every client: ClientId {
+      if @find_seat(client) is some(own)
+          and own < seat
+          and before.plans[own].remainder(state, own, played) is none {
+        heard(mail, client) == heard(old mail, client) + [plan_cleared]
+      } else {
+        heard(mail, client) == heard(old mail, client)
+      }
+    }
+
+    left = @plans[seat].remainder(state, seat, played)
+    if left is none { @tell(edit mail, seat, plan_cleared) }
     @plans[seat] = left else Plan {}
   }
 }
@@ -208,6 +258,15 @@ fn Family.advance(self, take state: Game, seat: Size, play: Play) -> Game {
   }
 
   state
+}
+
+fn Family.follow_up(edit self, edit mail: Mail, before: Game, after: Game, seat: Size, play: Play) {
+  @go_on(edit mail, after)
+  if play is :act(action) {
+    @update_plans(edit mail, after, Step { seat, action })
+  } else if before.phase is :planning(_) and after.phase is :acting(_) {
+    @update_plans(edit mail, after, none)
+  }
 }
 
 fn Family.go_on(edit self, edit mail: Mail, take state: Game) {

@@ -108,3 +108,19 @@ fn Forecast.pass_to(edit self, waiting: [Size]) {
     :open(waiting)
   }
 }
+
+// Whether two games differ only in what other seats hold, and in what anyone will draw.
+pub spec fn show_the_same(one: Game, other: Game, viewer: Size) -> Bool {
+  one.family == other.family
+    and one.round == other.round
+    and one.phase == other.phase
+    and one.card_counts() == other.card_counts()
+    and if viewer < one.family.gibbons.size { one.cards(viewer) == other.cards(viewer) }
+}
+
+pub proof fn hidden_cards_are_left_out(one: Game, other: Game, viewer: Size) {
+  require show_the_same(one, other, viewer)
+  claim if Forecast(one, viewer) returns first and Forecast(other, viewer) returns second {
+    first == second
+  }
+}

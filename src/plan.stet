@@ -2,7 +2,7 @@
 // it stands whenever they're needed.
 import ./command { PlanRequest, Refused, seat_named }
 import ./forecast { Forecast, Step }
-import ./game { Refusal }
+import ./game { Game, Refusal }
 import ./view
 
 pub data Plan { steps: List<Step> = [] }
@@ -20,12 +20,13 @@ fn Plan.outcome(self, now: Forecast) -> Forecast {
   replay(now, @steps) else panic("a plan that no longer fits has been cleared")
 }
 
-// What's left of a plan once play has gone on to `now`, or none if it no longer fits. `played` is
-// the move that was made, or none if an order was agreed.
-pub fn Plan.remainder(self, now: Forecast, played: Step?) -> Plan? {
+// What's left of a plan once play has gone on to `state`, or none if it no longer fits. `played`
+// is the move that was made, or none if an order was agreed.
+pub fn Plan.remainder(self, state: Game, owner: Size, played: Step?) -> Plan? {
+  if @steps.is_empty() { return self }
   if played is not none and played != @steps.first() { return none }
   steps = if played is none { @steps[..] } else { @steps[1..] }
-  if replay(now, steps) is none { none } else { Plan { steps } }
+  if replay(Forecast(state, owner), steps) is none { none } else { Plan { steps } }
 }
 
 // Carries out a request of the plan's owner, and returns the reply.
@@ -36,6 +37,8 @@ pub fn Plan.answer(
   owner: Size,
   request: PlanRequest,
 ) -> Text {
+  claim if fails { self == old self }
+
   if request is :undo | :undo_all | :share and @steps.is_empty() {
     fail Refused { reason: "your plan is empty" }
   }

@@ -60,7 +60,7 @@ fn expect_to_come_true(story: [Happening], viewer: Size) {
   }
 
   for at, real in story {
-    plan = plan.remainder(Forecast(real.after, viewer), real.played) else panic("it still fits")
+    plan = plan.remainder(real.after, viewer, real.played) else panic("it still fits")
     expect plan.steps == story[at + 1..].filter_map(later => later.played)
   }
 }

@@ -1,12 +1,14 @@
-// Proves that nobody is told another's cards. Nothing calls this code.
+// Proves that nobody is told another's cards or plan. Nothing calls this code.
 //
-// Each proof runs one command on two families that differ only in cards that `viewer` may not see.
-// The viewer is told the same in both, and they still look alike, so it holds for the next command.
+// Each proof runs one command on two families that differ only in cards and plans that `viewer` may
+// not see. The viewer is told the same in both, and they still look alike, so it holds for the next
+// command.
 part of family
 
 spec fn look_alike(one: Family, other: Family, viewer: ClientId) -> Bool {
   one.name == other.name
     and one.members == other.members
+    and (if one.find_seat(viewer) is some(own) { one.plans.get(own) == other.plans.get(own) })
     and if one.crossing is some(state) {
       other.crossing is some(twin) and game.look_alike(state, twin, one.find_seat(viewer))
     } else {
@@ -53,7 +55,7 @@ fn outcome(take family: Family, client: ClientId, event: Event) -> Outcome {
   Outcome { family, mail, dismissed }
 }
 
-pub proof fn cards_stay_private(
+pub proof fn cards_and_plans_stay_private(
   one: Family,
   other: Family,
   viewer: ClientId,
@@ -67,16 +69,24 @@ pub proof fn cards_stay_private(
     every member in one.members { member.key != key }
   }
 
-  // A refusal is the same in both, unless it's of another player's action, which only they hear of.
+  // Sharing shows a plan.
+  require if event is :plan(:share) and one.find_seat(client) is some(seat) {
+    one.plans.get(seat) == other.plans.get(seat)
+  }
+
+  // A refusal is the same in both, unless it's of another player's action or planning, which only
+  // they hear of.
   claim if outcome(one, client, event) returns first
       and outcome(other, client, event) returns second {
-    first.refusal == second.refusal or (client != viewer and event is :play(:act(_)))
+    first.refusal == second.refusal or (client != viewer and event is :play(:act(_)) | :plan(_))
   }
 
   // So is all the rest, except that playing a card shows that it was in the hand.
   claim if outcome(one, client, event) returns first
       and outcome(other, client, event) returns second {
-    if (first.refusal is none) == (second.refusal is none) { seem_the_same(first, second, viewer) }
+    if event is :plan(_) or (first.refusal is none) == (second.refusal is none) {
+      seem_the_same(first, second, viewer)
+    }
   }
 
   own = one.find_seat(viewer)
@@ -85,8 +95,12 @@ pub proof fn cards_stay_private(
   prove one.find_seat(client) == other.find_seat(client)
   if event is :play(play) {
     plays_match(one, other, viewer, client, play)
+  } else if event is :plan(request) {
+    plans_match(one, other, viewer, client, request)
   } else if event is :rejoin(key) {
     rejoins_match(one, other, viewer, client, key)
+  } else {
+    other_events_match(one, other, viewer, client, event)
   }
 }
 
@@ -106,7 +120,79 @@ pub proof fn a_deal_is_private(family: Family, viewer: ClientId, one: Game, othe
   prove one.card_counts() == other.card_counts()
 }
 
-// The rest of this file is steps towards those two proofs.
+// Nothing that my plan tells me depends on another's cards, or on what anyone will draw, even me.
+pub proof fn a_plan_shows_no_hidden_card(
+  one: Family,
+  other: Family,
+  client: ClientId,
+  request: PlanRequest,
+) {
+  require one.members == other.members
+  require one.find_seat(client) is some(seat)
+    and one.plans.get(seat) == other.plans.get(seat)
+    and one.crossing is some(state)
+    and other.crossing is some(twin)
+    and forecast.show_the_same(state, twin, seat)
+  claim if outcome(one, client, :plan(request)) returns first
+      and outcome(other, client, :plan(request)) returns second
+      and one.find_seat(client) is some(seat) {
+    first.refusal == second.refusal
+      and heard(first.mail, client) == heard(second.mail, client)
+      and first.family.plans.get(seat) == second.family.plans.get(seat)
+  }
+
+  prove one.names() == other.names()
+  prove one.find_seat(client) == other.find_seat(client)
+
+  if one.find_seat(client) is some(seat)
+      and one.crossing is some(state)
+      and other.crossing is some(twin) {
+    forecast.hidden_cards_are_left_out(state, twin, seat)
+  }
+}
+
+// Nor does whether my plan still fits.
+pub proof fn remainders_match(mine: Plan, one: Game, other: Game, owner: Size, played: Step?) {
+  require forecast.show_the_same(one, other, owner)
+  claim if mine.remainder(one, owner, played) returns first
+      and mine.remainder(other, owner, played) returns second {
+    first == second
+  }
+
+  forecast.hidden_cards_are_left_out(one, other, owner)
+}
+
+// The rest of this file is steps towards those proofs.
+
+proof fn plans_match(
+  one: Family,
+  other: Family,
+  viewer: ClientId,
+  client: ClientId,
+  request: PlanRequest,
+) {
+  require look_alike(one, other, viewer)
+  require if request is :share and one.find_seat(client) is some(seat) {
+    one.plans.get(seat) == other.plans.get(seat)
+  }
+
+  claim if outcome(one, client, :plan(request)) returns first
+      and outcome(other, client, :plan(request)) returns second {
+    seem_the_same(first, second, viewer) and if client == viewer { first.refusal == second.refusal }
+  }
+
+  prove one.names() == other.names()
+  prove one.find_seat(viewer) == other.find_seat(viewer)
+  prove one.find_seat(client) == other.find_seat(client)
+
+  if client == viewer
+      and one.find_seat(client) is some(seat)
+      and one.crossing is some(state)
+      and other.crossing is some(twin) {
+    prove state.card_counts() == twin.card_counts()
+    a_plan_shows_no_hidden_card(one, other, client, request)
+  }
+}
 
 fn reported(family: Family, before: Game, after: Game, seat: Size, play: Play) -> Mail {
   var mail: Mail = []
@@ -184,7 +270,67 @@ proof fn plays_match(one: Family, other: Family, viewer: ClientId, client: Clien
     if one.advance(state, seat, play) returns next
         and other.advance(twin, seat, play) returns next_twin {
       reports_match(one, other, viewer, (state, twin), (next, next_twin), seat, play)
+      if reported(one, state, next, seat, play) returns mail
+          and reported(other, twin, next_twin, seat, play) returns twin_mail {
+        sequels_match(
+          one,
+          other,
+          viewer,
+          (mail, twin_mail),
+          (state, twin),
+          (next, next_twin),
+          seat,
+          play,
+        )
+      }
     }
+  }
+}
+
+fn sequel(
+  take family: Family,
+  take mail: Mail,
+  before: Game,
+  after: Game,
+  seat: Size,
+  play: Play,
+) -> Outcome {
+  family.follow_up(edit mail, before, after, seat, play)
+  Outcome { family, mail }
+}
+
+proof fn sequels_match(
+  one: Family,
+  other: Family,
+  viewer: ClientId,
+  mail: (Mail, Mail),
+  before: (Game, Game),
+  after: (Game, Game),
+  seat: Size,
+  play: Play,
+) {
+  require look_alike(one, other, viewer) and heard(mail.0, viewer) == heard(mail.1, viewer)
+  require before.0.phase == before.1.phase
+  require game.look_alike(after.0, after.1, one.find_seat(viewer))
+  claim if sequel(one, mail.0, before.0, after.0, seat, play) returns first
+      and sequel(other, mail.1, before.1, after.1, seat, play) returns second {
+    seem_the_same(first, second, viewer)
+  }
+
+  prove one.find_seat(viewer) == other.find_seat(viewer)
+  prove after.0.card_counts() == after.1.card_counts()
+
+  if one.find_seat(viewer) is some(own) and one.plans.get(own) is some(mine) {
+    played: Step? = if play is :act(action) { Step { seat, action } } else { none }
+    remainders_match(mine, after.0, after.1, own, played)
+  }
+
+  if sequel(one, mail.0, before.0, after.0, seat, play) returns first
+      and sequel(other, mail.1, before.1, after.1, seat, play) returns second {
+    prove first.family.members == second.family.members
+    prove first.family.find_seat(viewer) == second.family.find_seat(viewer)
+    prove if not after.0.is_over() { first.family.find_seat(viewer) == one.find_seat(viewer) }
+    prove heard(first.mail, viewer) == heard(second.mail, viewer)
   }
 }
 
@@ -206,5 +352,31 @@ proof fn rejoins_match(one: Family, other: Family, viewer: ClientId, client: Cli
     own = first.family.find_seat(viewer)
     prove own == second.family.find_seat(viewer)
     prove own is none or own == one.find_seat(viewer)
+  }
+}
+
+proof fn other_events_match(
+  one: Family,
+  other: Family,
+  viewer: ClientId,
+  client: ClientId,
+  event: Event,
+) {
+  require look_alike(one, other, viewer)
+    and event is :start(_) | :say(_) | :leave | :lose_connection
+  claim if outcome(one, client, event) returns first
+      and outcome(other, client, event) returns second {
+    first.refusal == second.refusal and seem_the_same(first, second, viewer)
+  }
+
+  prove one.names() == other.names()
+  prove one.find_seat(viewer) == other.find_seat(viewer)
+  prove one.find_seat(client) == other.find_seat(client)
+
+  if outcome(one, client, event) returns first and outcome(other, client, event) returns second {
+    prove first.family.members == second.family.members
+    prove first.family.names() == second.family.names()
+    prove first.family.find_seat(viewer) == second.family.find_seat(viewer)
+    prove heard(first.mail, viewer) == heard(second.mail, viewer) by { cases event }
   }
 }
