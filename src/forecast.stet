@@ -1,8 +1,11 @@
 // A crossing as one player can work it out ahead. Moves follow the game's own rules, except that an
 // order may still be open, and most cards are unseen. A forecast holds no card that its player
 // can't see, so nothing that's said of it can give one away.
+part foresight
+
 import ./game { Action, Game, Refusal, Turn, begin_turn, last_round }
 import ./hand { Card, cards_per_round, max_cards }
+import ./rulebook
 import ./troop { Troop }
 
 pub data Step { seat: Size, action: Action }
@@ -21,7 +24,9 @@ fn KnownHand.spend(edit self, card: Card) {
   if @seen.find(card) is some(at) { _ = @seen.remove(at) } else { @unseen -= 1 }
 }
 
-fn KnownHand.draw(edit self) { @unseen += min(cards_per_round, max_cards - @size()) }
+fn KnownHand.draw(edit self) {
+  if @size() < max_cards { @unseen += min(cards_per_round, max_cards - @size()) }
+}
 
 // In an open stage, any of those seats may go next, and none of their turns has begun.
 pub type Stage = open(List<Size>) | acting(Turn) | won | lost
@@ -93,6 +98,12 @@ pub fn Forecast.after(take self, step: Step) -> Forecast {
 }
 
 fn Forecast.begin_round(edit self) {
+  spec before = old self
+  claim @round == before.round + 1 and @family.widening == before.family.widening + 1
+  claim rulebook.has_moved(before.family, @family, phase_of(self), 0, :rest)  // Nobody moves.
+  claim has_paid(before, Step { seat: 0, action: :rest }, self)               // Everyone draws.
+  claim not @is_order_agreed and has_new_round(self)
+
   @round += 1
   @family.widen_gaps()
   for edit held in @hands { held.draw() }
