@@ -222,8 +222,6 @@ fn Family.update_plans(edit self, edit mail: Mail, state: Game, played: Step?) {
   }
 
   for seat in 0..@plans.size {
-    invariant identical(self, Family { ..before, plans: @plans })
-      and @plans.size == before.plans.size
     invariant every other, was in before.plans {
       if other < seat {
         was.remainder(state, other, played) returns _

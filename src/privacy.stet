@@ -89,10 +89,6 @@ pub proof fn cards_and_plans_stay_private(
     }
   }
 
-  own = one.find_seat(viewer)
-  prove one.names() == other.names()
-  prove own == other.find_seat(viewer)
-  prove one.find_seat(client) == other.find_seat(client)
   if event is :play(play) {
     plays_match(one, other, viewer, client, play)
   } else if event is :plan(request) {
@@ -158,8 +154,6 @@ pub proof fn remainders_match(mine: Plan, one: Game, other: Game, owner: Size, p
       and mine.remainder(other, owner, played) returns second {
     first == second
   }
-
-  forecast.hidden_cards_are_left_out(one, other, owner)
 }
 
 // The rest of this file is steps towards those proofs.
@@ -261,7 +255,6 @@ proof fn plays_match(one: Family, other: Family, viewer: ClientId, client: Clien
   if one.crossing is some(state)
       and other.crossing is some(twin)
       and one.find_seat(client) is some(seat) {
-    prove one.find_seat(viewer) == other.find_seat(viewer)
     prove one.find_seat(client) == other.find_seat(client)
     if play is :act(action) {
       game.an_action_keeps_them_alike(state, twin, one.find_seat(viewer), seat, action)
@@ -318,7 +311,6 @@ proof fn sequels_match(
   }
 
   prove one.find_seat(viewer) == other.find_seat(viewer)
-  prove after.0.card_counts() == after.1.card_counts()
 
   if one.find_seat(viewer) is some(own) and one.plans.get(own) is some(mine) {
     played: Step? = if play is :act(action) { Step { seat, action } } else { none }
