@@ -137,12 +137,25 @@ which states the rules with their numbers and calls none of the game's code.
   or have no turn left, or there's no such hold. Which holds it lists, and its numbers and words, are
   only tested, by comparing each number with the turn or the leap that follows, in random games.
 - **Private cards.** Nothing that a family tells a player depends on which cards the others hold or
-  will draw, beyond how many they have and those that they play. That covers showing a new deal,
-  refusals, `look`, `from`, votes, moves, talk, leaving and rejoining, in every round
-  (src/privacy.stet). It says nothing of timing, of whoever has a player's key, or of working out the
-  seed, which decides both the canopy and the cards. Getting each text to its connection is only
-  tested. So is that each key goes to its own player alone, that the seed isn't sent, and that deals
-  and keys don't repeat.
+  will draw, beyond how many they have, those that they play, and what a plan that they share gives
+  away. That covers showing a new deal, refusals, `look`, `from`, votes, moves, planning, talk,
+  leaving and rejoining, in every round (src/privacy.stet). It says nothing of timing, of whoever has
+  a player's key, or of working out the seed, which decides both the canopy and the cards. Getting
+  each text to its connection is only tested. So is that each key goes to its own player alone, that
+  the seed isn't sent, and that deals and keys don't repeat.
+- **Private plans.** Planning changes nothing in a family but my own plan, and a refused request
+  changes nothing at all. Nothing that the others are told depends on my plan, unless I share it. No
+  reply about my plan, nor whether it still fits, depends on another's cards or on a card that anyone
+  has yet to draw, even me. No plan outlasts its crossing.
+- **A plan comes true,** step after step, whatever votes come between (src/foresight.stet). If a
+  step's gibbon really has the turn and the card, its move is accepted, and leaves every gibbon,
+  branch and the infant, the round, the numbers of cards and any win or loss as the plan had them. The
+  one difference is that, while several may go next, the plan can't know whose hang has ended. And a
+  move that the real game would accept is accepted as a step, if the plan has that card or an unseen
+  one. These are only tested: which cards are seen and which a step spends, who else may go next in an
+  open order, keeping the list of steps, when real play shortens or clears it, and the words of the
+  replies. The tests plan random crossings and then play them, and compare random plans with a plain
+  model.
 - **A connection that's marked for closing** can't change anything by a command. That a rejoin marks
   the old connection is only tested.
 - **The picture.** Drawing it always ends. Every gibbon, and the infant until it's across, can be seen
@@ -161,9 +174,9 @@ whose vote each is, and the words of reports and of the lines under the picture.
 
 The tests also compare random games with a plain model, and check that a bot can usually win.
 Joining, rejoining, players who act at once, and a whole crossing that must look the same whichever
-hand another player has are tested on a simulated network, and 100 crossings at once on the built
-server.
+hand another player has are tested on a simulated network, and 100 crossings at once, and the longest
+plan, on the built server.
 
-It's checked at run time that a connection has no seat yet when it joins or rejoins, and that a pile
-has a card to draw. So are the indexes and arithmetic that aren't proved safe. A failure there ends
-just that connection.
+It's checked at run time that a connection has no seat yet when it joins or rejoins, that a pile has
+a card to draw, and that a plan which has been kept still fits. So are the indexes and arithmetic that
+aren't proved safe. A failure there ends just that connection.
