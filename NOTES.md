@@ -1,7 +1,7 @@
 # Notes
 
 ## Open questions
-None.
+- Is it right that `adopt ann` takes ann's plan as she last shared it? The ticket asks for "a copy of that player's" plan, but copying steps that she hasn't shared would break rule 11, and could give away her cards (rule 7). So until she shares, I get `No: ann has no plan to adopt.` What she then tries, takes back or adopts, or loses to a draw of her own, makes no difference to me until she shares again.
 
 ## Rules that must always hold
 1. A branch sags by all the weight that hangs on it or beyond it, and springs back when that weight leaves.
@@ -17,6 +17,8 @@ None.
 11. Planning never changes the real crossing, and nobody else learns anything of my plan until I share it.
 12. A plan comes true. If we play its steps, holding those cards, each is accepted and leaves every gibbon, branch and the infant as the plan showed.
 13. Nothing that a plan tells me depends on a card that I can't see, even one that I'll draw myself.
+14. An adopted plan is just what I'd have got by trying those steps myself, from an empty plan.
+15. A refused `adopt` leaves my plan as it was.
 
 ## Other rules
 - Going along a branch isn't a leap, so no amount of sag can trap a gibbon.
@@ -39,7 +41,9 @@ None.
 - While several gibbons may go next, a plan shows them all still hanging. In real play the order is known by then, so the next one has already let go. That's the only way in which rule 12's pictures differ.
 - `Your plan no longer fits.` comes after all else that the move or vote tells me. If I'm not connected then, I'm not told later.
 - Leaving once I'm across keeps my plan, as it keeps my place.
-- `try` with no steps shows the crossing as it stands. `share` tells the steps once, and gives nobody a copy.
+- `try` with no steps shows the crossing as it stands. `share` tells the steps once, and gives nobody a copy until they adopt it.
+- Shared steps can be adopted any number of times, even by a player who was away when they were shared. They go when the crossing ends.
+- An agreed order doesn't take shared steps away. If it makes one illegal, `adopt` gets that step's refusal, as in `No: at step 1, as bo, it isn't your turn.`
 - A family with nobody connected is forgotten.
 - Rejoining closes any other connection that has the same place. Lines from a connection that's being closed are ignored.
 - A bad line, or one over 1,024 bytes, is refused, and the connection stays open.
