@@ -29,7 +29,14 @@ pub type Play =
   | act(Action)
 
 // What a player can do with their private plan, during a crossing.
-pub type PlanRequest = add(Name, Action) | options(Name) | show | undo | undo_all | share
+pub type PlanRequest =
+  | add(Name, Action)
+  | options(Name)
+  | show
+  | undo
+  | undo_all
+  | share
+  | adopt(Name)
 
 // Why a line did nothing, in words for the player who typed it.
 pub data Refused { reason: Text }
@@ -60,6 +67,7 @@ pub fn parse(line: [u8]) -> Command {
     ["untry"] => :plan(:undo)
     ["untry", "all"] => :plan(:undo_all)
     ["share"] => :plan(:share)
+    ["adopt", name] => :plan(:adopt(parse_name(name)))
     else => :play(:act(parse_action(words)))
   }
 }

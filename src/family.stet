@@ -6,7 +6,7 @@ import sha256
 import ./command { Name, PlanRequest, Play, Refused, seat_named }
 import ./forecast { Forecast, Step }
 import ./game { Game, Refusal }
-import ./plan { Plan }
+import ./plan { Plan, SharedPlan }
 import ./troop { FamilySize }
 import ./view
 
@@ -29,12 +29,14 @@ spec fn heard(mail: [Letter], client: ClientId) -> [Text] {
 // across. Its key wins its place back.
 data Member { name: Name, key: Text, client: ClientId? }
 
-// During a crossing, a member's position in `members` is its seat, and each seat has a plan.
+// During a crossing, a member's position in `members` is its seat, and each seat has a private plan
+// and a shared one.
 pub type Family {
   name: Name,
   members: List<Member> = [],
   crossing: Game? = none,
   plans: List<Plan> = [],
+  shared_plans: List<SharedPlan> = [],
 }
   // No connection has two seats, which would show it two hands.
   claim every seat, member in @members {
@@ -44,7 +46,7 @@ pub type Family {
   }
 
   // No plan outlasts its crossing.
-  claim if @crossing is none { @plans.is_empty() }
+  claim if @crossing is none { @plans.is_empty() and @shared_plans.is_empty() }
 
 pub fn Family.new(name: Name) -> Family { Family { name } }
 
@@ -134,6 +136,7 @@ pub fn Family.rejoin(edit self, edit mail: Mail, client: ClientId, key: Str) -> 
 fn Family.end_crossing(edit self) {
   @crossing = none
   @plans = []
+  @shared_plans = []
   @members.retain(member => member.client is not none)
 }
 
@@ -155,6 +158,7 @@ fn Family.set_out(edit self, edit mail: Mail, take state: Game) {
   @show_everyone(edit mail, state)
   @crossing = state
   @plans = List.filled(@members.size, Plan {})
+  @shared_plans = List.filled(@members.size, SharedPlan {})
 }
 
 pub fn Family.play(edit self, edit mail: Mail, client: ClientId, play: Play) {
@@ -195,8 +199,13 @@ pub fn Family.plan(edit self, edit mail: Mail, client: ClientId, request: PlanRe
   state = @crossing else fail not_set_out()
   seat = @seat_of(client)
   names = @names()
-  reply = @plans[seat].answer(Forecast(state, seat), names, seat, request)
-  if request is :share { @announce(edit mail, reply) } else { @tell(edit mail, seat, reply) }
+  reply = @plans[seat].answer(Forecast(state, seat), names, @shared_plans, seat, request)
+  if request is :share {
+    @shared_plans[seat] = SharedPlan { steps: @plans[seat].steps }
+    @announce(edit mail, reply)
+  } else {
+    @tell(edit mail, seat, reply)
+  }
 }
 
 fn not_set_out() -> Refused { Refused { reason: "you haven't set out, so type start" } }

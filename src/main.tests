@@ -1203,3 +1203,132 @@ test "steps that race a real move are tried before it or after it" with scenario
     expect not heard[2].contains("Your plan") and listed_steps("cy") == ["1. ann rest"]
   })
 }
+
+// Adds these steps to ann's plan and shares it, and has bo read that.
+fn ann_shares(steps: [Text]) {
+  _ = try_steps("ann", steps)
+  expect send("ann", "share").starts_with("ann's plan: ")
+  _ = receive("bo")
+}
+
+const nothing_to_adopt = "No: ann has no plan to adopt.\n"
+
+const listed_opening: List<Text> = [
+  "1. bo swing b 2", "2. bo swing f 2", "3. bo hang 4", "4. ann carry f 3",
+]
+
+test "adopt replaces my plan with a friend's, and nobody else hears" with scenarios {
+  with_server(() => {
+    set_out(["ann", "bo"])
+    _ = try_steps("bo", ["bo rest"])
+    ann_shares(opening)
+    expect send("bo", "adopt ann").lines() == [
+      "Your plan has 4 steps.",
+      "Next: ann.",
+      "Momentum 0. In reach:",
+      "  e needs 0: carry with 1+",
+      "Too far:",
+      "  g needs 16, i needs 19, j needs 20, k needs 26, l needs 32, m needs 27",
+      "  n needs 34, o needs 32",
+    ]
+    expect receive("ann") == ""
+    expect listed_steps("bo") == listed_opening
+    expect reader.crowds(picture_in(send("bo", "try"))) == ["f: A*B"]
+  })
+}
+
+test "an adopted plan has my cards, and my friend needn't be connected" with scenarios {
+  with_server(() => {
+    set_out(["ann", "bo"])
+    expect send("ann", "try bo swing b 2\nshare").contains("a needs 0: swing with 1+")
+    close("ann")
+    expect receive("bo").contains("ann lost the connection.")
+    reply = send("bo", "adopt ann")
+    expect reply.starts_with("Your plan has 1 step.\nNext: bo.\n")
+    expect reply.contains("a needs 0: swing with 2+")
+  })
+}
+
+test "adopt is refused at the first illegal step, and leaves my plan alone" with scenarios {
+  with_server(() => {
+    set_out(["ann", "bo"])
+    _ = try_steps("bo", ["bo rest"])
+    ann_shares(opening[..2] + ["bo hang 1"])
+    expect send("bo", "adopt ann") == "No: at step 3, as bo, you don't have a 1.\n"
+    expect listed_steps("bo") == ["1. bo rest"] and receive("ann") == ""
+
+    _ = send("ann", "untry")
+    ann_shares(["bo hang 4"])
+    reply = send("bo", "adopt ann")
+    expect reply.starts_with("Your plan has 3 steps.\n")
+    expect reply.contains("f needs 6: carry with 2+")
+
+    _ = send("ann", "untry all")
+    ann_shares(["bo swing b 3", "bo swing a 3", "bo hang 1"])
+    expect send("bo", "adopt ann") == "No: at step 2, as bo, you don't have a 3.\n"
+  })
+}
+
+test "an adopted plan is my own to change, and to share back" with scenarios {
+  with_server(() => {
+    set_out(["ann", "bo"])
+    ann_shares(opening)
+    expect send("bo", "adopt ann\nuntry\ntry ann carry f 4").contains("\nStep 4: ")
+    expect listed_steps("ann") == listed_opening
+    expect send("ann", "adopt bo") == "No: bo has no plan to adopt.\n"
+    _ = send("bo", "share")
+    _ = send("ann", "adopt bo")
+    expect listed_steps("ann") == listed_opening[..3] + ["4. ann carry f 4"]
+
+    // ann hasn't shared the plan that she adopted.
+    _ = send("bo", "adopt ann")
+    expect listed_steps("bo") == listed_opening
+  })
+}
+
+test "adopting a plan that wins changes nothing real" with scenarios {
+  with_server(() => {
+    set_out(["ann", "bo"])
+    looks = ["ann", "bo"].map(player => send(player, "look"))
+    carries = ["e 1", "j 3", "k 4", "m 4", "l 1", "p 1", "t 4"].map(to => "ann carry {to}")
+    swings = ["e 1", "i 1", "m 3", "t 4", "s 1"].map(to => "bo swing {to}")
+    ann_shares(opening + carries + swings + ["ann carry s 1"])
+    expect send("bo", "adopt ann") == "Your plan has 17 steps.\nYou would win.\n"
+    expect ["ann", "bo"].map(player => send(player, "look")) == looks
+  })
+}
+
+test "adopt needs a crossing, and one friend who has a plan" with scenarios {
+  with_server(() => {
+    expect send("bo", "adopt ann").ends_with("No: first, type join FAMILY NAME.\n")
+    gather(["ann", "bo"])
+    for name in ["ann", "bo", "di"] {
+      expect send("bo", "adopt {name}") == "No: you haven't set out, so type start.\n"
+    }
+
+    _ = send("bo", "start")
+    for line in ["adopt ann", "ADOPT Ann"] { expect send("bo", line) == nothing_to_adopt }
+    expect send("bo", "adopt bo") == "No: that's your own plan.\n"
+    expect send("bo", "adopt di") == "No: nobody here is called di.\n"
+    expect send("bo", "adopt a:n") == "No: a name is 1 to 16 letters a-z or digits.\n"
+    for line in ["adopt", "adopt ann bo"] {
+      expect send("bo", line) == "No: that isn't a whole command, so type help.\n"
+    }
+  })
+}
+
+test "adopt shows nothing of a plan that hasn't been shared" with scenarios {
+  with_server(() => {
+    set_out(["ann", "bo"])
+    _ = try_steps("ann", opening[..3])
+    expect send("bo", "adopt ann") == nothing_to_adopt
+    ann_shares(opening[3..])
+    adopted = send("bo", "adopt ann\ntry")
+
+    // That `share` is refused, since her plan is empty by then.
+    for line in ["try ann rest", "untry\nuntry", "untry all", "share", "try ann hang 1"] {
+      _ = send("ann", line)
+      expect send("bo", "adopt ann\ntry") == adopted
+    }
+  })
+}

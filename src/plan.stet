@@ -7,6 +7,10 @@ import ./view
 
 pub data Plan { steps: List<Step> = [] }
 
+// The steps that a player last shared, which the others may adopt. They're kept apart from that
+// player's plan, whose later changes are private.
+pub data SharedPlan { steps: List<Step> = [] }
+
 // Where the steps lead from `now`, or none if one of them is impossible.
 fn replay(take now: Forecast, steps: [Step]) -> Forecast? {
   for step in steps {
@@ -29,11 +33,13 @@ pub fn Plan.remainder(self, state: Game, owner: Size, played: Step?) -> Plan? {
   if replay(Forecast(state, owner), steps) is none { none } else { Plan { steps } }
 }
 
-// Carries out a request of the plan's owner, and returns the reply.
+// Carries out a request of the plan's owner, and returns the reply. `shared_plans` has one for each
+// seat.
 pub fn Plan.answer(
   edit self,
   now: Forecast,
   names: [Text],
+  shared_plans: [SharedPlan],
   owner: Size,
   request: PlanRequest,
 ) -> Text {
@@ -62,10 +68,33 @@ pub fn Plan.answer(
     :show => view.whole_plan(@steps, @outcome(now), names)
     :undo | :undo_all => {
       @steps.truncate(if request is :undo { @steps.size - 1 } else { 0 })
-      left = @steps.size.with_noun("step", "steps")
-      "Your plan has {left}.\n{view.whats_next(@outcome(now), names)}"
+      @summary(now, names)
     }
     :share => "{names[owner]}'s plan: {@steps.map(step => view.as_typed(step, names)).join(", ")}"
+    :adopt(name) => {
+      friend = seat_named(names, name)
+      if friend == owner { fail Refused { reason: "that's your own plan" } }
+      steps = shared_plans[friend].steps
+      if steps.is_empty() { fail Refused { reason: "{name} has no plan to adopt" } }
+      check_steps(now, steps, names)
+      @steps = steps
+      @summary(now, names)
+    }
+  }
+}
+
+fn Plan.summary(self, now: Forecast, names: [Text]) -> Text {
+  count = @steps.size.with_noun("step", "steps")
+  "Your plan has {count}.\n{view.whats_next(@outcome(now), names)}"
+}
+
+// Fails with the refusal of the first step that's illegal.
+fn check_steps(take now: Forecast, steps: [Step], names: [Text]) {
+  for at, step in steps {
+    now = now.after(step) catch refusal {
+      refused = refused_as(names[step.seat], refusal, names)
+      fail Refused { reason: "at step {at + 1}, {refused.reason}" }
+    }
   }
 }
 

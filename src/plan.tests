@@ -55,7 +55,7 @@ fn expect_to_come_true(story: [Happening], viewer: Size) {
   for real in story {
     step = real.played else continue
     name = Name.of(names[step.seat]) else panic("it's a good name")
-    reply = plan.answer(now, names, viewer, :add(name, step.action))
+    reply = plan.answer(now, names, [], viewer, :add(name, step.action))
     expect_true_reply(reply, plan.outcome(now), real, step, names)
   }
 
