@@ -270,7 +270,9 @@ fn Family.advance(self, take state: Game, seat: Size, play: Play) -> Game {
 fn Family.follow_up(edit self, edit mail: Mail, before: Game, after: Game, seat: Size, play: Play) {
   @go_on(edit mail, after)
   if play is :act(action) {
-    @update_plans(edit mail, after, Step { seat, action })
+    played = Step { seat, action }
+    @update_plans(edit mail, after, played)
+    @shared_plans = @shared_plans.map(shared_plan => shared_plan.after(played))
   } else if before.phase is :planning(_) and after.phase is :acting(_) {
     @update_plans(edit mail, after, none)
   }

@@ -1332,3 +1332,100 @@ test "adopt shows nothing of a plan that hasn't been shared" with scenarios {
     }
   })
 }
+
+test "adopt leaves out the steps that were played, and another move ends them" with scenarios {
+  with_server(() => {
+    set_out(["ann", "bo"])
+    ann_shares(opening)
+    _ = send("ann", "order bo ann")
+    _ = send("bo", "agree\nswing b 2")
+    expect send("bo", "adopt ann").starts_with("Your plan has 3 steps.\n")
+    expect listed_steps("bo") == ["1. bo swing f 2", "2. bo hang 4", "3. ann carry f 3"]
+    _ = send("bo", "swing f 2")
+    expect listed_steps("bo") == ["1. bo hang 4", "2. ann carry f 3"]
+    expect send("bo", "hang 3").count("Your plan no longer fits.") == 1
+    expect receive("ann").count("Your plan no longer fits.") == 1
+    expect send("bo", "adopt ann") == nothing_to_adopt
+  })
+}
+
+test "shared steps outlast a refused move, and are gone once they're all played" with scenarios {
+  with_server(() => {
+    set_out(["ann", "bo"])
+    ann_shares(opening[..2])
+    _ = send("ann", "order bo ann")
+    expect send("bo", "agree\nswing b 2\nswing f 1").ends_with("No: you don't have a 1.\n")
+    expect send("bo", "adopt ann").starts_with("Your plan has 1 step.\n")
+    _ = send("bo", "try bo hang 4\nswing f 2")
+    expect send("bo", "adopt ann") == nothing_to_adopt and listed_steps("bo") == ["1. bo hang 4"]
+  })
+}
+
+test "shared steps are judged by an order once it's agreed" with scenarios {
+  with_server(() => {
+    set_out(["ann", "bo", "cy"])
+    ann_shares(["bo rest", "cy rest"])
+    for player in ["ann", "cy", "bo"] {
+      expect send("bo", "adopt ann").contains("Your plan has 2 steps.\n")
+      _ = send(player, "order bo ann cy")
+    }
+
+    expect send("bo", "adopt ann") == "No: at step 2, as cy, it isn't your turn.\n"
+  })
+}
+
+test "adopt doesn't tell me whether my friend's draw cleared her plan" with scenarios {
+  card = each(2, 3)
+  with_server(() => {
+    set_out(["ann", "bo"])
+    ann_shares(opening + ["ann rest", "ann carry e 3", "ann carry f {card}"])
+    _ = send("ann", "order bo ann")
+    _ = send("bo", "agree\nswing b 2\nswing f 2\nhang 4")
+    expect send("ann", "carry f 3\nrest").contains("Your plan no longer fits.") == (card == 3)
+    _ = send("bo", "adopt ann")
+    expect listed_steps("bo") == ["1. ann carry e 3", "2. ann carry f {card}"]
+  })
+}
+
+test "a scout who's across can adopt, and can be adopted from after leaving" with scenarios {
+  with_server(() => {
+    _ = send_a_scout_home()
+    ann_shares(["ann carry b 1"])
+    expect send("bo", "adopt ann").starts_with("Your plan has 1 step.\nNext: ann.\n")
+    _ = send("bo", "try ann rest\nshare\nleave")
+    _ = send("ann", "carry b 1\nadopt bo")
+    expect listed_steps("ann") == ["1. ann rest"]
+  })
+}
+
+test "I can adopt what was shared while I was away, but not in the next crossing" with scenarios {
+  with_server(() => {
+    gather(["ann", "bo", "cy"])
+    way_back = rejoin_line(send("cy", "start"))
+    close("cy")
+    _ = receive("ann")
+    ann_shares(["bo rest"])
+    _ = send("cy", way_back)
+    expect send("cy", "adopt ann") == "Your plan has 1 step.\nNext: ann, cy.\n"
+    _ = send("cy", "leave")
+    _ = send("bo", "start")
+    expect send("bo", "adopt ann") == nothing_to_adopt
+  })
+}
+
+test "an adopt that races a share and a move gets one whole plan, less that move" with scenarios {
+  with_server(() => {
+    players: List<Text> = ["ann", "bo", "cy"]
+    set_out(everyone[..3])
+    ann_shares(["bo rest", "ann rest"])
+    _ = send("ann", "untry\ntry ann hang 1\ntry cy rest")
+    for player in players { _ = send(player, "order bo ann cy") }
+    lines: List<Text> = ["share", "rest", "adopt ann"]
+    heard = simulate(only: [], () => tasks.map_index(3, seat => send(players[seat], lines[seat])))
+    if heard[2].cut_text("Your plan has").0.contains("ann hang 1") {
+      expect listed_steps("cy") == ["1. ann hang 1", "2. cy rest"]
+    } else {
+      expect listed_steps("cy") == ["1. ann rest"]
+    }
+  })
+}

@@ -33,6 +33,11 @@ pub fn Plan.remainder(self, state: Game, owner: Size, played: Step?) -> Plan? {
   if replay(Forecast(state, owner), steps) is none { none } else { Plan { steps } }
 }
 
+// What's left of shared steps after a real move. No draw clears them, as that would tell of a card.
+pub fn SharedPlan.after(self, played: Step) -> SharedPlan {
+  if @steps.first() == played { SharedPlan { steps: @steps[1..] } } else { SharedPlan {} }
+}
+
 // Carries out a request of the plan's owner, and returns the reply. `shared_plans` has one for each
 // seat.
 pub fn Plan.answer(
