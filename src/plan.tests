@@ -6,6 +6,8 @@ import ./wander
 
 const everyone: List<Text> = ["ann", "bo", "cy", "di", "ed"]
 
+fn name_of(seat: Size) -> Name { Name.of(everyone[seat]) else panic("it's a good name") }
+
 // A move, or else an order that's agreed.
 data Happening { before: Game, played: Step?, after: Game }
 
@@ -54,8 +56,7 @@ fn expect_to_come_true(story: [Happening], viewer: Size) {
   var plan = Plan {}
   for real in story {
     step = real.played else continue
-    name = Name.of(names[step.seat]) else panic("it's a good name")
-    reply = plan.answer(now, names, [], viewer, :add(name, step.action))
+    reply = plan.answer(now, names, [], viewer, :add(name_of(step.seat), step.action))
     expect_true_reply(reply, plan.outcome(now), real, step, names)
   }
 
@@ -78,4 +79,41 @@ test "whatever really happens could have been planned, and goes as the plan show
 test "a plan of a whole crossing comes true" {
   set_time_limit(120s)
   expect_to_come_true(random_crossing(each(0..3), each(2..=5)), 1)
+}
+
+// Has `viewer` adopt these steps from ann, over another plan, and compares that with trying them.
+fn expect_as_if_tried(state: Game, viewer: Size, steps: [Step], before: Plan) {
+  names = everyone[..state.card_counts().size]
+  now = Forecast(state, viewer)
+  var adopted = copy before, tried = Plan {}, last_reply = ""
+  reply = adopted.answer(now, names, [SharedPlan { steps }], viewer, :adopt("ann")) catch refused {
+    refused.reason
+  }
+
+  for at, step in steps {
+    request: PlanRequest = :add(name_of(step.seat), step.action)
+    last_reply = tried.answer(now, names, [], viewer, request) catch refused {
+      expect reply == "at step {at + 1}, {refused.reason}" and adopted == before
+      return
+    }
+  }
+
+  expect adopted == tried
+  expect reply.cut('\n').1 is some(next) and last_reply.ends_with("\n{next}")
+}
+
+test "adopting steps is trying them, up to the first that's refused" (seed: Int, size: FamilySize) {
+  set_time_limit(120s)
+  story = random_crossing(seed, size)
+  var rng = random.stream(seed, 2)
+  rest = story[rng.below(story.size)..].first_items(12)
+  var steps = rest.filter_map(real => real.played)
+  before = Plan { steps: steps[..1] }
+
+  // Each of these may be illegal, or make a later step so.
+  for _ in 0..rng.below(3) {
+    steps[rng.below(steps.size)].action = :hang(u8(1 + rng.below(4)))
+  }
+
+  expect_as_if_tried(rest[0].before, 1 + rng.below(size - 1), steps, before)
 }

@@ -89,9 +89,13 @@ fn make_the_longest_plan(port: net.Port) {
   exchange(players[0], "try", "145. {names[4]} rest")
   exchange(players[0], "share", "'s plan: ")
   exchange(players[4], "order {names.join(" ")}", "'s plan: {steps.join(", ")}\n")
+
+  // The last player happens to hold the same cards as the first.
+  exchange(players[4], "adopt {names[0]}", "Your plan has 145 steps.\nYou would lose.")
   for seat in 1..4 { exchange(players[seat], "agree", "{names[seat]} votes") }
   exchange(players[0], "agree", "Your turn")
   exchange(players[0], "carry b 1\nuntry", "Your plan has 143 steps.")
+  exchange(players[1], "adopt {names[0]}", "No: at step 5, as {names[1]}, you don't have a 1.")
 }
 
 fn exchange(player: net.Conn, lines: Str, wanted: Str) {
