@@ -78,6 +78,7 @@ plan at any time in a crossing, even once you're across, and it changes nothing 
 | `try` | Lists the steps, and shows the picture as they leave it. |
 | `untry`, `untry all` | Takes back the last step, or every step. |
 | `share` | Tells the family your steps. |
+| `adopt NAME` | Replaces your plan with a copy of the one that NAME last shared. |
 
 So before anyone spends a card, ann can see what bo's hang would open for her:
 
@@ -105,6 +106,13 @@ Steps follow the real rules, through later rounds to a win or a loss. Only two t
 A real move that's your plan's first step takes that step off. Any other move clears your plan, and
 so does an agreed order or a draw of yours that makes a step impossible. You alone are then told
 `Your plan no longer fits.` A plan outlasts a lost connection, and goes when the crossing ends.
+
+Once ann has typed `share`, bo can type `adopt ann` to check her steps against his cards and carry on
+from the last. Nobody else is told, and the copy is his own. He gets the steps as she shared them,
+whatever has become of her private plan, less those that have really been played. Once they've all
+been played, or another move has been played instead, there's nothing to adopt. The steps are judged
+as if he'd tried them himself, from an empty plan. If one is illegal, he keeps the plan that he had,
+and is told of the first, as in `No: at step 3, as bo, you don't have a 1.`
 
 ## What's proved, and what's tested
 

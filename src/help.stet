@@ -23,6 +23,7 @@ pub const commands = """
   try                 list your plan, and show the canopy as it would leave it
   untry, untry all    take back your plan's last step, or every step
   share               tell your family your plan
+  adopt NAME          replace your plan with the one that NAME last shared
   say TEXT            talk to your family
   rejoin FAMILY KEY   take your place back after a lost connection
   leave, quit         leave the family or the server, calling off any crossing
@@ -51,6 +52,10 @@ pub const rules: Text = """
             and may be any number. Playing your plan's first step takes it off.
             Any other move clears the plan, and so does an agreed order or a
             draw of yours that makes a step impossible.
+  ADOPT     Replaces your plan with a copy of the one that a friend last shared,
+            less the steps that have been played. After any other move, there's
+            nothing to adopt. The steps are judged with the cards that you can
+            see, and if one is illegal, your plan stays as it was.
 
   In the picture, holds are small letters, gibbons are capitals under them, and *
   is the infant. Your mark is the first character of your name. If someone who

@@ -1429,3 +1429,10 @@ test "an adopt that races a share and a move gets one whole plan, less that move
     }
   })
 }
+
+test "help and rules explain adopt" with scenarios {
+  with_server(() => {
+    expect send("ann", "help").contains("\nadopt NAME ")
+    expect send("ann", "rules").contains("\nADOPT ")
+  })
+}
