@@ -183,7 +183,8 @@ pub fn Family.play(edit self, edit mail: Mail, client: ClientId, play: Play) {
 
 pub fn Family.plan(edit self, edit mail: Mail, client: ClientId, request: PlanRequest) {
   // Planning changes nothing but my own plan, and nobody else hears of it unless I share it.
-  claim identical(self, Family { ..old self, plans: @plans }) and @plans.size == (old @plans).size
+  claim identical(self, Family { ..old self, plans: @plans, shared_plans: @shared_plans })
+  claim @plans.size == (old @plans).size
   claim every other, was in old @plans {
     if @find_seat(client) != other { @plans[other] == was }
   }
@@ -192,6 +193,13 @@ pub fn Family.plan(edit self, edit mail: Mail, client: ClientId, request: PlanRe
     every other: ClientId {
       other == client or heard(mail, other) == heard(old mail, other)
     }
+  }
+
+  // Only sharing changes what can be adopted, and then it's just my steps as they are now.
+  claim if succeeds and request is :share and @find_seat(client) is some(own) {
+    @shared_plans == (old @shared_plans).with_item_at(own, SharedPlan { steps: (old @plans)[own].steps })
+  } else {
+    @shared_plans == old @shared_plans
   }
 
   claim if fails { identical(self, old self) and mail == old mail }

@@ -8,6 +8,7 @@ part of family
 spec fn look_alike(one: Family, other: Family, viewer: ClientId) -> Bool {
   one.name == other.name
     and one.members == other.members
+    and one.shared_plans == other.shared_plans
     and (if one.find_seat(viewer) is some(own) { one.plans.get(own) == other.plans.get(own) })
     and if one.crossing is some(state) {
       other.crossing is some(twin) and game.look_alike(state, twin, one.find_seat(viewer))
@@ -124,6 +125,7 @@ pub proof fn a_plan_shows_no_hidden_card(
   request: PlanRequest,
 ) {
   require one.members == other.members
+  require if request is :adopt(_) { one.shared_plans == other.shared_plans }
   require one.find_seat(client) is some(seat)
     and one.plans.get(seat) == other.plans.get(seat)
     and one.crossing is some(state)
