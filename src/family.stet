@@ -45,6 +45,11 @@ pub type Family {
     }
   }
 
+  // A name picks out one member.
+  claim every seat, member in @members {
+    every earlier in 0..seat { @members[earlier].name != member.name }
+  }
+
   // No plan outlasts its crossing.
   claim if @crossing is none { @plans.is_empty() and @shared_plans.is_empty() }
 
@@ -197,9 +202,17 @@ pub fn Family.plan(edit self, edit mail: Mail, client: ClientId, request: PlanRe
 
   // Only sharing changes what can be adopted, and then it's just my steps as they are now.
   claim if succeeds and request is :share and @find_seat(client) is some(own) {
-    @shared_plans == (old @shared_plans).with_item_at(own, SharedPlan { steps: (old @plans)[own].steps })
+    @shared_plans
+      == (old @shared_plans).with_item_at(own, SharedPlan { steps: (old @plans)[own].steps })
   } else {
     @shared_plans == old @shared_plans
+  }
+
+  // Adopting gives me the shared steps of the friend that I named, and no others.
+  claim if succeeds and request is :adopt(name) and @find_seat(client) is some(own) {
+    any friend, member in @members {
+      member.name == name and friend != own and @plans[own].steps == @shared_plans[friend].steps
+    }
   }
 
   claim if fails { identical(self, old self) and mail == old mail }

@@ -1,5 +1,7 @@
 // A player's private plan. It's kept as its steps alone, which are tried again from the crossing as
 // it stands whenever they're needed.
+part adoption
+
 import ./command { PlanRequest, Refused, seat_named }
 import ./forecast { Forecast, Step }
 import ./game { Game, Refusal }
@@ -13,8 +15,15 @@ pub data SharedPlan { steps: List<Step> = [] }
 
 // Where the steps lead from `now`, or none if one of them is impossible.
 fn replay(take now: Forecast, steps: [Step]) -> Forecast? {
-  for step in steps {
-    now = now.after(step) catch _ { return none }
+  claim result == reached(old now, steps)
+
+  for at, step in steps {
+    invariant reached(old now, steps[..at]) == now
+
+    now = now.after(step) catch _ {
+      proof no_step_mends_a_plan(old now, steps, at + 1)
+      return none
+    }
   }
 
   now
@@ -95,7 +104,12 @@ fn Plan.summary(self, now: Forecast, names: [Text]) -> Text {
 
 // Fails with the refusal of the first step that's illegal.
 fn check_steps(take now: Forecast, steps: [Step], names: [Text]) {
+  claim if succeeds { reached(old now, steps) is not none }
+  claim if fails Refused { reason } { is_first_refusal(reason, old now, steps, names) }
+
   for at, step in steps {
+    invariant reached(old now, steps[..at]) == now
+
     now = now.after(step) catch refusal {
       refused = refused_as(names[step.seat], refusal, names)
       fail Refused { reason: "at step {at + 1}, {refused.reason}" }
