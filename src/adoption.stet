@@ -115,11 +115,4 @@ spec fn is_last_if_refused(now: Forecast, steps: [Step], at: Int, names: [Text])
 proof fn a_refusal_is_final(now: Forecast, steps: [Step], at: Int, names: [Text]) {
   require 0 <= at < steps.size
   claim is_last_if_refused(now, steps, at, names)
-
-  if reached(now, steps[..at + 1]) is none {
-    no_step_mends_a_plan(now, steps, at + 1)
-    prove every later in at + 1..steps.size { reached(now, steps[..later]) is none } by {
-      no_step_mends_a_plan(now, steps[..later], at + 1)
-    }
-  }
 }
