@@ -151,10 +151,16 @@ which states the rules with their numbers and calls none of the game's code.
   a player's key, or of working out the seed, which decides both the canopy and the cards. Getting
   each text to its connection is only tested. So is that each key goes to its own player alone, that
   the seed isn't sent, and that deals and keys don't repeat.
-- **Private plans.** Planning changes nothing in a family but my own plan, and a refused request
-  changes nothing at all. Nothing that the others are told depends on my plan, unless I share it. No
-  reply about my plan, nor whether it still fits, depends on another's cards or on a card that anyone
-  has yet to draw, even me. No plan outlasts its crossing.
+- **Private plans.** Planning changes nothing in a family but my own plan and, when I share it, the
+  steps that can be adopted from me. A refused request, such as an `adopt`, changes nothing at all.
+  Nothing that the others are told, even by `adopt`, depends on my plan, beyond the steps that I share.
+  No reply about my plan, nor whether it still fits, depends on another's cards or on a card that
+  anyone has yet to draw, even me, beyond what shared steps give away. No plan, private or shared,
+  outlasts its crossing.
+- **Adopting** gives me just the plan that I'd get by trying that friend's shared steps from an empty
+  plan, or else the first refusal that I'd get, with its step's number (src/adoption.stet). These are
+  only tested: when real play shortens or clears the shared steps, `adopt`'s other refusals, and the
+  words of its reply.
 - **A plan comes true,** step after step, whatever votes come between (src/foresight.stet). If a
   step's gibbon really has the turn and the card, its move is accepted, and leaves every gibbon,
   branch and the infant, the round, the numbers of cards and any win or loss as the plan had them. The
