@@ -116,81 +116,99 @@ and is told of the first, as in `No: at step 3, as bo, you don't have a 1.`
 
 ## What's proved, and what's tested
 
-The proofs cover every call that returns. Those about play compare the code with src/rulebook.stet,
-which states the rules with their numbers and calls none of the game's code.
+The proofs about play compare the code with src/rulebook.stet, which states the rules with their
+numbers and calls none of the game's code.
+
+One gap is shared by the rules below. They're proved of what the game works out, and the way there
+and back is only tested: reading a command, passing it to the game for the right player, keeping the
+result, making each reply and picture from the right crossing and hand, and sending it to the right
+connection. So are the words of the replies.
+
+### Proved of play
 
 - **Sag.** An adult weighs 2 and the infant 1, and a hang adds its card. A hold sags by each gibbon's
   weight, once for each branch that supports them both, and by nothing else.
 - **Leaps.** What a leap needs and reaches is as above, with the branches where they were at takeoff.
-  An action is accepted exactly when it's that gibbon's turn, it has the card, and any leap is
-  allowed. No amount of sag traps a gibbon.
+  A move is accepted exactly when it's that gibbon's turn, it has the card, and any leap is allowed.
+  However far a branch sags, a gibbon can go back along it.
 - **Moves.** A leap moves its own gibbon, and a carry the infant too, and nobody else. A hang lasts
   until that gibbon's next turn. A move costs just the card played, and a refused one changes nothing.
 - **The infant** is across, or with one adult who isn't. It only changes hands on one hold, and only
-  gets across by being carried. A game is won exactly when every adult is across, and then so is it.
+  gets across by being carried. A game is won exactly when every adult is across, and then the infant
+  is across too.
 - **Votes.** An order has to name each gibbon that's still crossing, once. Each vote is recorded,
   another order starts the count again, and the round begins exactly when all of them want one order.
-  A round's proposals are numbered from 1, and `agree` only counts if it has the standing one's
-  number. That the prompt gives that number is only tested.
-- **Once I'm across,** nothing that I do to my family changes the crossing or anyone else's place, and
-  my gibbon and key stay. What everyone is told, and that the server keeps the family while another
-  player is connected, are only tested.
+  A round's proposals are numbered from 1, and `agree` only counts if it has the standing one's number.
 - **Turns and rounds.** Turns follow that order, and momentum is as above. After the last turn, the
   gaps widen by 1 and everyone draws 3 cards, to hold 5 at most, or after round 7, night falls.
-- **The holds that are offered** are just those that can be reached, each with the lowest card that
-  does it. Putting them into words, and the list of those that are too far, are only tested.
-- **`from`** has everyone just where a leap to that hold would leave them, if the turn goes on, even
-  if the leap takes the infant from another adult. While I wait, it has the gaps of my next turn, with
-  everyone else as they are now, though they may move before then. It's refused just when I'm across
-  or have no turn left, or there's no such hold. Which holds it lists, and its numbers and words, are
-  only tested, by comparing each number with the turn or the leap that follows, in random games.
-- **Private cards.** Nothing that a family tells a player depends on which cards the others hold or
-  will draw, beyond how many they have, those that they play, and what a plan that they share gives
-  away. That covers showing a new deal, refusals, `look`, `from`, votes, moves, planning, talk,
-  leaving and rejoining, in every round (src/privacy.stet). It says nothing of timing, of whoever has
-  a player's key, or of working out the seed, which decides both the canopy and the cards. Getting
-  each text to its connection is only tested. So is that each key goes to its own player alone, that
-  the seed isn't sent, and that deals and keys don't repeat.
-- **Private plans.** Planning changes nothing in a family but my own plan and, when I share it, the
-  steps that can be adopted from me. A refused request, such as an `adopt`, changes nothing at all.
-  Nothing that the others are told, even by `adopt`, depends on my plan, beyond the steps that I share.
-  No reply about my plan, nor whether it still fits, depends on another's cards or on a card that
-  anyone has yet to draw, even me, beyond what shared steps give away. No plan, private or shared,
-  outlasts its crossing.
-- **Adopting** gives me just the plan that I'd get by trying that friend's shared steps from an empty
-  plan, or else the first refusal that I'd get, with its step's number (src/adoption.stet). These are
-  only tested: when real play shortens or clears the shared steps, `adopt`'s other refusals, and the
-  words of its reply.
+- **The holds in reach** are listed exactly, each with the lowest card that gets there. The list of
+  those that are too far is only tested.
+- **`from`** imagines everyone just where a leap to that hold would leave them, if my turn goes on,
+  even if I take the infant from another adult. While I wait, it uses the gaps of my next turn, and
+  leaves the others where they are now. It's refused just when I'm across or have no turn left, or
+  there's no such hold. The holds and numbers that it then lists are only tested.
+- **Once I'm across,** nothing that I do in my family changes the crossing or anyone else's place, and
+  my gibbon and key stay. But the server forgets a family with nobody connected, so if the others are
+  all cut off, my going ends their crossing. That it keeps the family until then is only tested.
+- **A connection that's being closed** can't change anything by a command. That a rejoin closes the
+  old connection is only tested.
+
+### Proved of secrets
+
+- **Private cards.** Nothing that I'm told, after any command, depends on which cards the others hold
+  or will draw. I only learn how many they have, those that they play, and what their shared plans
+  give away (src/privacy.stet). This doesn't cover timing, someone who has my key, or working out the
+  seed, which decides both the canopy and the cards. It's only tested that each key goes to its own
+  player alone, that the seed isn't sent, and that deals and keys don't repeat.
+- **Private plans.** Nothing that the others are told, even by `adopt`, depends on my plan, beyond the
+  steps that I share. No plan, private or shared, outlasts its crossing.
+- **My plan shows me no hidden card.** Neither its replies nor whether it still fits depends on
+  another's cards, or on a card that anyone has yet to draw, even me. Steps that a friend shares may
+  still give their cards away.
+
+### Proved of plans
+
+- **Planning changes nothing real,** only my own plan and, when I share it, the steps that can be
+  adopted from me. A refused request, such as an `adopt`, changes nothing at all.
 - **A plan comes true,** step after step, whatever votes come between (src/foresight.stet). If a
-  step's gibbon really has the turn and the card, its move is accepted, and leaves every gibbon,
-  branch and the infant, the round, the numbers of cards and any win or loss as the plan had them. The
-  one difference is that, while several may go next, the plan can't know whose hang has ended. And a
-  move that the real game would accept is accepted as a step, if the plan has that card or an unseen
-  one. These are only tested: which cards are seen and which a step spends, who else may go next in an
-  open order, keeping the list of steps, when real play shortens or clears it, and the words of the
-  replies. The tests plan random crossings and then play them, and compare random plans with a plain
-  model.
-- **A connection that's marked for closing** can't change anything by a command. That a rejoin marks
-  the old connection is only tested.
-- **The picture.** Drawing it always ends. Every gibbon, and the infant until it's across, can be seen
-  in the row or the column under its own hold, and nowhere else. The holds are in their true order
-  from left to right. In the layout that it's drawn from, no gibbon or infant is right under another
-  hold's letter, or right under or beside anyone on another hold. No two are given the same mark.
-  That it fits 80 columns is checked each time that it's drawn. That it can always be narrowed enough,
-  and is never narrowed more than it has to be, is only tested. Every hold's letter can be seen if no
-  two holds are the same distance along, which is only tested. So are which mark each gibbon gets,
-  that a row is unbroken from its hold's letter on, that `*` follows its holder, and turning the grid
-  into lines. The tests read back who is where in huddles, in families that are spread out, in the
-  widest canopy, and at every turn of random games.
+  step's gibbon really has the turn and the card, its move is accepted. Every gibbon, branch and the
+  infant, the round, the numbers of cards and any win or loss are then as the plan had them. The one
+  difference is that, while several may go next, the plan can't know whose hang has ended.
+- **Any legal move can be planned,** if the plan gives its gibbon that card or an unseen one.
+- **Adopting** gives me just the plan that I'd get by trying that friend's shared steps from an empty
+  plan, or else the first refusal that I'd get, with its step's number (src/adoption.stet).
 
-These are only tested too: growing a canopy, reading commands and passing them to the game, including
-whose vote each is, and the words of reports and of the lines under the picture.
+These are only tested: which cards are seen and which one a step spends, who else may go next when no
+order is agreed, listing steps and taking them back, when real play shortens or clears a plan or
+shared steps, and `adopt`'s other refusals.
 
-The tests also compare random games with a plain model, and check that a bot can usually win.
-Joining, rejoining, players who act at once, and a whole crossing that must look the same whichever
-hand another player has are tested on a simulated network, and 100 crossings at once, and the longest
-plan, on the built server.
+### Proved of the picture
 
-It's checked at run time that a connection has no seat yet when it joins or rejoins, that a pile has
-a card to draw, and that a plan which has been kept still fits. So are the indexes and arithmetic that
-aren't proved safe. A failure there ends just that connection.
+- Every gibbon, and the infant until it's across, can be seen in the row or the column under its own
+  hold, and nowhere else. No two gibbons have the same mark.
+- No gibbon or infant is placed right under another hold's letter, or right under or beside anyone on
+  another hold.
+- The holds are in their true order from left to right. Each one's letter can be seen, unless another
+  hold is the same distance along.
+- Drawing it always ends. That it fits 80 columns is checked each time that it's drawn.
+
+These are only tested: that no two holds are the same distance along, that the picture can always be
+narrowed enough and is narrowed no further, which mark each gibbon gets, that a row is unbroken from
+its hold's letter on, that `*` follows its holder, and turning those places into lines of text.
+
+### Checked while it runs
+
+The proofs don't rule out a failure of one of these checks, which would end just that connection: a
+connection has no seat yet when it joins or rejoins, a pile has a card to draw, and a plan that has
+been kept still fits. Indexes and arithmetic that aren't proved safe are checked in the same way.
+
+### The tests
+
+- Canopies are grown at random, which is only tested, and a bot can usually win on them.
+- Random games and random plans are compared with a plain model, and random crossings are planned and
+  then played. Each number that `from` gives is compared with the turn or the leap that follows.
+- Who is where is read back from pictures of huddles, of families that are spread out, of the widest
+  canopy, and of every turn of random games.
+- A simulated network tries joining, rejoining, players who act at once, and a whole crossing that
+  must look the same whichever hand another player has.
+- The built server runs 100 crossings at once, and the longest plan.
