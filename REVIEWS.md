@@ -27,3 +27,35 @@ For the owner to decide. README.md or NOTES.md allows each of these, but a playe
    `try bo swing b 2`, `share` and `untry all`. Her next `share` gets `No: your plan is empty.`, and
    bo's `adopt ann` still gives him the step that she gave up, with no warning. This goes with the
    open question in NOTES.md.
+
+## 2027-01-08, at bb2de21
+
+**One bug, which is minor: a key outlasts its crossing, and opens the next one.**
+- **Input.** With no `--seed`, ann and bo join `g`. ann types `start`, and is told `rejoin g KEY`. In
+  each of the seven rounds they type `order ann bo`, `agree`, `rest` and `rest`, and so lose. ann types
+  `start` again. A third connection then types the first crossing's `rejoin g KEY`.
+- **Right answer.** ann gets a new key, and the old one gets `No: that key fits no place in that family.`
+  README.md says that "deals and keys don't repeat", and NOTES.md, of a player who is across, that "my
+  key works until the crossing ends". So ann would think it safe to show a finished game's transcript.
+- **What it did.** ann was told the same key again. The third connection got `ann is back.` and her new
+  cards, and she was cut off with `You've rejoined on another connection.` The key also repeats after a
+  crossing is called off, and still works after a win if she left once across and came back in time.
+  Anyone who does this has to have seen her key.
+
+Tried on the built server, with nothing else wrong:
+- 3,105 crossings of 2 to 5 players by a bot, beside a new model. It won 1,732, and 549 of those in
+  round 7. They compared each move's report, the holds in reach and too far, marks for clashing names,
+  the picture's heights and crowds, and the lines under it. Players who were across left and came back,
+  the last one played on alone, and those who remained started again.
+- Each of those crossings as one plan, which was shared, adopted by everyone and played to its end.
+- 15,000 restarts of one family, 150,000 families from one connection and 10,000 reset connections
+  (3 MB throughout), and about 14,900 connections at once (205 MB).
+- Half-typed and trickled lines, the one-minute stall, a half-closed connection, and the extreme seeds.
+
+For the owner to decide. The notes allow each of these, or say nothing, but a player could be hurt:
+1. **One member can throw another out by flooding.** eve joins ann's family and sends 10 MB of `say` in
+   a quarter of a second. ann, who reads 100 KB or even 1 MB a second, gets `You fell too far behind.`
+   and is dropped, while eve stays. Should the sender be slowed instead?
+2. **A full server keeps no room for a rejoin.** With 1,024 file descriptors, one address filled it with
+   703 connections that each typed a line and joined nothing. bo had been cut off in mid-crossing, and a
+   new connection still got `The server is full.` 70 s later. Should those in no family time out?
