@@ -1,7 +1,7 @@
 # Notes
 
 ## Open questions
-- Is it right that `adopt ann` takes ann's plan as she last shared it? The ticket asks for "a copy of that player's" plan, but copying steps that she hasn't shared would break rule 11, and could give away her cards (rule 7). So until she shares, I get `No: ann has no plan to adopt.` What she then tries, takes back or adopts, or loses to a draw of her own, makes no difference to me until she shares again.
+None.
 
 ## Rules that must always hold
 1. A branch sags by all the weight that hangs on it or beyond it, and springs back when that weight leaves.
@@ -42,6 +42,7 @@
 - `Your plan no longer fits.` comes after all else that the move or vote tells me. If I'm not connected then, I'm not told later.
 - Leaving once I'm across keeps my plan, as it keeps my place.
 - `try` with no steps shows the crossing as it stands. `share` tells the steps once, and gives nobody a copy until they adopt it.
+- `adopt` takes a plan as it was last shared, and shared steps can't be withdrawn. What its owner then tries, takes back or adopts, or loses to a draw, makes no difference until they share again.
 - Shared steps can be adopted any number of times, even by a player who was away when they were shared. They go when the crossing ends.
 - An agreed order doesn't take shared steps away. If it makes one illegal, `adopt` gets that step's refusal, as in `No: at step 1, as bo, it isn't your turn.`
 - A family with nobody connected is forgotten.
