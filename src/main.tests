@@ -387,21 +387,20 @@ test "nobody is told to wait for a gibbon that's across" with scenarios {
   })
 }
 
-// Bo gets across at the start of round 2, and it's ann's turn. Returns bo's line for rejoining.
-fn send_a_scout_home() -> Text {
-  gather(["ann", "bo"])
-  way_back = rejoin_line(send("bo", "start"))
+// Bo gets across at the start of round 2, and it's ann's turn. Returns their lines for rejoining.
+fn send_a_scout_home() -> List<Text> {
+  ways_back = set_out_with_keys()
   _ = send("ann", "order bo ann")
   _ = send("bo", "agree\nswing b 2\nswing f 2\nswing i 4\nswing m 3\nswing t 4")
   _ = send("ann", "rest\norder bo ann")
   _ = send("bo", "agree\nswing s 1")
   expect receive("ann").contains("bo is across!")
-  way_back
+  ways_back
 }
 
 test "a scout who's across can quit, and come back" with scenarios {
   with_server(() => {
-    way_back = send_a_scout_home()
+    way_back = send_a_scout_home()[1]
     expect send("bo", "quit") == "Goodbye.\n"
     expect receive("ann") == "bo leaves, but is across, so play on.\n"
     board = send("ann", "look")
@@ -415,7 +414,7 @@ test "a scout who's across can quit, and come back" with scenarios {
 
 test "a scout who has left is free to join another family, and hears only that one" with scenarios {
   with_server(() => {
-    way_back = send_a_scout_home()
+    way_back = send_a_scout_home()[1]
     expect send("bo", "leave") == "You've left the family.\n"
     expect send("bo", "join siamang bo") == "bo joins. The family: bo.\n"
     _ = send("ann", "say hoo\ncarry b 1")
@@ -428,7 +427,7 @@ test "a scout who has left is free to join another family, and hears only that o
 
 test "a family is forgotten if the last one connected leaves from home" with scenarios {
   with_server(() => {
-    way_back = send_a_scout_home()
+    way_back = send_a_scout_home()[1]
     close("ann")
     _ = receive("bo")
     _ = send("bo", "leave")
@@ -1180,7 +1179,7 @@ test "I can plan once I'm across, and my plan goes without a word at the end" wi
 
 test "a scout who leaves from home finds their plan on coming back" with scenarios {
   with_server(() => {
-    way_back = send_a_scout_home()
+    way_back = send_a_scout_home()[1]
     _ = try_steps("bo", ["ann carry b 1", "ann rest"])
     _ = send("bo", "leave")
     _ = send("ann", "carry b 1")
@@ -1434,5 +1433,107 @@ test "help and rules explain adopt" with scenarios {
   with_server(() => {
     expect send("ann", "help").contains("\nadopt NAME ")
     expect send("ann", "rules").contains("\nADOPT ")
+  })
+}
+
+const no_such_family = "No: there's no such family.\n"
+const wrong_key = "No: that key fits no place in that family.\n"
+const already_set_out = "No: that family has already set out.\n"
+
+// Has ann and bo set out, and returns each one's line for rejoining.
+fn set_out_with_keys() -> List<Text> {
+  gather(["ann", "bo"])
+  [rejoin_line(send("ann", "start")), rejoin_line(receive("bo"))]
+}
+
+// Types a line on a new connection, and returns what follows the greeting.
+fn call_in(player: Str, line: Str) -> Text {
+  send(player, line).cut('\n').1 else panic("no greeting was sent")
+}
+
+fn cut_off(players: [Str]) {
+  for player in players { close(player) }
+  wait(100ms)
+}
+
+test "a crossing is kept as it was while everyone is cut off" with scenarios {
+  with_server(() => {
+    ways_back = set_out_with_keys()
+    _ = send("ann", "order bo ann")
+    _ = send("bo", "agree\nswing b 2")
+    _ = send("ann", "try bo swing f 2\nshare")
+    cut_off(["ann", "bo"])
+    wait(9m)
+    reply = call_in("ann", ways_back[0])
+    expect reply.starts_with("ann is back.\n") and hands_in(reply) == ["1 3 3 4 4"]
+    expect reply.contains("\nbo is on b (down 2), and has 4 cards.\n")
+    expect reply.ends_with("It's bo's turn. Then: ann.\n")
+    expect listed_steps("ann") == ["1. bo swing f 2"]
+
+    cut_off(["ann"])
+    wait(9m)
+    expect call_in("bo", ways_back[1]).starts_with("bo is back.\n")
+    expect send("bo", "adopt ann").starts_with("Your plan has 1 step.\n")
+    expect send("bo", "swing f 2").starts_with("bo swings to f")
+  })
+}
+
+test "a kept crossing goes after 10 minutes, whoever knocks meanwhile" with scenarios {
+  with_server(() => {
+    ways_back = set_out_with_keys()
+    cut_off(["ann", "bo"])
+    wait(9m)
+    expect call_in("cy", "join lar cy") == already_set_out
+    wait(59s)
+    expect send("cy", "rejoin lar 00") == wrong_key
+    wait(1s)
+    expect call_in("ann", ways_back[0]) == no_such_family
+    expect send("cy", "join lar cy") == "cy joins. The family: cy.\n"
+    expect send("ann", ways_back[0]) == wrong_key
+  })
+}
+
+test "once one player is back, the others have as long as they like" with scenarios {
+  with_server(() => {
+    ways_back = set_out_with_keys()
+    cut_off(["ann", "bo"])
+    wait(1m)
+    expect call_in("ann", ways_back[0]).starts_with("ann is back.\n")
+    wait(1h)
+    expect call_in("bo", ways_back[1]).starts_with("bo is back.\n")
+  })
+}
+
+test "a scout's quitting keeps the crossing, and calling it off doesn't" with scenarios {
+  with_server(() => {
+    ways_back = send_a_scout_home()
+    cut_off(["ann"])
+    _ = send("bo", "quit")
+    wait(1m)
+    expect call_in("ann", ways_back[0]).starts_with("ann is back.\n")
+    expect send("ann", "carry b 1").starts_with("ann carries the infant to b")
+    _ = send("ann", "leave")
+    expect call_in("cy", "join lar cy") == "cy joins. The family: cy.\n"
+  })
+}
+
+// Has a family of two set out and be cut off, and returns a line for rejoining it.
+fn abandon(family: Str) -> Text {
+  _ = send("x", "join {family} x")
+  way_back = rejoin_line(send("y", "join {family} y\nstart"))
+  cut_off(["x", "y"])
+  way_back
+}
+
+test "1,000 crossings are kept, and one more pushes out the oldest" with scenarios {
+  set_time_limit(120s)
+  others = each(999, 1000)
+  with_server(() => {
+    ways_back = set_out_with_keys()
+    cut_off(["ann", "bo"])
+    others_ways_back = List.filled_by(others, number => abandon("f{number}"))
+    reply = call_in("ann", ways_back[0])
+    expect if others == 999 { reply.starts_with("ann is back.\n") } else { reply == no_such_family }
+    expect call_in("y", others_ways_back[0]).starts_with("y is back.\n")
   })
 }
