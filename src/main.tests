@@ -1537,3 +1537,58 @@ test "1,000 crossings are kept, and one more pushes out the oldest" with scenari
     expect call_in("y", others_ways_back[0]).starts_with("y is back.\n")
   })
 }
+
+test "however we come and go, a key finds the crossing until it's been empty for 10 minutes" (
+  seed: Int,
+) with scenarios {
+  players = everyone[..2]
+  var rng = random.new(seed)
+  with_server(() => {
+    ways_back = send_a_scout_home()
+    _ = try_steps("bo", ["ann carry b 1"])
+    _ = send("bo", "share")
+    _ = receive("ann")
+    sights = players.map(player => send(player, "look\ntry"))
+    var is_here = [true, true], empty_for = 0m
+    for _ in 0..20 {
+      // All else that happens here takes under a minute.
+      pause = 1m * rng.below(8)
+      wait(pause, jumps: 1)
+      empty_for = if is_here.has(true) { 0m } else { empty_for + pause }
+      if empty_for >= 10m {
+        for way_back in ways_back { expect send("cy", way_back).ends_with(no_such_family) }
+        expect send("cy", "join lar cy") == "cy joins. The family: cy.\n"
+        return
+      }
+
+      expect send("cy", "join lar cy\nrejoin lar 00").ends_with(already_set_out + wrong_key)
+      seat = rng.below(2)
+      player = players[seat]
+      if is_here[seat] {
+        // Only bo is across, so only he can leave without calling the crossing off.
+        if player == "bo" { _ = send(player, ["", "leave", "quit"][rng.below(3)]) }
+        cut_off([player])
+        is_here[seat] = false
+      } else if rng.below(2) == 0 {
+        expect call_in(player, ways_back[seat]).starts_with("{player} is back.\n")
+        expect send(player, "look\ntry") == sights[seat]
+        is_here[seat] = true
+        empty_for = 0m
+      }
+    }
+  })
+}
+
+test "of two who come back to a kept crossing at once, both get in and stay" with scenarios {
+  with_server(() => {
+    ways_back = set_out_with_keys()
+    cut_off(["ann", "bo"])
+    wait(9m, jumps: 1)
+    lines = ways_back + ["join lar cy"]
+    _ = simulate(only: [], () => tasks.map_index(3, seat => send(everyone[seat], lines[seat])))
+    wait(9m, jumps: 1)
+    expect send("cy", "join lar cy") == already_set_out
+    expect hands_in(send("ann", "look")).last() == "1 3 3 4 4"
+    expect hands_in(send("bo", "look")).last() == "2 2 3 4 4"
+  })
+}
