@@ -13,12 +13,13 @@ None.
 7. Nobody else sees my cards.
 8. However we crowd together, I can find every hold, every gibbon and the infant in the picture, until the infant is across.
 9. The picture fits 80 columns, and never seems to put anyone on a hold that they aren't on. No two gibbons look alike.
-10. While another player is connected, my going once I'm across changes nothing in their crossing.
+10. My going once I'm across changes nothing in the others' crossing, even if I'm the last one connected.
 11. Planning never changes the real crossing, and nobody else learns anything of my plan until I share it.
 12. A plan comes true. If we play its steps, holding those cards, each is accepted and leaves every gibbon, branch and the infant as the plan showed.
 13. Nothing that a plan tells me depends on a card that I can't see, even one that I'll draw myself.
 14. An adopted plan is just what I'd have got by trying those steps myself, from an empty plan.
 15. A refused `adopt` leaves my plan as it was.
+16. If I'm cut off, my key gets me back to the crossing just as it stands, within README.md's limits.
 
 ## Other rules
 - Going along a branch isn't a leap, so no amount of sag can trap a gibbon.
@@ -35,7 +36,7 @@ None.
 - "Stops hanging" isn't said when a vote begins that gibbon's turn, or when the last one left hangs.
 - A turn also ends with its last card, or on getting across. It has no time limit.
 - Everyone sees how many cards each gibbon has, and each card that's played. Players may say what they hold.
-- Leaving or quitting while I'm still crossing calls the crossing off. A lost connection doesn't: the game waits for me, for as long as another player is connected.
+- Leaving or quitting while I'm still crossing calls the crossing off. A lost connection doesn't: the game waits for me.
 - Once I'm across, I can leave, quit or lose my connection, and the others are told to play on. My gibbon stays in the picture and counts towards the win, I'm free to join another family, and my key works until the crossing ends.
 - A step's report starts from where its gibbon's turn has begun, as a real move's does. So "stops hanging" isn't said when a gibbon's turn begins with its own first step.
 - While several gibbons may go next, a plan shows them all still hanging. In real play the order is known by then, so the next one has already let go. That's the only way in which rule 12's pictures differ.
@@ -45,7 +46,6 @@ None.
 - `adopt` takes a plan as it was last shared, and shared steps can't be withdrawn. What its owner then tries, takes back or adopts, or loses to a draw, makes no difference until they share again.
 - Shared steps can be adopted any number of times, even by a player who was away when they were shared. They go when the crossing ends.
 - An agreed order doesn't take shared steps away. If it makes one illegal, `adopt` gets that step's refusal, as in `No: at step 1, as bo, it isn't your turn.`
-- A family with nobody connected is forgotten.
 - Rejoining closes any other connection that has the same place. Lines from a connection that's being closed are ignored.
 - A bad line, or one over 1,024 bytes, is refused, and the connection stays open.
 - A client is dropped if it falls 64 KB behind, or stalls for a minute partway through a line.

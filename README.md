@@ -114,6 +114,18 @@ been played, or another move has been played instead, there's nothing to adopt. 
 as if he'd tried them himself, from an empty plan. If one is illegal, he keeps the plan that he had,
 and is told of the first, as in `No: at step 3, as bo, you don't have a 1.`
 
+## Coming back, and the server's limits
+
+**If you're cut off,** `rejoin FAMILY KEY` gets you back to the crossing as it stands, with your plan
+and the shared steps. It waits for as long as anyone is connected to it, and then for 10 minutes,
+which begin afresh whenever the last connection goes. That's so even if the last to go is across, and
+leaves or quits. Meanwhile nobody can join the family, and neither trying to nor a wrong key adds any
+time. Afterwards the family is forgotten, and its name is free.
+
+At most 1,000 crossings are kept with nobody connected. One more pushes out the one that has been
+like that for longest. A family that's between crossings, or whose crossing is called off, is
+forgotten as soon as nobody is connected.
+
 ## What's proved, and what's tested
 
 The proofs about play compare the code with src/rulebook.stet, which states the rules with their
@@ -148,8 +160,8 @@ connection. So are the words of the replies.
   leaves the others where they are now. It's refused just when I'm across or have no turn left, or
   there's no such hold. The holds and numbers that it then lists are only tested.
 - **Once I'm across,** nothing that I do in my family changes the crossing or anyone else's place, and
-  my gibbon and key stay. But the server forgets a family with nobody connected, so if the others are
-  all cut off, my going ends their crossing. That it keeps the family until then is only tested.
+  my gibbon and key stay. That the server then keeps the family, within the limits above, is only
+  tested.
 - **A connection that's being closed** can't change anything by a command. That a rejoin closes the
   old connection is only tested.
 
@@ -211,4 +223,5 @@ been kept still fits. Indexes and arithmetic that aren't proved safe are checked
   canopy, and of every turn of random games.
 - A simulated network tries joining, rejoining, players who act at once, and a whole crossing that
   must look the same whichever hand another player has.
+- Keys are tried all through random comings, goings and waits, and with 1,000 crossings kept.
 - The built server runs 100 crossings at once, and the longest plan.

@@ -57,6 +57,8 @@ pub fn Family.new(name: Name) -> Family { Family { name } }
 
 pub fn Family.is_deserted(self) -> Bool { @members.all(member => member.client is none) }
 
+pub fn Family.has_set_out(self) -> Bool { @crossing is not none }
+
 pub fn Family.join(edit self, edit mail: Mail, client: ClientId, name: Name) {
   require @find_seat(client) is none
 

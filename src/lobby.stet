@@ -1,12 +1,14 @@
 // The state that all connections share: the families, and what each client has yet to be sent.
 // A change runs on a draft, so a command that's refused or panics leaves no trace.
-import shared_state { SharedState, Table, Tx, Visitor }
+import shared_state { KeyQueue, SharedState, Table, Tx, Visitor }
 import tasks
 import ./command { Command, Name, Refused }
 import ./family { ClientId, Family, Mail }
 import ./help
 
 const max_outbox_size = 64 << 10  // A client that falls further behind than this is disconnected.
+const max_deserted_time = 10m     // How long a crossing is kept with nobody connected to it.
+const max_deserted_crossings = 1000
 const output_added = tasks.Notify.new()
 
 pub shared port Shared = SharedState<Lobby>
@@ -19,6 +21,8 @@ data Client { family: Name? = none, outbox: Outbox = Outbox {} }
 pub type Lobby {
   clients: Table<ClientId, Client> = Table(),
   families: Table<Text, Family> = Table(),
+  deserted: KeyQueue<Text> = KeyQueue(),  // The kept crossings' families, longest deserted first.
+  deserted_at: Table<Text, MonotonicTime> = Table(),
   connections_so_far: Int = 0,
   fixed_seed: Int?,
 }
@@ -26,6 +30,8 @@ pub type Lobby {
 fn Lobby.visit_tables(edit self, edit visitor: Visitor) {
   @clients.visit(edit visitor)
   @families.visit(edit visitor)
+  @deserted.visit(edit visitor)
+  @deserted_at.visit(edit visitor)
 }
 
 pub fn new(fixed_seed: Int?) -> SharedState<Lobby> {
@@ -43,7 +49,7 @@ pub fn Lobby.disconnect(edit self, edit tx: Tx, client: ClientId) {
   var mail: Mail = []
   if @clients.at(client).family is some(name) {
     @families.at_to_edit(name).lose_connection(edit mail, client)
-    @forget_if_deserted(name)
+    @note_if_deserted(name)
   }
 
   @deliver(edit tx, mail)
@@ -97,20 +103,40 @@ fn Lobby.family_of(self, client: ClientId) -> Name {
   @clients.at(client).family else fail Refused { reason: "first, type join FAMILY NAME" }
 }
 
+// This is the only way to a deserted family, so it's where one whose time is up is forgotten. If
+// the family then refuses the client, the draft is dropped, and so no time is added.
 fn Lobby.enter(edit self, client: ClientId, family_name: Name) {
   edit entry = @clients.at_to_edit(client)
   if entry.family is not none { fail Refused { reason: "you're already in a family" } }
   entry.family = family_name
+
+  since = @deserted_at.get(family_name) else return
+  if Clock.monotonic() - since >= max_deserted_time { @families.remove(family_name) }
+  @clear_deserted(family_name)
 }
 
 fn Lobby.leave(edit self, edit mail: Mail, client: ClientId, family_name: Name) {
   @families.at_to_edit(family_name).leave(edit mail, client)
   @clients.at_to_edit(client).family = none
-  @forget_if_deserted(family_name)
+  @note_if_deserted(family_name)
 }
 
-fn Lobby.forget_if_deserted(edit self, family_name: Name) {
-  if @families.at(family_name).is_deserted() { @families.remove(family_name) }
+// Once nobody is connected to a family, only a crossing is worth keeping.
+fn Lobby.note_if_deserted(edit self, family_name: Name) {
+  if not @families.at(family_name).is_deserted() { return }
+  if not @families.at(family_name).has_set_out() { return @families.remove(family_name) }
+
+  @deserted.push_back(family_name)
+  @deserted_at.put(family_name, Clock.monotonic())
+  if @deserted.size() > max_deserted_crossings and @deserted.first() is some(oldest) {
+    @families.remove(oldest)
+    @clear_deserted(oldest)
+  }
+}
+
+fn Lobby.clear_deserted(edit self, family_name: Str) {
+  @deserted.remove(family_name)
+  @deserted_at.remove(family_name)
 }
 
 fn Lobby.dismiss(edit self, edit tx: Tx, client: ClientId, last_words: Str) {

@@ -425,12 +425,14 @@ test "a scout who has left is free to join another family, and hears only that o
   })
 }
 
-test "a family is forgotten if the last one connected leaves from home" with scenarios {
+test "a family is forgotten 10 minutes after the last one connected leaves from home"
+    with scenarios {
   with_server(() => {
     way_back = send_a_scout_home()[1]
     close("ann")
     _ = receive("bo")
     _ = send("bo", "leave")
+    wait(10m)
     expect send("bo", way_back) == "No: there's no such family.\n"
   })
 }
@@ -727,7 +729,7 @@ test "a player who rejoins on their old connection and a new one keeps the cross
   })
 }
 
-test "a lost place is freed when the crossing ends, or when everyone has gone" with scenarios {
+test "a lost place is freed when the crossing ends, or when everyone is long gone" with scenarios {
   with_server(() => {
     set_out(["ann", "bo", "cy"])
     close("cy")
@@ -738,6 +740,7 @@ test "a lost place is freed when the crossing ends, or when everyone has gone" w
     set_out(["bo"])
     for player in ["ann", "bo"] { close(player) }
     _ = receive("di")
+    wait(10m)
     expect send("di", "join lar di") == "di joins. The family: di.\n"
   })
 }
@@ -1535,6 +1538,27 @@ test "1,000 crossings are kept, and one more pushes out the oldest" with scenari
     reply = call_in("ann", ways_back[0])
     expect if others == 999 { reply.starts_with("ann is back.\n") } else { reply == no_such_family }
     expect call_in("y", others_ways_back[0]).starts_with("y is back.\n")
+  })
+}
+
+test "a crossing that's been come back to counts from when it was last left" with scenarios {
+  set_time_limit(120s)
+  with_server(() => {
+    ways_back = ["first", "second"].map(family => abandon(family))
+    expect call_in("y", ways_back[0]).starts_with("y is back.\n")
+    cut_off(["y"])
+    expect call_in("cy", "join second cy\nrejoin second 00") == already_set_out + wrong_key
+    for number in 0..999 { _ = abandon("f{number}") }
+    expect send("cy", ways_back[1]) == no_such_family
+    expect send("cy", ways_back[0]).starts_with("y is back.\n")
+  })
+}
+
+test "a family that's between crossings is forgotten as soon as everyone has gone" with scenarios {
+  with_server(() => {
+    gather(["ann", "bo"])
+    cut_off(["ann", "bo"])
+    expect call_in("cy", "rejoin lar 00") == no_such_family
   })
 }
 
