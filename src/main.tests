@@ -1616,3 +1616,35 @@ test "of two who come back to a kept crossing at once, both get in and stay" wit
     expect hands_in(send("bo", "look")).last() == "2 2 3 4 4"
   })
 }
+
+fn rest_until_night(players: [Str]) {
+  for _ in 1..=7 {
+    for player in players { _ = send(player, "order {players.join(" ")}") }
+    for player in players { _ = send(player, "rest") }
+  }
+}
+
+test "a key stops working when its crossing ends, and the next has new ones" with scenarios {
+  players = everyone[..2]
+  ending = each("lost", "won", "called off")
+  with_server(() => {
+    old_ways_back = set_out_with_keys()
+    match ending {
+      "lost" => rest_until_night(players)
+      "won" => expect play_to_the_end(players, _ => {}).contains("You win!")
+      else => _ = send("bo", "leave\njoin lar bo")
+    }
+
+    for player in everyone[..3] { _ = receive(player) }
+    for way_back in old_ways_back { expect send("cy", way_back) == wrong_key }
+    for player in players { expect receive(player) == "" }
+
+    ways_back = [rejoin_line(send("ann", "start")), rejoin_line(receive("bo"))]
+    for way_back in old_ways_back {
+      expect not ways_back.has(way_back) and send("cy", way_back) == wrong_key
+    }
+
+    for player in players { expect receive(player) == "" }
+    expect send("cy", ways_back[0]).starts_with("ann is back.\n")
+  })
+}
