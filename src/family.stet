@@ -132,6 +132,13 @@ pub proof fn being_across_spoils_nothing(family: Family, client: ClientId, event
 pub fn Family.rejoin(edit self, edit mail: Mail, client: ClientId, key: Str) -> ClientId? {
   require @find_seat(client) is none
 
+  // Between crossings, no key opens anything, and nobody hears that one was tried.
+  claim if (old @crossing) is none {
+    fails Refused { reason: "that key fits no place in that family" }
+      and mail == old mail
+      and identical(self, old self)
+  }
+
   seat = @members.find_where(member => sha256.constant_time_eq(member.key, key))
     else fail Refused { reason: "that key fits no place in that family" }
   replaced = replace(edit @members[seat].client, client)

@@ -1648,3 +1648,40 @@ test "a key stops working when its crossing ends, and the next has new ones" wit
     expect send("cy", ways_back[0]).starts_with("ann is back.\n")
   })
 }
+
+test "a key opens its own place in its own crossing, and nothing else" (seed: Int, is_seeded: Bool)
+    with scenarios {
+  players = everyone[..3]
+  settings: List<Str> = ["--listen", "127.0.0.1:8090", "--seed", "0"]
+  var rng = random.new(seed)
+  scenarios.run(main, settings: settings[..if is_seeded { 4 } else { 2 }], () => {
+    gather(players)
+    _ = receive("thief")
+    var live = List<Text>(), spent = List<Text>()
+    for _ in 0..10 {
+      seat = rng.below(3)
+      player = players[seat]
+      if live.is_empty() {
+        deal = send(player, "start")
+        live =
+          players.map(other => rejoin_line(if other == player { deal } else { receive(other) }))
+        expect Set.of(live + spent).size == live.size + spent.size
+      } else if rng.below(2) == 0 {
+        cut_off([player])
+        expect call_in(player, live[seat]).starts_with("{player} is back.\n")
+      } else {
+        if rng.below(6) == 0 {
+          rest_until_night(players)
+        } else {
+          _ = send(player, "leave\njoin lar {player}")
+        }
+
+        spent += replace(edit live, [])
+      }
+
+      for member in players { _ = receive(member) }
+      expect send("thief", spent.join("\n")) == wrong_key.repeat(spent.size)
+      for member in players { expect receive(member) == "" }
+    }
+  })
+}
