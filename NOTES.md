@@ -20,6 +20,7 @@ None.
 14. An adopted plan is just what I'd have got by trying those steps myself, from an empty plan.
 15. A refused `adopt` leaves my plan as it was.
 16. If I'm cut off, my key gets me back to the crossing just as it stands, within README.md's limits.
+17. A key only opens its own place, in the crossing that it was given for.
 
 ## Other rules
 - Going along a branch isn't a leap, so no amount of sag can trap a gibbon.

@@ -116,6 +116,9 @@ and is told of the first, as in `No: at step 3, as bo, you don't have a 1.`
 
 ## Coming back, and the server's limits
 
+**Every `start` gives each player a new key,** even with `--seed`. It stops working when that crossing
+is won, lost or called off.
+
 **If you're cut off,** `rejoin FAMILY KEY` gets you back to the crossing as it stands, with your plan
 and the shared steps. It waits for as long as anyone is connected to it, and then for 10 minutes,
 which begin afresh whenever the last connection goes. That's so even if the last to go is across, and
@@ -172,6 +175,8 @@ connection. So are the words of the replies.
   give away (src/privacy.stet). This doesn't cover timing, someone who has my key, or working out the
   seed, which decides both the canopy and the cards. It's only tested that each key goes to its own
   player alone, that the seed isn't sent, and that deals and keys don't repeat.
+- **Keys.** A family accepts just the keys that it was given for this crossing, and none between
+  crossings. Each opens its own place, and rejoining changes neither the crossing nor any plan.
 - **Private plans.** Nothing that the others are told, even by `adopt`, depends on my plan, beyond the
   steps that I share. No plan, private or shared, outlasts its crossing.
 - **My plan shows me no hidden card.** Neither its replies nor whether it still fits depends on
@@ -224,4 +229,5 @@ been kept still fits. Indexes and arithmetic that aren't proved safe are checked
 - A simulated network tries joining, rejoining, players who act at once, and a whole crossing that
   must look the same whichever hand another player has.
 - Keys are tried all through random comings, goings and waits, and with 1,000 crossings kept.
+  Spent keys are tried all through random runs of crossings.
 - The built server runs 100 crossings at once, and the longest plan.

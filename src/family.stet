@@ -1,7 +1,6 @@
 // The friends who play together, and what each of them is told.
 part privacy
 
-import codec
 import sha256
 import ./command { Name, PlanRequest, Play, Refused, seat_named }
 import ./forecast { Forecast, Step }
@@ -10,7 +9,7 @@ import ./plan { Plan, SharedPlan }
 import ./troop { FamilySize }
 import ./view
 
-const max_members = 5
+pub const max_members = 5
 const plan_cleared = "Your plan no longer fits."
 
 pub data ClientId { number: Int }
@@ -26,15 +25,16 @@ spec fn heard(mail: [Letter], client: ClientId) -> [Text] {
 }
 
 // During a crossing, a member has no client if its connection was lost, or it left once it was
-// across. Its key wins its place back.
-data Member { name: Name, key: Text, client: ClientId? }
+// across.
+data Member { name: Name, client: ClientId? }
 
-// During a crossing, a member's position in `members` is its seat, and each seat has a private plan
-// and a shared one.
+// During a crossing, a member's position in `members` is its seat, and each seat has a key that
+// wins it back, a private plan and a shared one.
 pub type Family {
   name: Name,
   members: List<Member> = [],
   crossing: Game? = none,
+  keys: List<Text> = [],
   plans: List<Plan> = [],
   shared_plans: List<SharedPlan> = [],
 }
@@ -50,8 +50,10 @@ pub type Family {
     every earlier in 0..seat { @members[earlier].name != member.name }
   }
 
-  // No plan outlasts its crossing.
-  claim if @crossing is none { @plans.is_empty() and @shared_plans.is_empty() }
+  // No key or plan outlasts its crossing.
+  claim if @crossing is none {
+    @keys.is_empty() and @plans.is_empty() and @shared_plans.is_empty()
+  }
 
 pub fn Family.new(name: Name) -> Family { Family { name } }
 
@@ -75,7 +77,7 @@ pub fn Family.join(edit self, edit mail: Mail, client: ClientId, name: Name) {
     fail Refused { reason: "that family already has a gibbon called {name}" }
   }
 
-  @members.push(Member { name, key: codec.hex(Random.bytes(16)), client })
+  @members.push(Member { name, client })
   @announce(edit mail, "{name} joins. {@roll_call()}")
 }
 
@@ -119,6 +121,7 @@ pub proof fn being_across_spoils_nothing(family: Family, client: ClientId, event
     and state.family.gibbons.get(seat)?.hold == state.family.trees.home
   claim if outcome(family, client, event) returns after {
     after.family.crossing == family.crossing
+      and after.family.keys == family.keys
       and after.family.members.size == family.members.size
       and every seat, member in family.members {
         after.family.members[seat] == member
@@ -139,7 +142,13 @@ pub fn Family.rejoin(edit self, edit mail: Mail, client: ClientId, key: Str) -> 
       and identical(self, old self)
   }
 
-  seat = @members.find_where(member => sha256.constant_time_eq(member.key, key))
+  // Any of this crossing's keys is accepted, and no other. It opens its own seat alone, and finds
+  // the crossing and the plans just as they stand.
+  claim succeeds == (old @keys).has(key)
+  claim if succeeds { @find_seat(client) is some(own) and @keys[own] == key }
+  claim identical(self, Family { ..old self, members: @members })
+
+  seat = @keys.find_where(other => sha256.constant_time_eq(other, key))
     else fail Refused { reason: "that key fits no place in that family" }
   replaced = replace(edit @members[seat].client, client)
   @announce(edit mail, "{@members[seat].name} is back.")
@@ -149,6 +158,7 @@ pub fn Family.rejoin(edit self, edit mail: Mail, client: ClientId, key: Str) -> 
 
 fn Family.end_crossing(edit self) {
   @crossing = none
+  @keys = []
   @plans = []
   @shared_plans = []
   @members.retain(member => member.client is not none)
@@ -158,14 +168,19 @@ pub fn Family.say(self, edit mail: Mail, client: ClientId, text: Str) {
   @announce(edit mail, "<{@members[@seat_of(client)].name}> {text}")
 }
 
-pub fn Family.start(edit self, edit mail: Mail, seed: Int) {
+// `new_keys` has enough for the largest family.
+pub fn Family.start(edit self, edit mail: Mail, seed: Int, new_keys: [Text]) {
+  claim if succeeds { @keys == new_keys[..@members.size] }
+
   if @crossing is not none { fail Refused { reason: "you've already set out" } }
   size = FamilySize.of(@members.size) else fail Refused { reason: "it takes 2 to 5 gibbons" }
-  for seat, member in @members {
-    @tell(edit mail, seat, "If you're cut off, come back with: rejoin {@name} {member.key}")
+  keys = new_keys[..size]
+  for seat, key in keys {
+    @tell(edit mail, seat, "If you're cut off, come back with: rejoin {@name} {key}")
   }
 
   @set_out(edit mail, game.deal(seed, size))
+  @keys = keys
 }
 
 fn Family.set_out(edit self, edit mail: Mail, take state: Game) {

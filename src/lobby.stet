@@ -1,5 +1,6 @@
 // The state that all connections share: the families, and what each client has yet to be sent.
 // A change runs on a draft, so a command that's refused or panics leaves no trace.
+import codec
 import shared_state { KeyQueue, SharedState, Table, Tx, Visitor }
 import tasks
 import ./command { Command, Name, Refused }
@@ -90,7 +91,8 @@ pub fn Lobby.run(edit self, edit tx: Tx, client: ClientId, request: Command) {
     :say(text) => @families.at(@family_of(client)).say(edit mail, client, text)
     :start => {
       seed = @fixed_seed else Random.below(Int.max_value())
-      @families.at_to_edit(@family_of(client)).start(edit mail, seed)
+      keys = List.filled_by(family.max_members, _ => codec.hex(Random.bytes(16)))
+      @families.at_to_edit(@family_of(client)).start(edit mail, seed, keys)
     }
     :play(play) => @families.at_to_edit(@family_of(client)).play(edit mail, client, play)
     :plan(wish) => @families.at_to_edit(@family_of(client)).plan(edit mail, client, wish)

@@ -8,6 +8,7 @@ part of family
 spec fn look_alike(one: Family, other: Family, viewer: ClientId) -> Bool {
   one.name == other.name
     and one.members == other.members
+    and one.keys == other.keys
     and one.shared_plans == other.shared_plans
     and (if one.find_seat(viewer) is some(own) { one.plans.get(own) == other.plans.get(own) })
     and if one.crossing is some(state) {
@@ -31,7 +32,7 @@ spec fn seem_the_same(one: Outcome, other: Outcome, viewer: ClientId) -> Bool {
 pub type Event =
   | play(Play)
   | plan(PlanRequest)
-  | start(seed: Int)
+  | start(seed: Int, keys: List<Text>)
   | say(Text)
   | leave
   | lose_connection
@@ -43,7 +44,7 @@ fn outcome(take family: Family, client: ClientId, event: Event) -> Outcome {
     match event {
       :play(play) => family.play(edit mail, client, play)
       :plan(request) => family.plan(edit mail, client, request)
-      :start(seed) => family.start(edit mail, seed)
+      :start(seed, keys) => family.start(edit mail, seed, keys)
       :say(text) => family.say(edit mail, client, text)
       :leave => family.leave(edit mail, client)
       :lose_connection => family.lose_connection(edit mail, client)
@@ -66,9 +67,7 @@ pub proof fn cards_and_plans_stay_private(
   require look_alike(one, other, viewer)
 
   // Whoever has a member's key is that member, and is shown its cards on rejoining.
-  require if client == viewer and event is :rejoin(key) {
-    every member in one.members { member.key != key }
-  }
+  require if client == viewer and event is :rejoin(key) { not one.keys.has(key) }
 
   // Sharing shows a plan.
   require if event is :plan(:share) and one.find_seat(client) is some(seat) {
@@ -330,9 +329,7 @@ proof fn sequels_match(
 
 proof fn rejoins_match(one: Family, other: Family, viewer: ClientId, client: ClientId, key: Text) {
   require look_alike(one, other, viewer)
-  require if client == viewer {
-    every member in one.members { member.key != key }
-  }
+  require if client == viewer { not one.keys.has(key) }
 
   claim if outcome(one, client, :rejoin(key)) returns first
       and outcome(other, client, :rejoin(key)) returns second {
@@ -357,7 +354,7 @@ proof fn other_events_match(
   event: Event,
 ) {
   require look_alike(one, other, viewer)
-    and event is :start(_) | :say(_) | :leave | :lose_connection
+    and event is :start(_, _) | :say(_) | :leave | :lose_connection
   claim if outcome(one, client, event) returns first
       and outcome(other, client, event) returns second {
     first.refusal == second.refusal and seem_the_same(first, second, viewer)
