@@ -1,0 +1,98 @@
+// These tests run the real main on a simulated network, with clients that keep their own pace.
+import net
+import tasks
+import server/scenarios
+import ./main
+
+const tick = 50ms
+const steady = 100_000  // bytes a second
+const fast = 10_000_000
+
+// Its lines are sent as fast as the server takes them, and it reads `pace` bytes a second.
+type Player { socket: net.Conn, pace: Int, unsent: List<u8> = [], heard: List<u8> = [] }
+
+fn Player.new(pace: Int) -> Player { Player { socket: net.connect("127.0.0.1", 8090), pace } }
+
+fn Player.enter(edit self, line: Str, times: Int = 1) { @unsent.extend("{line}\n".repeat(times)) }
+
+fn Player.catch_up(edit self) {
+  :sent(size) = Net.write_some(@socket, @unsent) else panic("the player is still connected")
+  @unsent.remove_range(0, size)
+  goal = @heard.size + @pace * tick.ms() / 1000
+  while Net.read_some(@socket, edit @heard, goal - @heard.size) is :ok(count) and count > 0 {}
+}
+
+fn Player.lines_with(self, prefix: Str) -> List<Text> {
+  @heard.utf8_lossy().lines().filter_map(line => "{try line.strip_prefix(prefix)}")
+}
+
+fn pass(edit players: List<Player>, time: Duration) {
+  for _ in 0..time / tick {
+    for edit player in players { player.catch_up() }
+    _ = tasks.sleep(tick)
+  }
+}
+
+// Lets time pass until a whole second goes by in which nobody hears anything.
+fn settle(edit players: List<Player>) {
+  loop {
+    before = players.sum(player => player.heard.size)
+    pass(edit players, 1s)
+    if players.sum(player => player.heard.size) == before { return }
+  }
+}
+
+const names: List<Text> = ["ann", "bo", "cy", "di", "ed"]
+const ann = 0
+const bo = 1
+
+fn with_server(scenario: fn()) {
+  scenarios.run(main.main, settings: ["--listen", "127.0.0.1:8090", "--seed", "0"], scenario)
+}
+
+// Has a player for each pace join the family "lar".
+fn gather(paces: [Int]) -> List<Player> {
+  var players = List<Player>()
+  for seat, pace in paces {
+    players.push(Player(pace))
+    players[seat].enter("join lar {names[seat]}")
+    pass(edit players, 200ms)
+  }
+
+  players
+}
+
+fn set_out(paces: [Int]) -> List<Player> {
+  var players = gather(paces)
+  players[ann].enter("start")
+  pass(edit players, 200ms)
+  players
+}
+
+fn speeches(count: Int) -> List<Text> { List.filled_by(count, number => number.zero_pad(1000)) }
+
+test "a flood of say reaches a steady reader in order, and her own line doesn't wait"
+    with scenarios {
+  with_server(() => {
+    var players = set_out([steady, fast])
+    for speech in speeches(1000) { players[bo].enter("say {speech}") }
+    pass(edit players, 5s)
+    players[ann].enter("look")
+    pass(edit players, 2s)
+    expect players[ann].lines_with("Your cards: ").size == 2
+    settle(edit players)
+    for player in players { expect player.lines_with("<bo> ") == speeches(1000) }
+  })
+}
+
+test "a flood of order or share doesn't drop a steady reader" with scenarios {
+  set_time_limit(120s)
+  (line, news) = each(("order ann bo", "bo votes."), ("share", "bo's plan: "))
+  with_server(() => {
+    var players = set_out([steady, fast])
+    players[bo].enter("try bo rest")
+    players[bo].enter(line, times: 50_000)
+    settle(edit players)
+    expect players[ann].lines_with(news).size == 50_000
+  })
+}
