@@ -3,6 +3,7 @@ import net
 import tasks
 import server/scenarios
 import ./main
+import ./troop { FamilySize }
 
 const tick = 50ms
 const steady = 100_000  // bytes a second
@@ -94,5 +95,84 @@ test "a flood of order or share doesn't drop a steady reader" with scenarios {
     players[bo].enter(line, times: 50_000)
     settle(edit players)
     expect players[ann].lines_with(news).size == 50_000
+  })
+}
+
+// Ways to make a lot of output, for oneself or for the whole family.
+type Flood = nothing | long_speech | short_speech | votes | shares | looks | restarts | comebacks
+
+fn Player.flood(edit self, name: Str, size: Size, flood: Flood) {
+  match flood {
+    :nothing => {}
+    :long_speech => @enter("say {"o".repeat(1020)}", times: 200)
+    :short_speech => @enter("say {"o".repeat(100)}", times: 1500)
+    :votes => @enter("order {names[..size].join(" ")}", times: 1000)
+    :shares => {
+      for _ in 1..=7 {
+        for other in names[..size] { @enter("try {other} rest") }
+      }
+
+      @enter("share", times: 1000)
+    }
+    :looks => @enter("look\nrules", times: 100)
+    :restarts => @enter("leave\njoin lar {name}\nstart", times: 150)
+    :comebacks => @enter("leave\njoin lar {name}", times: 1000)
+  }
+}
+
+test "whatever the family types, everyone who keeps reading stays, and no speech is lost" (
+  floods: [Flood; 5],
+  is_fast: [Bool; 5],
+  size: FamilySize,
+) with scenarios {
+  set_time_limit(120s)
+  with_server(() => {
+    var players = set_out(is_fast[..size].map(reads_fast => if reads_fast { fast } else { steady }))
+    for seat in 0..size { players[seat].flood(names[seat], size, floods[seat]) }
+    settle(edit players)
+    for edit player in players { player.enter("help") }
+    settle(edit players)
+    for seat, player in players {
+      expect player.lines_with("rules, help").size == 1
+      if floods[seat] is :restarts | :comebacks { continue }
+      for speaker, flood in floods[..size] {
+        if flood is :long_speech | :short_speech {
+          expect player.lines_with("<{names[speaker]}> ").size
+            == if flood is :long_speech { 200 } else { 1500 }
+        }
+      }
+    }
+  })
+}
+
+test "a flood that keeps changing its connection doesn't drop a steady reader" with scenarios {
+  with_server(() => {
+    var players = set_out([steady, fast])
+    way_back = players[bo].lines_with("If you're cut off, come back with: ")[0]
+    for _ in 0..200 {
+      players[bo] = Player(fast)
+      players[bo].enter(way_back)
+      players[bo].enter("say {"o".repeat(1000)}", times: 30)
+      pass(edit players, tick)
+    }
+
+    players[ann].enter("look")
+    pass(edit players, 2s)
+    expect players[ann].lines_with("Your cards: ").size == 2
+  })
+}
+
+test "a player who is partway through a line still hears a flood" with scenarios {
+  typed = each(10, 1025, 5000)
+  with_server(() => {
+    var players = gather([steady, fast])
+    players[ann].unsent.extend("x".repeat(typed))
+    pass(edit players, 1s)
+    for speech in speeches(300) { players[bo].enter("say {speech}") }
+    settle(edit players)
+    expect players[ann].lines_with("<bo> ") == speeches(300)
+    players[ann].enter("say hoo")
+    settle(edit players)
+    expect players[ann].lines_with("No: ").size == 1 and players[bo].lines_with("<ann> ") == []
   })
 }
