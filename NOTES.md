@@ -21,6 +21,7 @@ None.
 15. A refused `adopt` leaves my plan as it was.
 16. If I'm cut off, my key gets me back to the crossing just as it stands, within README.md's limits.
 17. A key only opens its own place, in the crossing that it was given for.
+18. No other player's typing gets me dropped while I keep reading 100 KB a second.
 
 ## Other rules
 - Going along a branch isn't a leap, so no amount of sag can trap a gibbon.
@@ -49,4 +50,5 @@ None.
 - An agreed order doesn't take shared steps away. If it makes one illegal, `adopt` gets that step's refusal, as in `No: at step 1, as bo, it isn't your turn.`
 - Rejoining closes any other connection that has the same place. Lines from a connection that's being closed are ignored.
 - A bad line, or one over 1,024 bytes, is refused, and the connection stays open.
-- A client is dropped if it falls 64 KB behind, or stalls for a minute partway through a line.
+- A client is dropped if it stalls for a minute partway through a line. Until then it hears all that's said.
+- Lines that are waiting behind a flood are still run if their client only closes its sending side. They go with the connection if it's lost, or the server shuts down.

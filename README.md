@@ -129,6 +129,16 @@ At most 1,000 crossings are kept with nobody connected. One more pushes out the 
 like that for longest. A family that's between crossings, or whose crossing is called off, is
 forgotten as soon as nobody is connected.
 
+**A flood is slowed to 80 KB a second,** so a player who reads 100 KB a second stays connected. Each
+connection can tell its family 8 KB at once, which is more than a whole turn or plan, and 2 KB a
+second after that. Anything more is a flood, and waits while a member would be over 16 KB behind at
+80 KB a second, or has that much waiting in the server. The sender's lines are all run, in order.
+Nobody else's wait, unless many connections together would put a member 48 KB behind, and a line that
+only its sender hears of never waits for anyone.
+
+A client is dropped if 64 KB is waiting for it in the server, or if it takes nothing that it's sent for
+a minute. Until then, one that has stopped reading slows a flood to 2 KB a second.
+
 ## What's proved, and what's tested
 
 The proofs about play compare the code with src/rulebook.stet, which states the rules with their
@@ -230,4 +240,6 @@ been kept still fits. Indexes and arithmetic that aren't proved safe are checked
   must look the same whichever hand another player has.
 - Keys are tried all through random comings, goings and waits, and with 1,000 crossings kept.
   Spent keys are tried all through random runs of crossings.
+- Clients that read 100 KB a second sit through random mixes of floods. That they stay connected is
+  only tested.
 - The built server runs 100 crossings at once, and the longest plan.

@@ -1,11 +1,12 @@
 // The state that all connections share: the families, and what each client has yet to be sent.
-// A change runs on a draft, so a command that's refused or panics leaves no trace.
+// A change runs on a draft, so a command that's refused, comes too soon or panics leaves no trace.
 import codec
 import shared_state { KeyQueue, SharedState, Table, Tx, Visitor }
 import tasks
 import ./command { Command, Name, Refused }
 import ./family { ClientId, Family, Mail }
 import ./help
+import ./pace { Pace, TooSoon }
 
 const max_outbox_size = 64 << 10  // A client that falls further behind than this is disconnected.
 const max_deserted_time = 10m     // How long a crossing is kept with nobody connected to it.
@@ -17,7 +18,7 @@ pub shared port Shared = SharedState<Lobby>
 // If `is_last` is set, the connection ends once the text has been sent.
 pub data Outbox { text: Text = "", is_last: Bool = false }
 
-data Client { family: Name? = none, outbox: Outbox = Outbox {} }
+data Client { family: Name? = none, outbox: Outbox = Outbox {}, pace: Pace = Pace() }
 
 pub type Lobby {
   clients: Table<ClientId, Client> = Table(),
@@ -53,7 +54,7 @@ pub fn Lobby.disconnect(edit self, edit tx: Tx, client: ClientId) {
     @note_if_deserted(name)
   }
 
-  @deliver(edit tx, mail)
+  @deliver(edit tx, client, mail)
   @clients.remove(client)
 }
 
@@ -98,7 +99,8 @@ pub fn Lobby.run(edit self, edit tx: Tx, client: ClientId, request: Command) {
     :plan(wish) => @families.at_to_edit(@family_of(client)).plan(edit mail, client, wish)
   }
 
-  @deliver(edit tx, mail)
+  @check_pace(client, mail)
+  @deliver(edit tx, client, mail)
 }
 
 fn Lobby.family_of(self, client: ClientId) -> Name {
@@ -148,9 +150,38 @@ fn Lobby.dismiss(edit self, edit tx: Tx, client: ClientId, last_words: Str) {
 
 fn Lobby.is_dismissed(self, client: ClientId) -> Bool { @clients.at(client).outbox.is_last }
 
-fn Lobby.deliver(edit self, edit tx: Tx, mail: Mail) {
-  for letter in mail { @tell(edit tx, letter.to, letter.text) }
+// Fails if this mail would come too fast for someone. A reply to its sender alone never does.
+fn Lobby.check_pace(self, sender: ClientId, mail: Mail) {
+  if is_private(mail, sender) { return }
+
+  now = Clock.monotonic()
+  var delay = 0s
+  for letter in mail {
+    reader = @clients.at(letter.to)
+    if reader.outbox.is_last { continue }
+    delay =
+      max(delay, @clients.at(sender).pace.delay_for(reader.pace, reader.outbox.text.size, now))
+  }
+
+  if delay > 0s { fail TooSoon { delay } }
 }
+
+fn Lobby.deliver(edit self, edit tx: Tx, sender: ClientId, mail: Mail) {
+  for letter in mail { @tell(edit tx, letter.to, letter.text) }
+  if is_private(mail, sender) { return }
+
+  now = Clock.monotonic()
+  var sizes = Map<ClientId, Size>()
+  for letter in mail {
+    sizes.get_or_insert(letter.to, 0) += letter.text.size + "\n".size
+  }
+
+  for reader, size in sizes { @clients.at_to_edit(reader).pace.hear(size, now) }
+  largest = sizes.values().max() else panic("mail that isn't private has a letter")
+  @clients.at_to_edit(sender).pace.speak(largest, now)
+}
+
+fn is_private(mail: Mail, sender: ClientId) -> Bool { mail.all(letter => letter.to == sender) }
 
 pub fn Lobby.tell(edit self, edit tx: Tx, client: ClientId, text: Str) {
   edit outbox = @clients.at_to_edit(client).outbox

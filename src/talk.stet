@@ -3,10 +3,11 @@ import net
 import shared_state
 import tasks
 import server/listener
-import ./command
+import ./command { Refused }
 import ./family { ClientId }
 import ./help
 import ./lobby { Shared }
+import ./pace { TooSoon }
 
 const max_line_size = 1024
 
@@ -29,24 +30,43 @@ fn disconnect(client: ClientId) {
 pub fn handle_connection(edit connection: listener.Connection) {
   visit = Visit { client: shared_state.change(Shared, (state, _) => state.connect()) }
   connection.send(help.greeting)
+  var next_line: List<u8>? = none, is_in_long_line = false
   loop {
     outbox = shared_state.change(Shared, (state, _) => state.take_outbox(visit.client))
     connection.send(outbox.text)
     if outbox.is_last { return }
 
     connection.mark_idle()
-    line = connection.read_line_or(
-      max_line_size,
-      lobby.output_signal(visit.client),
-      () => shared_state.read(Shared, state => state.has_output(visit.client)),
-    ) catch :too_long {
-      connection.skip_line()
-      refuse(visit.client, "that line is too long")
-      continue
+    signal = lobby.output_signal(visit.client)
+    if next_line is none {
+      next_line = connection.read_line_or(
+        max_line_size,
+        signal,
+        () => has_output(visit.client),
+      ) catch :too_long {
+        // It's dropped a piece at a time, so that the outbox is still sent while the rest arrives.
+        connection.skip(max_line_size)
+        is_in_long_line = true
+        continue
+      }
     }
 
-    if line is some(typed) and not typed.trim().is_empty() { run_line(visit.client, typed) }
+    line = next_line.take() else continue
+    if replace(edit is_in_long_line, false) {
+      refuse(visit.client, "that line is too long")
+    } else if not line.trim().is_empty() {
+      run_line(visit.client, line) catch TooSoon { delay } {
+        if listener.is_draining() { fail listener.EndReason.draining }
+        next_line = line  // It's tried again before any more is read.
+        connection.flush()
+        _ = connection.wait_for(signal, delay, () => has_output(visit.client))
+      }
+    }
   }
+}
+
+fn has_output(client: ClientId) -> Bool {
+  shared_state.read(Shared, state => state.has_output(client))
 }
 
 // People mistype, so a bad line doesn't close the connection.
@@ -54,8 +74,8 @@ fn run_line(client: ClientId, line: [u8]) {
   {
     request = command.parse(line)
     shared_state.change(Shared, (state, tx) => state.run(edit tx, client, request))
-  } catch refused {
-    refuse(client, refused.reason)
+  } catch Refused { reason } {
+    refuse(client, reason)
   }
 }
 

@@ -1,7 +1,7 @@
 // These tests run the real main on a simulated network, with clients that keep their own pace.
 import net
 import tasks
-import server/scenarios
+import server/scenarios { checkpoint, send_sigterm }
 import ./main
 import ./troop { FamilySize }
 
@@ -27,7 +27,7 @@ fn Player.lines_with(self, prefix: Str) -> List<Text> {
   @heard.utf8_lossy().lines().filter_map(line => "{try line.strip_prefix(prefix)}")
 }
 
-fn pass(edit players: List<Player>, time: Duration) {
+fn pass(edit players: [Player], time: Duration) {
   for _ in 0..time / tick {
     for edit player in players { player.catch_up() }
     _ = tasks.sleep(tick)
@@ -35,7 +35,7 @@ fn pass(edit players: List<Player>, time: Duration) {
 }
 
 // Lets time pass until a whole second goes by in which nobody hears anything.
-fn settle(edit players: List<Player>) {
+fn settle(edit players: [Player]) {
   loop {
     before = players.sum(player => player.heard.size)
     pass(edit players, 1s)
@@ -174,5 +174,70 @@ test "a player who is partway through a line still hears a flood" with scenarios
     players[ann].enter("say hoo")
     settle(edit players)
     expect players[ann].lines_with("No: ").size == 1 and players[bo].lines_with("<ann> ") == []
+  })
+}
+
+const cy = 2
+
+test "a pasted plan or turn isn't slowed, even during someone else's flood" with scenarios {
+  flood = each(Flood.nothing, :long_speech, :short_speech)
+  with_server(() => {
+    var players = set_out([fast, fast, fast])
+    for edit player in players { player.enter("order ann bo cy") }
+    players[bo].flood("bo", 3, flood)
+    pass(edit players, 1s)
+    for _ in 1..=7 {
+      for name in names[..3] { players[ann].enter("try {name} rest") }
+    }
+
+    players[ann].enter("share\ncarry b 1\ncarry a 3\ncarry b 3\ncarry a 4\nhang 4\nsay done")
+    players[cy].enter("say {"o".repeat(1000)}", times: 5)
+
+    // The simulated network takes 1 ms each way, so no line has any time to wait.
+    players[ann].catch_up()
+    players[cy].catch_up()
+    _ = tasks.sleep(2ms)
+    players[bo].catch_up()
+    expect players[bo].lines_with("ann hangs").size == 1
+    expect players[bo].lines_with("<ann> ") == ["done"]
+      and players[bo].lines_with("<cy> ").size == 5
+  })
+}
+
+test "a player who stops reading in a flood is dropped, and the rest hear it all" with scenarios {
+  with_server(() => {
+    var players = gather([0, fast, fast])
+    for speech in speeches(300) { players[bo].enter("say {speech}") }
+    for second in 1..=90 {
+      players[cy].enter("say hoo")
+      pass(edit players[bo..], 1s)
+      expect players[cy].lines_with("<cy> ").size == second
+    }
+
+    expect players[cy].lines_with("ann leaves.").size == 1
+    expect players[cy].lines_with("<bo> ") == speeches(300)
+  })
+}
+
+test "lines that are waiting are still run after their sender has sent its last" with scenarios {
+  with_server(() => {
+    var players = gather([steady, fast])
+    for speech in speeches(60) { players[bo].enter("say {speech}") }
+    players[bo].catch_up()
+    Net.shutdown(players[bo].socket)
+    settle(edit players[..bo])
+    expect players[ann].lines_with("<bo> ") == speeches(60)
+    expect players[ann].lines_with("bo leaves.").size == 1
+  })
+}
+
+test "a shutdown doesn't wait for a flood" with scenarios {
+  with_server(() => {
+    var players = gather([steady, fast])
+    for speech in speeches(1000) { players[bo].enter("say {speech}") }
+    pass(edit players, 1s)
+    since = checkpoint()
+    send_sigterm()
+    expect since.exit_codes() == [0] and checkpoint().at - since.at < 3000
   })
 }
