@@ -1,7 +1,7 @@
 # Notes
 
 ## Open questions
-None.
+- Does a connection in no family count as idle if it has asked for more than the network can hold, and reads none of it? Today it doesn't give way in a full server, since the server is still writing to it. It's dropped after a minute, like any client that stops reading. Dropping it after 10 seconds would also happen while there's room.
 
 ## Rules that must always hold
 1. A branch sags by all the weight that hangs on it or beyond it, and springs back when that weight leaves.

@@ -139,6 +139,13 @@ only its sender hears of never waits for anyone.
 A client is dropped if 64 KB is waiting for it in the server, or if it takes nothing that it's sent for
 a minute. Until then, one that has stopped reading slows a flood to 2 KB a second.
 
+**When the server is full,** a newcomer takes the place of a connection that's in no family and has
+been idle for 5 seconds, or 10 if it has stopped reading. That one is told `The server is full.`, and
+is closed. In a rush, one that has yet to send a line may go sooner, and one that the server is stuck
+writing to stays until its minute is up. A family's member never gives way, so a server that's full of
+members refuses newcomers. While there's room, anyone may stay idle for as long as they like. With
+1,024 file descriptors, there's room for 704 connections.
+
 ## What's proved, and what's tested
 
 The proofs about play compare the code with src/rulebook.stet, which states the rules with their
@@ -242,4 +249,5 @@ been kept still fits. Indexes and arithmetic that aren't proved safe are checked
   Spent keys are tried all through random runs of crossings.
 - Clients that read 100 KB a second sit through random mixes of floods. That they stay connected is
   only tested.
-- The built server runs 100 crossings at once, and the longest plan.
+- A small server is filled with random mixes of members and strangers, to see who gives way.
+- The built server runs 100 crossings at once and the longest plan, and is filled with connections.

@@ -103,6 +103,8 @@ pub fn Lobby.run(edit self, edit tx: Tx, client: ClientId, request: Command) {
   @deliver(edit tx, client, mail)
 }
 
+pub fn Lobby.is_member(self, client: ClientId) -> Bool { @clients.at(client).family is not none }
+
 fn Lobby.family_of(self, client: ClientId) -> Name {
   @clients.at(client).family else fail Refused { reason: "first, type join FAMILY NAME" }
 }

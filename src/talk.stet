@@ -10,6 +10,7 @@ import ./lobby { Shared }
 import ./pace { TooSoon }
 
 const max_line_size = 1024
+const server_is_full = "The server is full.\n"
 
 pub const options: listener.Options = listener.Options {
   idle_timeout: forever,  // A player may wait long for friends. TCP keepalive drops a dead one.
@@ -28,6 +29,11 @@ fn disconnect(client: ClientId) {
 }
 
 pub fn handle_connection(edit connection: listener.Connection) {
+  // It has given way to a newcomer. `send_goodbye` would get `:idle`, as it does for a stall.
+  converse(edit connection) catch :full { connection.send(server_is_full) }
+}
+
+fn converse(edit connection: listener.Connection) {
   visit = Visit { client: shared_state.change(Shared, (state, _) => state.connect()) }
   connection.send(help.greeting)
   var next_line: List<u8>? = none, is_in_long_line = false
@@ -36,6 +42,8 @@ pub fn handle_connection(edit connection: listener.Connection) {
     connection.send(outbox.text)
     if outbox.is_last { return }
 
+    is_member = shared_state.read(Shared, state => state.is_member(visit.client))
+    connection.evict_when_full = if is_member { :never } else { :any_idle }
     connection.mark_idle()
     signal = lobby.output_signal(visit.client)
     if next_line is none {
@@ -85,7 +93,7 @@ fn refuse(client: ClientId, reason: Str) {
 
 pub fn send_goodbye(socket: net.Conn, reason: listener.EndReason) {
   match reason {
-    :full => _ = Net.write(socket, "The server is full.\n")
+    :full => _ = Net.write(socket, server_is_full)
     :draining => _ = Net.write(socket, "The server is shutting down.\n")
     :idle | :too_long | :stopped(_) | :closed | :aborted => {}
   }

@@ -328,6 +328,20 @@ test "while there's room, a stranger may be idle for hours" with scenarios {
   })
 }
 
+test "a stranger who stalls partway through a line isn't told that the server is full"
+    with scenarios {
+  typed = each(10, 1025, 2048, 2049)
+  scenarios.run(small_server, () => {
+    var players = [Player(fast)]
+    players[0].unsent.extend("x".repeat(typed))
+    pass(edit players, 59s)
+    expect not players[0].is_closed()
+    pass(edit players, 1s)
+    wait(2s)
+    expect players[0].is_closed() and players[0].heard.utf8_lossy() == help.greeting
+  })
+}
+
 test "newcomers who arrive at once each take a different stranger's place" with scenarios {
   scenarios.run(small_server, () => {
     var players = set_out([fast, fast])
