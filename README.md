@@ -250,4 +250,5 @@ been kept still fits. Indexes and arithmetic that aren't proved safe are checked
 - Clients that read 100 KB a second sit through random mixes of floods. That they stay connected is
   only tested.
 - A small server is filled with random mixes of members and strangers, to see who gives way.
-- The built server runs 100 crossings at once and the longest plan, and is filled with connections.
+- The built server runs 100 crossings at once and the longest plan, and is flooded with lines and
+  filled with connections.
