@@ -166,6 +166,29 @@ test "a flood that keeps changing its connection doesn't drop a steady reader" w
   })
 }
 
+test "nor does such a flood drop one who is behind with her own replies" with scenarios {
+  requests = each(20, 50, 200, 1000)
+  has_set_out = each(true, false)
+  with_server(() => {
+    var players = if has_set_out { set_out([steady, fast]) } else { gather([steady, fast]) }
+    way_in =
+      players[bo].lines_with("If you're cut off, come back with: ").first() else "join lar bo"
+    players[ann].enter("rules", times: requests)
+    for _ in 0..200 {
+      players[bo] = Player(fast)
+      players[bo].enter(way_in)
+      players[bo].enter("say {"o".repeat(1000)}", times: 8)
+      pass(edit players, tick)
+    }
+
+    settle(edit players)
+    players[ann].enter("help")
+    settle(edit players)
+    expect players[ann].lines_with("ADOPT ").size == requests
+    expect players[ann].lines_with("rules, help").size == 1
+  })
+}
+
 test "a player who is partway through a line still hears a flood" with scenarios {
   typed = each(10, 1025, 5000)
   with_server(() => {
