@@ -1,6 +1,7 @@
 # Notes
 
 ## Open questions
+- Is it right that rule 18 comes before "nobody else's lines wait"? They clash when I've asked for far more than I've read, and 48 KB of my family's lines has piled up behind it. One more line could then drop me, so all that would reach me waits until I've read on. If I've stopped reading, that lasts until I'm dropped, which is a minute at most.
 - Does a connection in no family count as idle if it has asked for more than the network can hold, and reads none of it? Today it doesn't give way in a full server, since the server is still writing to it. It's dropped after a minute, like any client that stops reading. Dropping it after 10 seconds would also happen while there's room.
 
 ## Rules that must always hold

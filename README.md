@@ -133,8 +133,8 @@ forgotten as soon as nobody is connected.
 connection can tell its family 8 KB at once, which is more than a whole turn or plan, and 2 KB a
 second after that. Anything more is a flood, and waits while a member would be over 16 KB behind at
 80 KB a second, or has that much waiting in the server. The sender's lines are all run, in order.
-Nobody else's wait, unless many connections together would put a member 48 KB behind, and a line that
-only its sender hears of never waits for anyone.
+Nobody else's wait, unless a member is 48 KB behind, which takes many connections together, or more
+requests of that member's own than it can read. A line that only its sender hears of never waits.
 
 A client is dropped if 64 KB is waiting for it in the server, or if it takes nothing that it's sent for
 a minute. Until then, one that has stopped reading slows a flood to 2 KB a second.
@@ -192,8 +192,9 @@ connection. So are the words of the replies.
   give away (src/privacy.stet). This doesn't cover timing, someone who has my key, or working out the
   seed, which decides both the canopy and the cards. It's only tested that each key goes to its own
   player alone, that the seed isn't sent, and that deals and keys don't repeat.
-- **Keys.** A family accepts just the keys that it was given for this crossing, and none between
-  crossings. Each opens its own place, and rejoining changes neither the crossing nor any plan.
+- **Keys.** `start` replaces a family's keys. It accepts just those that it has, and none between
+  crossings. Each opens its own place, and rejoining changes neither the crossing nor any plan. That
+  the keys last all through the crossing is only tested.
 - **Private plans.** Nothing that the others are told, even by `adopt`, depends on my plan, beyond the
   steps that I share. No plan, private or shared, outlasts its crossing.
 - **My plan shows me no hidden card.** Neither its replies nor whether it still fits depends on

@@ -186,6 +186,7 @@ fn Lobby.deliver(edit self, edit tx: Tx, sender: ClientId, mail: Mail) {
 fn is_private(mail: Mail, sender: ClientId) -> Bool { mail.all(letter => letter.to == sender) }
 
 pub fn Lobby.tell(edit self, edit tx: Tx, client: ClientId, text: Str) {
+  @clients.at_to_edit(client).pace.receive(text.size + "\n".size, Clock.monotonic())
   edit outbox = @clients.at_to_edit(client).outbox
   if outbox.is_last { return }
   outbox.is_last = outbox.text.size + text.size > max_outbox_size

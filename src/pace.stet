@@ -11,13 +11,16 @@ const max_backlog = 48 << 10  // Any line waits at this, which takes many connec
 const allowance = 8 << 10
 const allowance_rate = 2000
 
+const outbox_recheck = 50ms
+
 // A line can't be run yet, and should be tried again after `delay`.
 pub data TooSoon { delay: Duration }
 
-// When a client will have read what its family has been told, at `reading_rate`, and when it will
-// have its whole allowance back.
+// When a client will have read what its family has been told, at `reading_rate`, when it will have
+// read its own replies too, and when it will have its whole allowance back.
 pub type Pace {
   caught_up_at: MonotonicTime = MonotonicTime.distant_past(),
+  all_read_at: MonotonicTime = MonotonicTime.distant_past(),
   rested_at: MonotonicTime = MonotonicTime.distant_past(),
 }
 
@@ -29,15 +32,31 @@ pub fn Pace.delay_for(self, reader: Pace, unsent: Size, now: MonotonicTime) -> D
   claim if result == 0s { reader.caught_up_at - now <= 615ms }
 
   // A reader who isn't that far behind never holds up someone who's within their allowance.
-  claim if @rested_at - now <= 4s and reader.caught_up_at - now <= 614ms { result == 0s }
+  // Its own replies only count once its outbox is nearly full.
+  claim if @rested_at - now <= 4s
+      and reader.caught_up_at - now <= 614ms
+      and (unsent <= 48 << 10 or reader.all_read_at - now <= 614ms) {
+    result == 0s
+  }
 
-  // A full outbox only slows a flood, so a client that has stopped reading still overflows it.
+  // Nothing is added to a nearly full outbox that a steady reader would still be working through.
+  if unsent > max_backlog and reader.all_read_at - now >= time_for(unsent, reading_rate) {
+    return outbox_recheck
+  }
+
+  // Any other only slows a flood, so a client that has stopped reading still overflows it.
   flood_delay = if unsent > flood_backlog { forever } else { reader.time_to(flood_backlog, now) }
   max(min(flood_delay, @time_to_allowance(now)), reader.time_to(max_backlog, now))
 }
 
+// Counts what the family is told.
 pub fn Pace.hear(edit self, size: Size, now: MonotonicTime) {
   @caught_up_at = max(@caught_up_at, now) + time_for(size, reading_rate)
+}
+
+// Counts any text for this client, even a reply that nobody else hears.
+pub fn Pace.receive(edit self, size: Size, now: MonotonicTime) {
+  @all_read_at = max(@all_read_at, now) + time_for(size, reading_rate)
 }
 
 // What goes out as a flood runs up no debt, so the allowance soon comes back.
