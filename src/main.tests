@@ -2,29 +2,14 @@
 import random
 import tasks
 import server/scenarios { checkpoint, close, send_sigterm, wait, write_bytes }
-import ./bot
-import ./game { Action }
-import ./picture { hold_name }
+import ./game
 import ./reader
 import ./troop { FamilySize }
-
-const everyone: List<Str> = ["ann", "bo", "cy", "di", "ed"]
-
-fn with_seed(seed: Int, scenario: fn()) {
-  scenarios.run(main, settings: ["--listen", "127.0.0.1:8090", "--seed", "{seed}"], scenario)
-}
-
-fn with_server(scenario: fn()) { with_seed(0, scenario) }
-
-// Returns all that the named connection has been sent since it was last read.
-fn receive(player: Str) -> Text { write_bytes(player, "", 1s).bytes().utf8_lossy() }
-
-fn send(player: Str, line: Str) -> Text { write_bytes(player, "{line}\n", 1s).bytes().utf8_lossy() }
-
-// Has each player join the family "lar", on a connection of the same name.
-fn gather(players: [Str]) {
-  for player in players { _ = send(player, "join lar {player}") }
-  for player in players { _ = receive(player) }
+import ./scenes/scene {
+  already_set_out, call_in, cut_off, everyone, gather, hands_in, listed_steps, look_after,
+  nearly_win, no_such_family, opening, picture_in, play_to_the_end, receive, rejoin_line,
+  rest_until_night, send, send_a_scout_home, set_out, set_out_with_keys, try_steps, with_seed,
+  with_server, wrong_key,
 }
 
 test "a family hears who comes and goes, and other families don't" with scenarios {
@@ -84,16 +69,6 @@ test "a family sets out with two or more, and then nobody can join it" with scen
     expect send("bo", "start") == "No: you've already set out.\n"
     expect send("cy", "join lar cy").ends_with("No: that family has already set out.\n")
   })
-}
-
-fn set_out(players: [Str]) {
-  gather(players)
-  _ = send(players[0], "start")
-  for player in players { _ = receive(player) }
-}
-
-fn hands_in(text: Str) -> List<Text> {
-  text.lines().filter_map(line => "{try line.strip_prefix("Your cards: ")}")
 }
 
 test "each player is sent their own cards, and no others" with scenarios {
@@ -294,38 +269,6 @@ test "a card that's played from two connections at once is only spent once" with
   })
 }
 
-fn as_typed(action: Action) -> Text {
-  match action {
-    :leap(style, to, card) => "{style.name} {hold_name(to)} {card}"
-    :hang(card) => "hang {card}"
-    :rest => "rest"
-  }
-}
-
-// Types the bot's moves for a family that has set out, and returns the last reply. `meanwhile` runs
-// before each turn, and before each order is chosen.
-fn play_to_the_end(players: [Str], meanwhile: fn(game.Game)) -> Text {
-  var state = game.deal(0, players.size), reply = ""
-  while not state.is_over() {
-    meanwhile(state)
-    if copy state.phase is :acting(turn) {
-      for action in bot.choose_turn(state, turn.seat) {
-        expect not reply.contains("You win!")
-        reply = send(players[turn.seat], as_typed(action))
-        state.act(turn.seat, action)
-      }
-    } else {
-      order = bot.choose_order(state)
-      for seat in order {
-        _ = send(players[seat], "order {order.map(at => players[at]).join(" ")}")
-        state.propose(seat, order)
-      }
-    }
-  }
-
-  reply
-}
-
 test "a family of any size can play to a win, and then play again" with scenarios {
   players = everyone[..each(2..=5)]
   with_server(() => {
@@ -358,19 +301,6 @@ test "all through a crossing, a gibbon is spoken of as across just when it is" w
   })
 }
 
-// Ann gets across with the infant, and it's bo's turn, one branch short of home.
-fn nearly_win() {
-  _ = look_after(["ann", "bo"], "bo ann", [
-    ("bo", "swing b 2\nswing f 2\nhang 4"),
-    ("ann", "carry f 3\ncarry e 1\ncarry j 3\ncarry k 4\ncarry m 4\norder ann bo"),
-    ("bo", "agree"),
-    ("ann", "carry l 1\ncarry q 2\ncarry r 2"),
-    ("bo", "swing e 1\nswing j 1\nswing m 3\nswing r 3\nswing t 4\norder ann bo"),
-    ("ann", "agree\ncarry t 1\ncarry s 2"),
-  ])
-  _ = receive("bo")
-}
-
 test "a gibbon that's across is told why it can't size up a leap" with scenarios {
   with_server(() => {
     nearly_win()
@@ -385,17 +315,6 @@ test "nobody is told to wait for a gibbon that's across" with scenarios {
     expect receive("bo") == "ann lost the connection, but is across, so play on.\n"
     expect send("bo", "swing s 1").contains("You win!")
   })
-}
-
-// Bo gets across at the start of round 2, and it's ann's turn. Returns their lines for rejoining.
-fn send_a_scout_home() -> List<Text> {
-  ways_back = set_out_with_keys()
-  _ = send("ann", "order bo ann")
-  _ = send("bo", "agree\nswing b 2\nswing f 2\nswing i 4\nswing m 3\nswing t 4")
-  _ = send("ann", "rest\norder bo ann")
-  _ = send("bo", "agree\nswing s 1")
-  expect receive("ann").contains("bo is across!")
-  ways_back
 }
 
 test "a scout who's across can quit, and come back" with scenarios {
@@ -598,10 +517,6 @@ test "help and rules need no family, and fit a terminal" with scenarios {
   })
 }
 
-fn rejoin_line(text: Str) -> Text {
-  (text.cut_text("come back with: ").1 else panic("no key was sent")).cut('\n').0
-}
-
 test "a lost connection keeps its place, which only its key gets back" with scenarios {
   with_server(() => {
     gather(["ann", "bo"])
@@ -690,7 +605,7 @@ test "nobody else can tell which of two hands bo was dealt" with scenarios {
 }
 
 test "with no seed, one crossing doesn't give away the next one's cards or keys" with scenarios {
-  scenarios.run(main, settings: ["--listen", "127.0.0.1:8090"], () => {
+  with_seed(none, () => {
     var hands = Set<Text>(), ways_back = Set<Text>()
     for _ in 0..12 {
       gather(["ann", "bo"])
@@ -750,20 +665,6 @@ test "a line that's never finished doesn't hold a connection open" with scenario
     gather(["ann"])
     expect write_bytes("ann", "sta", 2m).is_closed()
   })
-}
-
-// Sets out, agrees on the order, makes the moves, and returns what `look` then shows.
-fn look_after(players: [Str], order: Str, moves: [(Str, Str)]) -> Text {
-  set_out(players)
-  for player in players { _ = send(player, "order {order}") }
-  for (player, lines) in moves { expect not send(player, lines).contains("No: ") }
-  _ = receive("ann")
-  send("ann", "look")
-}
-
-// The picture is between the heading and the line about ann.
-fn picture_in(board: Str) -> Text {
-  (board.cut_text(" ==\n").1 else panic("no board was sent")).cut_text("\nann is").0
 }
 
 const four: List<Str> = ["ann", "bo", "cy", "di"]
@@ -895,19 +796,6 @@ test "a late round's picture fits 80 columns, and the early ones are at full siz
   })
 }
 
-const opening: List<Text> = ["bo swing b 2", "bo swing f 2", "bo hang 4", "ann carry f 3"]
-
-// Adds these steps to a player's plan, and returns the reply to the last.
-fn try_steps(player: Str, steps: [Text]) -> Text {
-  var reply = ""
-  for step in steps {
-    reply = send(player, "try {step}")
-    expect reply.starts_with("Step ")
-  }
-
-  reply
-}
-
 test "a step gets its real report and what's next, and changes nothing real" with scenarios {
   with_server(() => {
     set_out(["ann", "bo"])
@@ -1010,14 +898,6 @@ test "an order that's agreed against my plan clears it, and binds the next" with
 
     expect try_steps("ann", ["ann rest", "bo swing b 2"]).starts_with("Step 2: ")
   })
-}
-
-// The numbered lines with which `try` begins.
-fn listed_steps(player: Str) -> List<Text> {
-  _ = receive(player)
-  (steps, rest) = send(player, "try").cut_text("\n== Plan: round ")
-  expect rest is not none
-  steps.lines().map(line => "{line}")
 }
 
 test "try lists my steps, and shows the crossing as they leave it" with scenarios {
@@ -1439,29 +1319,9 @@ test "help and rules explain adopt" with scenarios {
   })
 }
 
-const no_such_family = "No: there's no such family.\n"
-const wrong_key = "No: that key fits no place in that family.\n"
-const already_set_out = "No: that family has already set out.\n"
-
-// Has ann and bo set out, and returns each one's line for rejoining.
-fn set_out_with_keys() -> List<Text> {
-  gather(["ann", "bo"])
-  [rejoin_line(send("ann", "start")), rejoin_line(receive("bo"))]
-}
-
-// Types a line on a new connection, and returns what follows the greeting.
-fn call_in(player: Str, line: Str) -> Text {
-  send(player, line).cut('\n').1 else panic("no greeting was sent")
-}
-
-fn cut_off(players: [Str]) {
-  for player in players { close(player) }
-  wait(100ms)
-}
-
 test "a crossing is kept as it was while everyone is cut off" with scenarios {
   with_server(() => {
-    ways_back = set_out_with_keys()
+    ways_back = set_out_with_keys(["ann", "bo"])
     _ = send("ann", "order bo ann")
     _ = send("bo", "agree\nswing b 2")
     _ = send("ann", "try bo swing f 2\nshare")
@@ -1483,7 +1343,7 @@ test "a crossing is kept as it was while everyone is cut off" with scenarios {
 
 test "a kept crossing goes after 10 minutes, whoever knocks meanwhile" with scenarios {
   with_server(() => {
-    ways_back = set_out_with_keys()
+    ways_back = set_out_with_keys(["ann", "bo"])
     cut_off(["ann", "bo"])
     wait(9m)
     expect call_in("cy", "join lar cy") == already_set_out
@@ -1498,7 +1358,7 @@ test "a kept crossing goes after 10 minutes, whoever knocks meanwhile" with scen
 
 test "once one player is back, the others have as long as they like" with scenarios {
   with_server(() => {
-    ways_back = set_out_with_keys()
+    ways_back = set_out_with_keys(["ann", "bo"])
     cut_off(["ann", "bo"])
     wait(1m)
     expect call_in("ann", ways_back[0]).starts_with("ann is back.\n")
@@ -1532,7 +1392,7 @@ test "1,000 crossings are kept, and one more pushes out the oldest" with scenari
   set_time_limit(120s)
   others = each(999, 1000)
   with_server(() => {
-    ways_back = set_out_with_keys()
+    ways_back = set_out_with_keys(["ann", "bo"])
     cut_off(["ann", "bo"])
     others_ways_back = List.filled_by(others, number => abandon("f{number}"))
     reply = call_in("ann", ways_back[0])
@@ -1605,7 +1465,7 @@ test "however we come and go, a key finds the crossing until it's been empty for
 
 test "of two who come back to a kept crossing at once, both get in and stay" with scenarios {
   with_server(() => {
-    ways_back = set_out_with_keys()
+    ways_back = set_out_with_keys(["ann", "bo"])
     cut_off(["ann", "bo"])
     wait(9m, jumps: 1)
     lines = ways_back + ["join lar cy"]
@@ -1617,18 +1477,11 @@ test "of two who come back to a kept crossing at once, both get in and stay" wit
   })
 }
 
-fn rest_until_night(players: [Str]) {
-  for _ in 1..=7 {
-    for player in players { _ = send(player, "order {players.join(" ")}") }
-    for player in players { _ = send(player, "rest") }
-  }
-}
-
 test "a key stops working when its crossing ends, and the next has new ones" with scenarios {
   players = everyone[..2]
   ending = each("lost", "won", "called off")
   with_server(() => {
-    old_ways_back = set_out_with_keys()
+    old_ways_back = set_out_with_keys(["ann", "bo"])
     match ending {
       "lost" => rest_until_night(players)
       "won" => expect play_to_the_end(players, _ => {}).contains("You win!")
@@ -1652,9 +1505,8 @@ test "a key stops working when its crossing ends, and the next has new ones" wit
 test "a key opens its own place in its own crossing, and nothing else" (seed: Int, is_seeded: Bool)
     with scenarios {
   players = everyone[..3]
-  settings: List<Str> = ["--listen", "127.0.0.1:8090", "--seed", "0"]
   var rng = random.new(seed)
-  scenarios.run(main, settings: settings[..if is_seeded { 4 } else { 2 }], () => {
+  with_seed(if is_seeded { 0 } else { none }, () => {
     gather(players)
     _ = receive("thief")
     var live = List<Text>(), spent = List<Text>()

@@ -2,7 +2,7 @@
 import net
 import tasks
 import server/scenarios { checkpoint, send_sigterm, wait, write_bytes }
-import ./main
+import ./scenes/scene { with_server }
 import ./troop { FamilySize }
 
 const tick = 50ms
@@ -50,10 +50,6 @@ fn settle(edit players: [Player]) {
 const names: List<Text> = ["ann", "bo", "cy", "di", "ed"]
 const ann = 0
 const bo = 1
-
-fn with_server(scenario: fn()) {
-  scenarios.run(main.main, settings: ["--listen", "127.0.0.1:8090", "--seed", "0"], scenario)
-}
 
 // Has a player for each pace join the family "lar".
 fn gather(paces: [Int]) -> List<Player> {
