@@ -6,10 +6,10 @@ import ./game
 import ./reader
 import ./troop { FamilySize }
 import ./scenes/scene {
-  already_set_out, call_in, cut_off, everyone, gather, hands_in, listed_steps, look_after,
-  nearly_win, no_such_family, opening, picture_in, play_to_the_end, receive, rejoin_line,
-  rest_until_night, send, send_a_scout_home, set_out, set_out_with_keys, try_steps, with_seed,
-  with_server, wrong_key,
+  agree_on, already_set_out, bad_command, call_in, cut_off, everyone, gather, hands_in, join_first,
+  listed_steps, look_after, nearly_win, no_such_family, not_set_out, opening, picture_in,
+  play_to_the_end, receive, rejoin_line, rest_for_a_round, rest_until_night, send,
+  send_a_scout_home, set_out, set_out_with_keys, try_steps, with_seed, with_server, wrong_key,
 }
 
 test "a family hears who comes and goes, and other families don't" with scenarios {
@@ -60,14 +60,14 @@ test "a player may wait for hours, but a shutdown doesn't wait for them" with sc
 
 test "a family sets out with two or more, and then nobody can join it" with scenarios {
   with_server(() => {
-    expect send("ann", "start").ends_with("No: first, type join FAMILY NAME.\n")
+    expect send("ann", "start").ends_with(join_first)
     gather(["ann"])
     expect send("ann", "start") == "No: it takes 2 to 5 gibbons.\n"
-    expect send("ann", "look") == "No: you haven't set out, so type start.\n"
+    expect send("ann", "look") == not_set_out
     gather(["bo"])
     expect send("bo", "start").contains("== Round 1 of 7. Get everyone to s. ==")
     expect send("bo", "start") == "No: you've already set out.\n"
-    expect send("cy", "join lar cy").ends_with("No: that family has already set out.\n")
+    expect send("cy", "join lar cy").ends_with(already_set_out)
   })
 }
 
@@ -134,8 +134,7 @@ test "agree doesn't vote for an order that replaced the one I saw" with scenario
 
 test "an order that comes back takes a new number, and keeps it while it stands" with scenarios {
   with_server(() => {
-    gather(["ann", "bo", "cy"])
-    way_back = rejoin_line(send("cy", "start"))
+    way_back = set_out_with_keys(["ann", "bo", "cy"])[2]
     _ = send("ann", "order ann bo cy")
     _ = send("bo", "order bo ann cy")
     expect send("ann", "order ann bo cy").ends_with("Waiting for bo, cy to type: agree 3\n")
@@ -153,7 +152,7 @@ test "an order that comes back takes a new number, and keeps it while it stands"
 test "agree takes any digits, and nothing else" with scenarios {
   with_server(() => {
     gather(["ann", "bo"])
-    expect send("bo", "agree 2") == "No: you haven't set out, so type start.\n"
+    expect send("bo", "agree 2") == not_set_out
     _ = send("bo", "start")
     expect send("bo", "agree 2") == "No: nobody has proposed an order yet.\n"
     _ = send("ann", "order bo ann")
@@ -163,7 +162,7 @@ test "agree takes any digits, and nothing else" with scenarios {
     }
 
     for word in ["+1", "-1", "1.0", "1x", "one", "1 1", "１"] {
-      expect send("bo", "agree {word}") == "No: that isn't a whole command, so type help.\n"
+      expect send("bo", "agree {word}") == bad_command
     }
 
     expect receive("ann") == ""
@@ -257,9 +256,8 @@ test "a move is told to the family, and a refused one only to its player" with s
 
 test "a card that's played from two connections at once is only spent once" with scenarios {
   with_server(() => {
-    gather(["ann", "bo"])
-    way_back = rejoin_line(send("ann", "start"))
-    for player in ["ann", "bo"] { _ = send(player, "order ann bo") }
+    way_back = set_out_with_keys(["ann", "bo"])[0]
+    agree_on(["ann", "bo"])
     expect send("ann", "swing b 1").ends_with("No: you have the infant, so carry it.\n")
     _ = receive("new")
     moves: List<(Text, Text)> = [("ann", "carry b 1"), ("new", "{way_back}\ncarry b 1")]
@@ -280,8 +278,7 @@ test "a family of any size can play to a win, and then play again" with scenario
 
 test "all through a crossing, a gibbon is spoken of as across just when it is" with scenarios {
   with_server(() => {
-    gather(everyone)
-    ways_back = everyone.map(player => rejoin_line(send(player, "start")))
+    ways_back = set_out_with_keys(everyone)
     last_reply = play_to_the_end(everyone, state => {
       for seat, player in everyone {
         is_across = state.family.is_across(seat)
@@ -352,7 +349,7 @@ test "a family is forgotten 10 minutes after the last one connected leaves from 
     _ = receive("bo")
     _ = send("bo", "leave")
     wait(10m)
-    expect send("bo", way_back) == "No: there's no such family.\n"
+    expect send("bo", way_back) == no_such_family
   })
 }
 
@@ -396,10 +393,9 @@ test "a family of any size still wins if each player goes on getting across" wit
 test "a family that dawdles is caught by the night" with scenarios {
   with_server(() => {
     set_out(["ann", "bo"])
+    replies = rest_until_night(["ann", "bo"])
     for round in 1..=7 {
-      for player in ["ann", "bo"] { _ = send(player, "order ann bo") }
-      _ = send("ann", "rest")
-      expect send("bo", "rest").contains("every gap widens by 1") == (round < 7)
+      expect replies[round - 1].contains("every gap widens by 1") == (round < 7)
     }
 
     expect receive("ann").contains("Night falls with ann, bo still out there. You lose.")
@@ -427,7 +423,7 @@ test "a player can size up a leap from another hold, with their own weight on it
 test "after my turn, from gives the numbers that I'll have next round" with scenarios {
   with_server(() => {
     set_out(["ann", "bo"])
-    for player in ["ann", "bo"] { _ = send(player, "order bo ann") }
+    agree_on(["bo", "ann"])
     _ = send("bo", "swing b 2")
     during = send("bo", "from b")
     expect during.starts_with("From b:\n") and during.contains("f needs 8")
@@ -454,12 +450,9 @@ test "after my turn, from gives the numbers that I'll have next round" with scen
 test "after my turn in the last round, from is refused" with scenarios {
   with_server(() => {
     set_out(["ann", "bo"])
-    for round in 1..=7 {
-      for player in ["ann", "bo"] { _ = send(player, "order bo ann") }
-      _ = send("bo", "rest")
-      if round < 7 { _ = send("ann", "rest") }
-    }
-
+    for _ in 1..7 { _ = rest_for_a_round(["bo", "ann"]) }
+    agree_on(["bo", "ann"])
+    _ = send("bo", "rest")
     for hold in ["b", "s", "z"] {
       expect send("bo", "from {hold}") == "No: you have no more turns.\n"
     }
@@ -498,7 +491,7 @@ test "leaving calls the crossing off, and the rest can start again" with scenari
     expect send("ann", "leave") == "You've left the family.\n"
     expect receive("bo") == "ann leaves. The family: bo, cy.\nThe crossing is called off.\n"
     expect send("bo", "start").contains("bo is on a with the infant")
-    expect send("ann", "look") == "No: first, type join FAMILY NAME.\n"
+    expect send("ann", "look") == join_first
     expect write_bytes("bo", "quit\n", 1s).is_closed()
     expect receive("cy").ends_with("bo leaves. The family: cy.\nThe crossing is called off.\n")
   })
@@ -528,10 +521,10 @@ test "a lost connection keeps its place, which only its key gets back" with scen
     expect send("ann", "agree").ends_with("It's bo's turn. Then: ann.\n")
 
     _ = receive("new")
-    expect send("new", "join lar bo") == "No: that family has already set out.\n"
-    expect send("new", "rejoin lar 00") == "No: that key fits no place in that family.\n"
-    expect send("new", way_back.replace("lar", "other")) == "No: there's no such family.\n"
-    expect send("new", "look") == "No: first, type join FAMILY NAME.\n"
+    expect send("new", "join lar bo") == already_set_out
+    expect send("new", "rejoin lar 00") == wrong_key
+    expect send("new", way_back.replace("lar", "other")) == no_such_family
+    expect send("new", "look") == join_first
     expect hands_in(send("new", way_back)) == ["2 2 3 4 4"]
     expect send("new", "swing b 2").starts_with("bo swings to b")
   })
@@ -547,7 +540,7 @@ test "each of five players is told their own key, and only all of it will do" wi
       expect deals.count(deal => deal.contains(key)) == 1
       close(player)
       for near_miss in [way_back[..way_back.size - 1], "{way_back}0"] {
-        expect send(player, near_miss).ends_with("No: that key fits no place in that family.\n")
+        expect send(player, near_miss).ends_with(wrong_key)
       }
 
       cards = game.deal(0, 5).cards(seat).map(card => "{card}").join(" ")
@@ -622,8 +615,7 @@ test "with no seed, one crossing doesn't give away the next one's cards or keys"
 
 test "of connections that claim one place at once, just one keeps it" with scenarios {
   with_server(() => {
-    gather(["ann", "bo"])
-    way_back = rejoin_line(send("bo", "start"))
+    way_back = set_out_with_keys(["ann", "bo"])[1]
     for rival in ["x", "y"] { _ = receive(rival) }
     replies = simulate(only: [], () => tasks.map(["x", "y"], rival => send(rival, way_back)))
     expect receive("bo") == "You've rejoined on another connection.\n"
@@ -635,8 +627,7 @@ test "of connections that claim one place at once, just one keeps it" with scena
 test "a player who rejoins on their old connection and a new one keeps the crossing"
     with scenarios {
   with_server(() => {
-    gather(["ann", "bo"])
-    way_back = rejoin_line(send("bo", "start"))
+    way_back = set_out_with_keys(["ann", "bo"])[1]
     close("ann")
     for player in ["bo", "new"] { _ = receive(player) }
     _ = simulate(only: [], () => tasks.map(["new", "bo"], player => send(player, way_back)))
@@ -774,8 +765,7 @@ test "a late round's picture fits 80 columns, and the early ones are at full siz
     for _ in 1..=7 {
       _ = receive("ann")
       pictures.push(picture_in(send("ann", "look")))
-      for player in everyone { _ = send(player, "order ann bo cy di ed") }
-      for player in everyone { _ = send(player, "rest") }
+      _ = rest_for_a_round(everyone)
     }
 
     expect pictures[..5].map(drawn => reader.width(drawn)) == [66, 69, 72, 75, 78]
@@ -859,9 +849,9 @@ test "a plan tells of a hang's end just when the real move would" with scenarios
 
 test "a plan for three has an open order, until just one is left" with scenarios {
   with_server(() => {
-    expect send("cy", "try cy").ends_with("No: first, type join FAMILY NAME.\n")
+    expect send("cy", "try cy").ends_with(join_first)
     gather(["ann", "bo", "cy"])
-    expect send("cy", "try di rest") == "No: you haven't set out, so type start.\n"
+    expect send("cy", "try di rest") == not_set_out
     expect hands_in(send("cy", "start")) == ["1 2 2 3 3"]
     expect try_steps("cy", ["bo swing b 3", "bo rest"]).ends_with("\nNext: ann, cy.\n")
     expect send("cy", "try ann").contains("c needs 7: carry with 3+\n")
@@ -872,7 +862,7 @@ test "a plan for three has an open order, until just one is left" with scenarios
     }
 
     for line in ["try cy look", "try cy hang", "try cy rest 1", "try cy try cy rest"] {
-      expect send("cy", line) == "No: that isn't a whole command, so type help.\n"
+      expect send("cy", line) == bad_command
     }
 
     expect send("cy", "try c:y rest") == "No: a name is 1 to 16 letters a-z or digits.\n"
@@ -934,9 +924,7 @@ test "untry takes steps back, and a refused step changes nothing" with scenarios
     expect send("ann", "try ann carry b 2") == "No: as ann, you don't have a 2.\n"
     expect send("ann", "try bo rest") == "No: as bo, it isn't your turn.\n"
     expect send("bo", "try bo hang 1") == "No: as bo, you don't have a 1.\n"
-    for line in ["untry 2", "untry all all", "share bo"] {
-      expect send("ann", line) == "No: that isn't a whole command, so type help.\n"
-    }
+    for line in ["untry 2", "untry all all", "share bo"] { expect send("ann", line) == bad_command }
 
     expect send("ann", "try") == shown
     expect send("ann", "untry\nuntry").contains("\nYour plan has 1 step.\nNext: bo.\n")
@@ -947,9 +935,7 @@ test "untry takes steps back, and a refused step changes nothing" with scenarios
 test "share tells my steps to my family alone, and needs some steps" with scenarios {
   with_server(() => {
     _ = send("cy", "join siamang cy")
-    for line in ["try", "untry", "untry all", "share"] {
-      expect send("cy", line) == "No: you haven't set out, so type start.\n"
-    }
+    for line in ["try", "untry", "untry all", "share"] { expect send("cy", line) == not_set_out }
 
     set_out(["ann", "bo"])
     _ = try_steps("ann", opening)
@@ -1011,8 +997,7 @@ test "my own draw clears my plan just if it makes a step impossible" with scenar
 
 test "a plan follows real play, and outlasts a lost connection" with scenarios {
   with_server(() => {
-    gather(["ann", "bo"])
-    way_back = rejoin_line(send("ann", "start"))
+    way_back = set_out_with_keys(["ann", "bo"])[0]
     _ = try_steps("ann", opening)
     _ = send("ann", "share\norder bo ann")
     expect send("bo", "agree\nswing b 2\nswing f 1").ends_with("No: you don't have a 1.\n")
@@ -1030,8 +1015,7 @@ test "a plan follows real play, and outlasts a lost connection" with scenarios {
 
 test "a plan that's played out goes without a word, even while I'm away" with scenarios {
   with_server(() => {
-    gather(["ann", "bo"])
-    way_back = rejoin_line(send("ann", "start"))
+    way_back = set_out_with_keys(["ann", "bo"])[0]
     for player in ["ann", "bo"] {
       _ = send(player, "order bo ann")
       _ = try_steps(player, opening[..if player == "ann" { 2 } else { 1 }])
@@ -1054,7 +1038,7 @@ test "I can plan once I'm across, and my plan goes without a word at the end" wi
     expect send("ann", "try bo rest").contains("widens by 1.\nNext: bo.\nMomentum 0.")
     _ = send("bo", ending)
     expect not receive("ann").contains("Your plan")
-    expect send("ann", "try") == "No: you haven't set out, so type start.\n"
+    expect send("ann", "try") == not_set_out
     set_out(["cy"])
     expect listed_steps("ann") == []
   })
@@ -1073,9 +1057,9 @@ test "a scout who leaves from home finds their plan on coming back" with scenari
 
 test "steps that race a real move are tried before it or after it" with scenarios {
   with_server(() => {
-    players: List<Text> = ["ann", "bo", "cy"]
-    set_out(everyone[..3])
-    for player in players { _ = send(player, "order bo ann cy") }
+    players = everyone[..3]
+    set_out(players)
+    agree_on(["bo", "ann", "cy"])
     for player in players { _ = receive(player) }
     lines: List<Text> = ["try bo swing b 1", "rest", "try bo rest\ntry ann rest"]
     heard = simulate(only: [], () => tasks.map_index(3, seat => send(players[seat], lines[seat])))
@@ -1182,20 +1166,16 @@ test "adopting a plan that wins changes nothing real" with scenarios {
 
 test "adopt needs a crossing, and one friend who has a plan" with scenarios {
   with_server(() => {
-    expect send("bo", "adopt ann").ends_with("No: first, type join FAMILY NAME.\n")
+    expect send("bo", "adopt ann").ends_with(join_first)
     gather(["ann", "bo"])
-    for name in ["ann", "bo", "di"] {
-      expect send("bo", "adopt {name}") == "No: you haven't set out, so type start.\n"
-    }
+    for name in ["ann", "bo", "di"] { expect send("bo", "adopt {name}") == not_set_out }
 
     _ = send("bo", "start")
     for line in ["adopt ann", "ADOPT Ann"] { expect send("bo", line) == nothing_to_adopt }
     expect send("bo", "adopt bo") == "No: that's your own plan.\n"
     expect send("bo", "adopt di") == "No: nobody here is called di.\n"
     expect send("bo", "adopt a:n") == "No: a name is 1 to 16 letters a-z or digits.\n"
-    for line in ["adopt", "adopt ann bo"] {
-      expect send("bo", line) == "No: that isn't a whole command, so type help.\n"
-    }
+    for line in ["adopt", "adopt ann bo"] { expect send("bo", line) == bad_command }
   })
 }
 
@@ -1282,8 +1262,7 @@ test "a scout who's across can adopt, and can be adopted from after leaving" wit
 
 test "I can adopt what was shared while I was away, but not in the next crossing" with scenarios {
   with_server(() => {
-    gather(["ann", "bo", "cy"])
-    way_back = rejoin_line(send("cy", "start"))
+    way_back = set_out_with_keys(["ann", "bo", "cy"])[2]
     close("cy")
     _ = receive("ann")
     ann_shares(["bo rest"])
@@ -1297,11 +1276,11 @@ test "I can adopt what was shared while I was away, but not in the next crossing
 
 test "an adopt that races a share and a move gets one whole plan, less that move" with scenarios {
   with_server(() => {
-    players: List<Text> = ["ann", "bo", "cy"]
-    set_out(everyone[..3])
+    players = everyone[..3]
+    set_out(players)
     ann_shares(["bo rest", "ann rest"])
     _ = send("ann", "untry\ntry ann hang 1\ntry cy rest")
-    for player in players { _ = send(player, "order bo ann cy") }
+    agree_on(["bo", "ann", "cy"])
     lines: List<Text> = ["share", "rest", "adopt ann"]
     heard = simulate(only: [], () => tasks.map_index(3, seat => send(players[seat], lines[seat])))
     if heard[2].cut_text("Your plan has").0.contains("ann hang 1") {

@@ -8,6 +8,9 @@ import ../picture { hold_name }
 
 pub const everyone: List<Str> = ["ann", "bo", "cy", "di", "ed"]
 
+pub const bad_command = "No: that isn't a whole command, so type help.\n"
+pub const join_first = "No: first, type join FAMILY NAME.\n"
+pub const not_set_out = "No: you haven't set out, so type start.\n"
 pub const no_such_family = "No: there's no such family.\n"
 pub const wrong_key = "No: that key fits no place in that family.\n"
 pub const already_set_out = "No: that family has already set out.\n"
@@ -52,6 +55,10 @@ pub fn set_out_with_keys(players: [Str]) -> List<Text> {
 
 pub fn set_out(players: [Str]) { _ = set_out_with_keys(players) }
 
+pub fn agree_on(order: [Str]) {
+  for player in order { _ = send(player, "order {order.join(" ")}") }
+}
+
 // Sets out, agrees on the order, makes the moves, and returns what `look` then shows.
 pub fn look_after(players: [Str], order: Str, moves: [(Str, Str)]) -> Text {
   set_out(players)
@@ -61,11 +68,17 @@ pub fn look_after(players: [Str], order: Str, moves: [(Str, Str)]) -> Text {
   send("ann", "look")
 }
 
-pub fn rest_until_night(players: [Str]) {
-  for _ in 1..=7 {
-    for player in players { _ = send(player, "order {players.join(" ")}") }
-    for player in players { _ = send(player, "rest") }
-  }
+// The players agree on this order, and each rests. Returns the reply to the last.
+pub fn rest_for_a_round(order: [Str]) -> Text {
+  agree_on(order)
+  var reply = ""
+  for player in order { reply = send(player, "rest") }
+  reply
+}
+
+// Returns each round's last reply.
+pub fn rest_until_night(order: [Str]) -> ignorable List<Text> {
+  List.filled_by(7, _ => rest_for_a_round(order))
 }
 
 // Types the bot's moves for a family that has set out, and returns the last reply. `meanwhile` runs
