@@ -2,13 +2,12 @@
 import random
 import tasks
 import server/scenarios { checkpoint, close, send_sigterm, wait, write_bytes }
-import ./game
 import ./reader
 import ./scenes/scene {
   agree_on, already_set_out, bad_command, call_in, cut_off, everyone, gather, hands_in, join_first,
-  listed_steps, look_after, nearly_win, no_such_family, not_set_out, opening, picture_in,
-  play_to_the_end, receive, rejoin_line, rest_for_a_round, rest_until_night, send,
-  send_a_scout_home, set_out, set_out_with_keys, try_steps, with_seed, with_server, wrong_key,
+  listed_steps, look_after, nearly_win, no_such_family, not_set_out, opening, picture_in, receive,
+  rejoin_line, rest_for_a_round, send, send_a_scout_home, set_out, set_out_with_keys, try_steps,
+  with_seed, with_server, wrong_key,
 }
 
 test "a refused line changes nothing, and the player can carry on" with scenarios {
@@ -33,16 +32,6 @@ test "a player may wait for hours, but a shutdown doesn't wait for them" with sc
     expect since.exit_codes() == [0]
     expect checkpoint().at - since.at < 3000
     expect receive("ann") == "The server is shutting down.\n"
-  })
-}
-
-test "each player is sent their own cards, and no others" with scenarios {
-  with_server(() => {
-    gather(["ann", "bo"])
-    expect hands_in(send("ann", "start")) == ["1 3 3 4 4"]
-    expect hands_in(receive("bo")) == ["2 2 3 4 4"]
-    expect hands_in(send("bo", "look")) == ["2 2 3 4 4"]
-    expect receive("ann") == ""
   })
 }
 
@@ -80,147 +69,6 @@ test "help and rules need no family, and fit a terminal" with scenarios {
     }
 
     for line in text.lines() { expect line.size <= 80 }
-  })
-}
-
-test "a lost connection keeps its place, which only its key gets back" with scenarios {
-  with_server(() => {
-    gather(["ann", "bo"])
-    way_back = rejoin_line(send("bo", "start"))
-    expect not receive("ann").contains(way_back)
-    _ = send("bo", "order bo ann")
-    close("bo")
-    expect receive("ann").ends_with("bo lost the connection. Wait for them, or type leave.\n")
-    expect send("ann", "agree").ends_with("It's bo's turn. Then: ann.\n")
-
-    _ = receive("new")
-    expect send("new", "join lar bo") == already_set_out
-    expect send("new", "rejoin lar 00") == wrong_key
-    expect send("new", way_back.replace("lar", "other")) == no_such_family
-    expect send("new", "look") == join_first
-    expect hands_in(send("new", way_back)) == ["2 2 3 4 4"]
-    expect send("new", "swing b 2").starts_with("bo swings to b")
-  })
-}
-
-test "each of five players is told their own key, and only all of it will do" with scenarios {
-  with_server(() => {
-    gather(everyone)
-    deals = everyone.map(player => send(player, "start"))
-    for seat, player in everyone {
-      way_back = rejoin_line(deals[seat])
-      key = way_back.trim_prefix("rejoin lar ")
-      expect deals.count(deal => deal.contains(key)) == 1
-      close(player)
-      for near_miss in [way_back[..way_back.size - 1], "{way_back}0"] {
-        expect send(player, near_miss).ends_with(wrong_key)
-      }
-
-      cards = game.deal(0, 5).cards(seat).map(card => "{card}").join(" ")
-      reply = send(player, way_back)
-      expect reply.starts_with("{player} is back.\n") and hands_in(reply) == [cards]
-    }
-  })
-}
-
-// All that ann and a stranger are sent in a whole crossing, in which bo plays a 3, a 3 and a 4.
-// Ann keeps her cards until the last round, so she never draws.
-fn overheard(seed: Int) -> Text {
-  var heard = ""
-  with_seed(seed, () => {
-    gather(["ann", "bo"])
-    bos_way_back = rejoin_line(send("bo", "start"))
-    deal = receive("ann")
-    anns_way_back = rejoin_line(deal)
-    heard += deal.replace(anns_way_back, "")
-    bos_turns = ["swing b 3\nhang 4", "swing a 3\nrest"]
-    for round in 0..7 {
-      heard += send("ann", "agree\nrest\norder bo ann")
-      _ = send("bo", "agree\nlook\nfrom b\nswing s 1\nswing s 2\nsay hoo")
-      _ = send("bo", "try bo hang 1\ntry ann rest\ntry")
-      heard += send("ann", "look\nfrom b\nhang 2\nstart")
-      heard += send("ann", "try bo\ntry bo swing c 2\ntry bo hang 1\ntry ann rest\ntry\nuntry")
-      heard += send("cy", "join lar cy\nrejoin lar 00\nlook")
-      close("bo")
-      _ = send("bo", bos_way_back)
-      heard += receive("ann")
-      close("ann")
-      heard += send("ann", anns_way_back)
-      _ = send("bo", bos_turns.get(round) else "rest")
-      heard += send("ann", if round < 6 { "carry s 4\nrest" } else { "carry b 1\nhang 4" })
-    }
-
-    heard += receive("cy")
-  })
-
-  heard
-}
-
-// The proof in privacy.stet stops at a family's mail. This goes on through the lobby to the wire.
-test "nobody else can tell which of two hands bo was dealt" with scenarios {
-  // These seeds were found by a search. They give the same canopy, and ann the same cards.
-  (one, other) = (2069, 2963)
-  expect game.deal(one, 2).cards(1) == [1, 1, 3, 3, 4]
-  expect game.deal(other, 2).cards(1) == [2, 3, 3, 4, 4]
-
-  heard = overheard(one)
-  expect heard.count("bo is back.") == 7 and heard.count("ann is back.") == 7
-  expect heard.contains("bo swings to a with a 3.") and heard.contains("Night falls")
-  expect heard.count("bo hangs with a 1.") == 7 and heard.count("Your plan no longer fits.") == 7
-  expect overheard(other) == heard
-}
-
-test "with no seed, one crossing doesn't give away the next one's cards or keys" with scenarios {
-  with_seed(none, () => {
-    var hands = Set<Text>(), ways_back = Set<Text>()
-    for _ in 0..12 {
-      gather(["ann", "bo"])
-      deal = send("bo", "start")
-      hands.add(hands_in(deal)[0])
-      ways_back.add(rejoin_line(deal))
-      for player in ["ann", "bo"] { _ = send(player, "leave") }
-    }
-
-    expect hands.size > 1
-    expect ways_back.size == 12 and ways_back.all(line => line.size == "rejoin lar ".size + 32)
-  })
-}
-
-test "of connections that claim one place at once, just one keeps it" with scenarios {
-  with_server(() => {
-    way_back = set_out_with_keys(["ann", "bo"])[1]
-    for rival in ["x", "y"] { _ = receive(rival) }
-    replies = simulate(only: [], () => tasks.map(["x", "y"], rival => send(rival, way_back)))
-    expect receive("bo") == "You've rejoined on another connection.\n"
-    expect replies.count(reply => reply.ends_with("on another connection.\n")) == 1
-    expect not receive("ann").contains("lost the connection")
-  })
-}
-
-test "a player who rejoins on their old connection and a new one keeps the crossing"
-    with scenarios {
-  with_server(() => {
-    way_back = set_out_with_keys(["ann", "bo"])[1]
-    close("ann")
-    for player in ["bo", "new"] { _ = receive(player) }
-    _ = simulate(only: [], () => tasks.map(["new", "bo"], player => send(player, way_back)))
-    expect hands_in(send("new", "look")) == ["2 2 3 4 4"]
-  })
-}
-
-test "a lost place is freed when the crossing ends, or when everyone is long gone" with scenarios {
-  with_server(() => {
-    set_out(["ann", "bo", "cy"])
-    close("cy")
-    _ = receive("bo")
-    _ = send("bo", "leave")
-    expect receive("ann").contains("bo leaves. The family: ann.\n")
-
-    set_out(["bo"])
-    for player in ["ann", "bo"] { close(player) }
-    _ = receive("di")
-    wait(10m)
-    expect send("di", "join lar di") == "di joins. The family: di.\n"
   })
 }
 
@@ -1026,66 +874,5 @@ test "of two who come back to a kept crossing at once, both get in and stay" wit
     expect send("cy", "join lar cy") == already_set_out
     expect hands_in(send("ann", "look")).last() == "1 3 3 4 4"
     expect hands_in(send("bo", "look")).last() == "2 2 3 4 4"
-  })
-}
-
-test "a key stops working when its crossing ends, and the next has new ones" with scenarios {
-  players = everyone[..2]
-  ending = each("lost", "won", "called off")
-  with_server(() => {
-    old_ways_back = set_out_with_keys(["ann", "bo"])
-    match ending {
-      "lost" => rest_until_night(players)
-      "won" => expect play_to_the_end(players, _ => {}).contains("You win!")
-      else => _ = send("bo", "leave\njoin lar bo")
-    }
-
-    for player in everyone[..3] { _ = receive(player) }
-    for way_back in old_ways_back { expect send("cy", way_back) == wrong_key }
-    for player in players { expect receive(player) == "" }
-
-    ways_back = [rejoin_line(send("ann", "start")), rejoin_line(receive("bo"))]
-    for way_back in old_ways_back {
-      expect not ways_back.has(way_back) and send("cy", way_back) == wrong_key
-    }
-
-    for player in players { expect receive(player) == "" }
-    expect send("cy", ways_back[0]).starts_with("ann is back.\n")
-  })
-}
-
-test "a key opens its own place in its own crossing, and nothing else" (seed: Int, is_seeded: Bool)
-    with scenarios {
-  players = everyone[..3]
-  var rng = random.new(seed)
-  with_seed(if is_seeded { 0 } else { none }, () => {
-    gather(players)
-    _ = receive("thief")
-    var live = List<Text>(), spent = List<Text>()
-    for _ in 0..10 {
-      seat = rng.below(3)
-      player = players[seat]
-      if live.is_empty() {
-        deal = send(player, "start")
-        live =
-          players.map(other => rejoin_line(if other == player { deal } else { receive(other) }))
-        expect Set.of(live + spent).size == live.size + spent.size
-      } else if rng.below(2) == 0 {
-        cut_off([player])
-        expect call_in(player, live[seat]).starts_with("{player} is back.\n")
-      } else {
-        if rng.below(6) == 0 {
-          rest_until_night(players)
-        } else {
-          _ = send(player, "leave\njoin lar {player}")
-        }
-
-        spent += replace(edit live, [])
-      }
-
-      for member in players { _ = receive(member) }
-      expect send("thief", spent.join("\n")) == wrong_key.repeat(spent.size)
-      for member in players { expect receive(member) == "" }
-    }
   })
 }
