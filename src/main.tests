@@ -1,43 +1,7 @@
-// These tests run the real main on a simulated network and clock.
+// Scenes about the server as a whole: its help, bad lines and shutting down. Each other topic has a
+// file in scenes/.
 import server/scenarios { checkpoint, send_sigterm, wait, write_bytes }
 import ./scenes/scene { gather, receive, send, with_server }
-
-test "a refused line changes nothing, and the player can carry on" with scenarios {
-  with_server(() => {
-    gather(["ann"])
-    _ = receive("bo")
-    expect send("ann", "join other ann") == "No: you're already in a family.\n"
-    expect send("bo", "join lar ann") == "No: that family already has a gibbon called ann.\n"
-    expect send("bo", "join lar b:o") == "No: a name is 1 to 16 letters a-z or digits.\n"
-    expect send("bo", "x".repeat(5000)) == "No: that line is too long.\n"
-    expect send("bo", "  ") == ""
-    expect send("bo", "join lar bo") == "bo joins. The family: ann, bo.\n"
-  })
-}
-
-test "a player may wait for hours, but a shutdown doesn't wait for them" with scenarios {
-  with_server(() => {
-    gather(["ann"])
-    wait(2h)
-    since = checkpoint()
-    send_sigterm()
-    expect since.exit_codes() == [0]
-    expect checkpoint().at - since.at < 3000
-    expect receive("ann") == "The server is shutting down.\n"
-  })
-}
-
-test "a player who stops reading is dropped, and holds nobody up" with scenarios {
-  with_server(() => {
-    gather(["ann", "bo"])
-    for _ in 0..250 {
-      expect send("ann", "say {"o".repeat(1000)}").contains("<ann> ooo")
-    }
-
-    wait(2m)
-    expect send("cy", "join lar cy").contains("The family: ann, cy.")
-  })
-}
 
 test "help and rules need no family, and fit a terminal" with scenarios {
   with_server(() => {
@@ -52,6 +16,26 @@ test "help and rules need no family, and fit a terminal" with scenarios {
   })
 }
 
+test "help and rules explain adopt" with scenarios {
+  with_server(() => {
+    expect send("ann", "help").contains("\nadopt NAME ")
+    expect send("ann", "rules").contains("\nADOPT ")
+  })
+}
+
+test "a refused line changes nothing, and the player can carry on" with scenarios {
+  with_server(() => {
+    gather(["ann"])
+    _ = receive("bo")
+    expect send("ann", "join other ann") == "No: you're already in a family.\n"
+    expect send("bo", "join lar ann") == "No: that family already has a gibbon called ann.\n"
+    expect send("bo", "join lar b:o") == "No: a name is 1 to 16 letters a-z or digits.\n"
+    expect send("bo", "x".repeat(5000)) == "No: that line is too long.\n"
+    expect send("bo", "  ") == ""
+    expect send("bo", "join lar bo") == "bo joins. The family: ann, bo.\n"
+  })
+}
+
 test "a line that's never finished doesn't hold a connection open" with scenarios {
   with_server(() => {
     gather(["ann"])
@@ -59,9 +43,14 @@ test "a line that's never finished doesn't hold a connection open" with scenario
   })
 }
 
-test "help and rules explain adopt" with scenarios {
+test "a player may wait for hours, but a shutdown doesn't wait for them" with scenarios {
   with_server(() => {
-    expect send("ann", "help").contains("\nadopt NAME ")
-    expect send("ann", "rules").contains("\nADOPT ")
+    gather(["ann"])
+    wait(2h)
+    since = checkpoint()
+    send_sigterm()
+    expect since.exit_codes() == [0]
+    expect checkpoint().at - since.at < 3000
+    expect receive("ann") == "The server is shutting down.\n"
   })
 }

@@ -1,9 +1,9 @@
-// These tests run the real main on a simulated network, with clients that keep their own pace.
+// Floods of lines, and readers who are slow or have stopped.
 import tasks
-import server/scenarios { checkpoint, send_sigterm }
-import ./troop { FamilySize }
-import ./scenes/paced { Player, ann, bo, cy, fast, gather, pass, set_out, settle, steady, tick }
-import ./scenes/scene { everyone, with_server }
+import server/scenarios { checkpoint, send_sigterm, wait }
+import ../troop { FamilySize }
+import ./paced { Player, ann, bo, cy, fast, gather, pass, set_out, settle, steady, tick }
+import ./scene { everyone, with_server }
 
 fn speeches(count: Int) -> List<Text> { List.filled_by(count, number => number.zero_pad(1000)) }
 
@@ -157,6 +157,18 @@ test "a pasted plan or turn isn't slowed, even during someone else's flood" with
     expect players[bo].lines_with("ann hangs").size == 1
     expect players[bo].lines_with("<ann> ") == ["done"]
       and players[bo].lines_with("<cy> ").size == 5
+  })
+}
+
+test "a player who stops reading is dropped, and holds nobody up" with scenarios {
+  with_server(() => {
+    scene.gather(["ann", "bo"])
+    for _ in 0..250 {
+      expect scene.send("ann", "say {"o".repeat(1000)}").contains("<ann> ooo")
+    }
+
+    wait(2m)
+    expect scene.send("cy", "join lar cy").contains("The family: ann, cy.")
   })
 }
 
