@@ -1,7 +1,7 @@
 // Scenes about the server as a whole: its help, bad lines and shutting down. Each other topic has a
 // file in scenes/.
 import server/scenarios { checkpoint, send_sigterm, wait, write_bytes }
-import ./scenes/scene { gather, receive, send, with_server }
+import ./scenes/scene { bad_command, gather, receive, send, set_out, with_server }
 
 test "help and rules need no family, and fit a terminal" with scenarios {
   with_server(() => {
@@ -33,6 +33,31 @@ test "a refused line changes nothing, and the player can carry on" with scenario
     expect send("bo", "x".repeat(5000)) == "No: that line is too long.\n"
     expect send("bo", "  ") == ""
     expect send("bo", "join lar bo") == "bo joins. The family: ann, bo.\n"
+  })
+}
+
+test "a line may have 1,024 bytes, and a longer one is refused once, as a whole" with scenarios {
+  ending = each("", "\r")
+  with_server(() => {
+    set_out(["ann", "bo"])
+    speech = "o".repeat(1020)
+    expect send("ann", "say {speech}{ending}") == "<ann> {speech}\n"
+    expect receive("bo") == "<ann> {speech}\n"
+    for line in ["say {speech}o", "{"x".repeat(1024)}leave"] {
+      expect send("ann", "{line}{ending}") == "No: that line is too long.\n"
+    }
+
+    expect receive("bo") == ""
+  })
+}
+
+test "say needs some text, in UTF-8" with scenarios {
+  with_server(() => {
+    set_out(["ann", "bo"])
+    reply = write_bytes("ann", concat(["say ", [0xFF], "\n"]), 1s)
+    expect reply.bytes().utf8_lossy() == "No: that isn't UTF-8 text.\n"
+    expect send("ann", "say") == bad_command
+    expect receive("bo") == ""
   })
 }
 

@@ -1,8 +1,10 @@
 // Joining a family, talking in it, setting out and leaving.
 import tasks
 import server/scenarios { close, write_bytes }
+import ../reader
 import ./scene {
-  already_set_out, everyone, gather, join_first, not_set_out, receive, send, set_out, with_server,
+  already_set_out, everyone, gather, hands_in, join_first, not_set_out, picture_in, receive, send,
+  set_out, with_server,
 }
 
 test "a family hears who comes and goes, and other families don't" with scenarios {
@@ -59,5 +61,17 @@ test "leaving calls the crossing off, and the rest can start again" with scenari
     expect send("ann", "look") == join_first
     expect write_bytes("bo", "quit\n", 1s).is_closed()
     expect receive("cy").ends_with("bo leaves. The family: cy.\nThe crossing is called off.\n")
+  })
+}
+
+test "a member who leaves and joins again takes the last seat" with scenarios {
+  with_server(() => {
+    set_out(["ann", "bo"])
+    _ = send("ann", "leave")
+    expect send("ann", "join lar ann") == "ann joins. The family: bo, ann.\n"
+    deal = send("ann", "start")
+    expect reader.crowds(picture_in(deal, first: "bo")) == ["a: B*A"]
+    expect deal.contains("\nbo is on a with the infant, and has 5 cards.\n")
+    expect hands_in(deal) == ["2 2 3 4 4"]
   })
 }

@@ -30,6 +30,21 @@ test "a crossing is kept as it was while everyone is cut off" with scenarios {
   })
 }
 
+test "a kept crossing keeps its proposal, with its number and its votes" with scenarios {
+  with_server(() => {
+    way_back = set_out_with_keys(["ann", "bo"])[0]
+    _ = send("ann", "order ann bo")
+    _ = send("bo", "order bo ann")
+    cut_off(["ann", "bo"])
+    expect call_in("ann", way_back)
+      .ends_with("Proposed order: bo, ann. Waiting for ann to type: agree 2\n")
+    expect send("ann", "agree") == "No: the proposed order is bo, ann, so type agree 2.\n"
+    reply = send("ann", "agree 2")
+    expect reply.starts_with("The order is agreed.\n")
+    expect reply.ends_with("It's bo's turn. Then: ann.\n")
+  })
+}
+
 test "a kept crossing goes after 10 minutes, whoever knocks meanwhile" with scenarios {
   with_server(() => {
     ways_back = set_out_with_keys(["ann", "bo"])

@@ -49,6 +49,18 @@ test "each of five players is told their own key, and only all of it will do" wi
   })
 }
 
+test "a key is no use to a member, or in another family" with scenarios {
+  with_server(() => {
+    ways_back = set_out_with_keys(["ann", "bo"])
+    expect send("ann", ways_back[1]) == "No: you're already in a family.\n"
+    _ = send("other ann", "join siamang ann")
+    expect send("other bo", "join siamang bo\nstart").contains("== Round 1 of 7.")
+    _ = receive("other ann")
+    expect call_in("new", ways_back[0].replace("lar", "siamang")) == wrong_key
+    for player in ["ann", "bo", "other ann", "other bo"] { expect receive(player) == "" }
+  })
+}
+
 test "of connections that claim one place at once, just one keeps it" with scenarios {
   with_server(() => {
     way_back = set_out_with_keys(["ann", "bo"])[1]

@@ -3,7 +3,7 @@ import tasks
 import server/scenarios
 import ./scene {
   agree_on, everyone, hands_in, nearly_win, play_to_the_end, receive, rest_for_a_round,
-  rest_until_night, send, set_out, set_out_with_keys, with_server,
+  rest_until_night, send, send_a_scout_home, set_out, set_out_with_keys, with_server,
 }
 
 test "a move is told to the family, and a refused one only to its player" with scenarios {
@@ -125,5 +125,19 @@ test "a family that dawdles is caught by the night" with scenarios {
     }
 
     expect receive("ann").contains("Night falls with ann, bo still out there. You lose.")
+  })
+}
+
+test "the last one left lets go of her hang at once, and plays on until night" with scenarios {
+  with_server(() => {
+    _ = send_a_scout_home()
+    _ = send("ann", "carry b 1")
+    reply = send("ann", "hang 3")
+    expect reply.starts_with("ann hangs with a 3.\nThe wind rises, and every gap widens by 1.\n")
+    expect reply.contains("\nann is on b (down 3) with the infant, and has 5 cards.\n")
+    for rests in 1..=5 {
+      expect send("ann", "rest").contains("Night falls with ann still out there. You lose.")
+        == (rests == 5)
+    }
   })
 }

@@ -3,9 +3,9 @@ import tasks
 import server/scenarios { close }
 import ../reader
 import ./scene {
-  agree_on, bad_command, everyone, gather, hands_in, join_first, listed_steps, nearly_win,
-  not_set_out, opening, picture_in, receive, send, send_a_scout_home, set_out, set_out_with_keys,
-  try_steps, with_server,
+  agree_on, bad_command, call_in, cut_off, everyone, gather, hands_in, join_first, listed_steps,
+  nearly_win, not_set_out, opening, picture_in, receive, send, send_a_scout_home, set_out,
+  set_out_with_keys, try_steps, with_server,
 }
 
 test "a step gets its real report and what's next, and changes nothing real" with scenarios {
@@ -249,6 +249,21 @@ test "a plan that's played out goes without a word, even while I'm away" with sc
     expect listed_steps("ann") == ["1. bo swing f 2"]
     _ = send("bo", "swing f 2\nrest")
     expect not receive("ann").contains("Your plan") and listed_steps("ann") == []
+  })
+}
+
+test "a plan that stops fitting while I'm away goes without a word" with scenarios {
+  with_server(() => {
+    way_back = set_out_with_keys(["ann", "bo"])[0]
+    agree_on(["bo", "ann"])
+    expect send("ann", "try bo swing b 2\nshare").ends_with("ann's plan: bo swing b 2\n")
+    cut_off(["ann"])
+    _ = send("bo", "swing b 3")
+    reply = call_in("ann", way_back)
+    expect reply.starts_with("ann is back.\n") and not reply.contains("plan")
+    expect send("ann", "untry") == "No: your plan is empty.\n"
+    expect receive("bo") == "ann is back.\n"
+    expect send("bo", "adopt ann") == "No: ann has no plan to adopt.\n"
   })
 }
 

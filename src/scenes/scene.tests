@@ -167,7 +167,7 @@ pub fn hands_in(text: Str) -> List<Text> {
   text.lines().filter_map(line => "{try line.strip_prefix("Your cards: ")}")
 }
 
-// The picture is between the heading and the line about ann.
-pub fn picture_in(board: Str) -> Text {
-  (board.cut_text(" ==\n").1 else panic("no board was sent")).cut_text("\nann is").0
+// The picture is between the heading and the line about the first gibbon.
+pub fn picture_in(board: Str, first: Str = "ann") -> Text {
+  (board.cut_text(" ==\n").1 else panic("no board was sent")).cut_text("\n{first} is").0
 }
