@@ -1,11 +1,13 @@
 // A family that plays sensibly, looking one turn ahead. It measures how hard the game is.
+import ./forecast { Step }
 import ./game { Action, Game }
+import ./playthrough { Choice, Happening }
 import ./troop { Style }
 
 data Line { state: Game, actions: List<Action> }
 
 // Whoever is hanging goes last, and the infant's holder just before them.
-pub fn choose_order(state: Game) -> List<Size> {
+fn choose_order(state: Game) -> List<Size> {
   state.crossing().sorted_by(seat => {
     gibbon = state.family.gibbons[seat]
     (gibbon.pull > 0, state.family.infant == :held_by(seat), -state.family.position(gibbon.hold).x)
@@ -58,7 +60,7 @@ fn choices(state: Game, seat: Size, may_hang: Bool) -> List<Action> {
   actions
 }
 
-pub fn choose_turn(state: Game, seat: Size, may_hang: Bool = true) -> List<Action> {
+fn choose_turn(state: Game, seat: Size, may_hang: Bool) -> List<Action> {
   var open: List<Line> = [Line { state, actions: [] }], seen = Set<Text>()
   var best = List<Action>(), best_score = Int.min_value()
   while open.pop() is some(line) {
@@ -85,20 +87,14 @@ pub fn choose_turn(state: Game, seat: Size, may_hang: Bool = true) -> List<Actio
   best
 }
 
-// Returns the round in which the family got across, or none if night fell first.
-pub fn play(seed: Int, size: Int, may_hang: Bool = true) -> Int? {
-  var state = game.deal(seed, size)
-  loop {
-    match copy state.phase {
-      :planning(_) => {
-        order = choose_order(state)
-        for seat in order { state.propose(seat, order) }
-      }
-      :acting(turn) => {
-        for action in choose_turn(state, turn.seat, may_hang) { state.act(turn.seat, action) }
-      }
-      :won => return state.round
-      :lost => return none
-    }
-  }
+pub fn play(seed: Int, size: Int, may_hang: Bool = true) -> List<Happening> {
+  playthrough.play(game.deal(seed, size), state => {
+    :acting(turn) = state.phase else return [:order(choose_order(state))]
+    seat = turn.seat
+    choose_turn(state, seat, may_hang).map(action => Choice.move(Step { seat, action }))
+  })
+}
+
+pub fn wins(seed: Int, size: Int, may_hang: Bool = true) -> Bool {
+  playthrough.ending(play(seed, size, may_hang)).phase is :won
 }

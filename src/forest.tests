@@ -25,8 +25,8 @@ test "sensible play usually wins but not always, and hanging matters" {
   set_time_limit(120s)
   size = each(2..=5)
   seeds = List.filled_by(20, seed => seed)
-  wins = seeds.count(seed => bot.play(seed, size) is not none)
-  wins_without_hanging = seeds.count(seed => bot.play(seed, size, may_hang: false) is not none)
+  wins = seeds.count(seed => bot.wins(seed, size))
+  wins_without_hanging = seeds.count(seed => bot.wins(seed, size, may_hang: false))
   expect 10 <= wins < 20
   expect wins_without_hanging < wins
 }

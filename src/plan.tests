@@ -1,36 +1,13 @@
 import random
 import ./command { Name }
 import ./game { Game }
+import ./playthrough { Happening }
 import ./troop { FamilySize }
 import ./wander
 
 const everyone: List<Text> = ["ann", "bo", "cy", "di", "ed"]
 
 fn name_of(seat: Size) -> Name { Name.of(everyone[seat]) else panic("it's a good name") }
-
-// A move, or else an order that's agreed.
-data Happening { before: Game, played: Step?, after: Game }
-
-fn random_crossing(seed: Int, size: FamilySize) -> List<Happening> {
-  var state = game.deal(seed, size), rng = random.stream(seed, 1), story = List<Happening>()
-  while not state.is_over() {
-    before = copy state
-    var played: Step? = none
-    if before.phase is :acting(turn) {
-      action = wander.choose_action(edit rng, state, turn.seat)
-      state.act(turn.seat, action)
-      played = Step { seat: turn.seat, action }
-    } else {
-      var order = state.crossing()
-      rng.shuffle(edit order)
-      for seat in order { state.propose(seat, order) }
-    }
-
-    story.push(Happening { before, played, after: state })
-  }
-
-  story
-}
 
 // Checks a step's reply against the real move. Only an open order makes them differ, since the
 // plan can't know whose hang ends next.
@@ -55,14 +32,14 @@ fn expect_to_come_true(story: [Happening], viewer: Size) {
   now = Forecast(story[0].before, viewer)
   var plan = Plan {}
   for real in story {
-    step = real.played else continue
+    step = real.played() else continue
     reply = plan.answer(now, names, [], viewer, :add(name_of(step.seat), step.action))
     expect_true_reply(reply, plan.outcome(now), real, step, names)
   }
 
   for at, real in story {
-    plan = plan.remainder(real.after, viewer, real.played) else panic("it still fits")
-    expect plan.steps == story[at + 1..].filter_map(later => later.played)
+    plan = plan.remainder(real.after, viewer, real.played()) else panic("it still fits")
+    expect plan.steps == story[at + 1..].filter_map(later => later.played())
   }
 }
 
@@ -71,14 +48,14 @@ test "whatever really happens could have been planned, and goes as the plan show
   size: FamilySize,
 ) {
   set_time_limit(120s)
-  story = random_crossing(seed, size)
+  story = wander.play(seed, size)
   var rng = random.stream(seed, 2)
   expect_to_come_true(story[rng.below(story.size)..].first_items(25), rng.below(size))
 }
 
 test "a plan of a whole crossing comes true" {
   set_time_limit(120s)
-  expect_to_come_true(random_crossing(each(0..3), each(2..=5)), 1)
+  expect_to_come_true(wander.play(each(0..3), each(2..=5)), 1)
 }
 
 // Has `viewer` adopt these steps from ann, over another plan, and compares that with trying them.
@@ -104,10 +81,10 @@ fn expect_as_if_tried(state: Game, viewer: Size, steps: [Step], before: Plan) {
 
 test "adopting steps is trying them, up to the first that's refused" (seed: Int, size: FamilySize) {
   set_time_limit(120s)
-  story = random_crossing(seed, size)
+  story = wander.play(seed, size)
   var rng = random.stream(seed, 2)
   rest = story[rng.below(story.size)..].first_items(12)
-  var steps = rest.filter_map(real => real.played)
+  var steps = rest.filter_map(real => real.played())
   before = Plan { steps: steps[..1] }
 
   // Each of these may be illegal, or make a later step so.

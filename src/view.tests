@@ -1,6 +1,7 @@
 import random
 import ./bot
 import ./hand { Card, Hand }
+import ./playthrough
 import ./reader
 import ./sample { bough, far_twig, trunk, two_trees }
 import ./troop { FamilySize }
@@ -47,17 +48,8 @@ fn expect_true_options(state: Game, seat: Size) {
 }
 
 test "the holds that are shown are just those that can be reached" {
-  var state = game.deal(each(0..5), each(2..=5))
-  while not state.is_over() {
-    if copy state.phase is :acting(turn) {
-      for action in bot.choose_turn(state, turn.seat) {
-        expect_true_options(state, turn.seat)
-        state.act(turn.seat, action)
-      }
-    } else {
-      order = bot.choose_order(state)
-      for seat in order { state.propose(seat, order) }
-    }
+  for happening in bot.play(each(0..5), each(2..=5)) {
+    if happening.choice is :move(step) { expect_true_options(happening.before, step.seat) }
   }
 }
 
@@ -262,18 +254,12 @@ test "a player can tell each gibbon from the others, whatever their names" (
 }
 
 test "a gibbon keeps its mark when it's across" {
-  var state = game.deal(0, 2)
-  while not state.is_over() {
-    expect board(state, ["ann", "amy"]).contains("\namy (M) is ")
-    if copy state.phase is :acting(turn) {
-      for action in bot.choose_turn(state, turn.seat) { state.act(turn.seat, action) }
-    } else {
-      order = bot.choose_order(state)
-      for seat in order { state.propose(seat, order) }
-    }
+  story = bot.play(0, 2)
+  for happening in story {
+    expect board(happening.before, ["ann", "amy"]).contains("\namy (M) is ")
   }
 
-  lines = board(state, ["ann", "amy"]).lines()[2..]
+  lines = board(playthrough.ending(story), ["ann", "amy"]).lines()[2..]
   expect lines.last_items(3)
     == ["ann is across.", "amy (M) is across.", "The infant is safely across."]
   expect reader.crowds(lines[..lines.size - 3].join("\n")) == ["s: AM"]

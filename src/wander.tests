@@ -1,6 +1,8 @@
 // A family that plays at random, and so gets into places that the bot never would.
 import random
+import ./forecast { Step }
 import ./game { Action, Game }
+import ./playthrough { Happening }
 import ./troop { FamilySize, Style }
 
 pub fn allowed_leaps(state: Game, seat: Size) -> List<Action> {
@@ -15,7 +17,7 @@ pub fn allowed_leaps(state: Game, seat: Size) -> List<Action> {
 }
 
 // Half of the leaps go as far forward as they can, so that gibbons get over the gaps.
-pub fn choose_action(edit rng: random.Rng, state: Game, seat: Size) -> Action {
+fn choose_action(edit rng: random.Rng, state: Game, seat: Size) -> Action {
   var leaps = allowed_leaps(state, seat)
   rng.shuffle(edit leaps)
   cards = state.cards(seat)
@@ -31,19 +33,20 @@ pub fn choose_action(edit rng: random.Rng, state: Game, seat: Size) -> Action {
   }
 }
 
+pub fn play(seed: Int, size: FamilySize) -> List<Happening> {
+  var rng = random.stream(seed, 1)
+  playthrough.play(game.deal(seed, size), state => {
+    if state.phase is :acting(turn) {
+      return [:move(Step { seat: turn.seat, action: choose_action(edit rng, state, turn.seat) })]
+    }
+
+    var order = state.crossing()
+    rng.shuffle(edit order)
+    [:order(order)]
+  })
+}
+
 // Each point in one random game at which a gibbon is to act, with that gibbon's seat.
 pub fn turns(seed: Int, size: FamilySize) -> List<(Game, Size)> {
-  var state = game.deal(seed, size), rng = random.stream(seed, 1), seen = List<(Game, Size)>()
-  while not state.is_over() {
-    if copy state.phase is :acting(turn) {
-      seen.push((state, turn.seat))
-      state.act(turn.seat, choose_action(edit rng, state, turn.seat))
-    } else {
-      var order = state.crossing()
-      rng.shuffle(edit order)
-      for seat in order { state.propose(seat, order) }
-    }
-  }
-
-  seen
+  play(seed, size).filter_map(happening => (happening.before, try happening.played()?.seat))
 }

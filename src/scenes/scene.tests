@@ -2,7 +2,7 @@
 // clock. Each connection has a name, which is usually its player's.
 import server/scenarios { close, wait, write_bytes }
 import ../bot
-import ../game { Action }
+import ../game { Action, Game }
 import ../main
 import ../picture { hold_name }
 
@@ -82,23 +82,15 @@ pub fn rest_until_night(order: [Str]) -> ignorable List<Text> {
 }
 
 // Types the bot's moves for a family that has set out, and returns the last reply. `meanwhile` runs
-// before each turn, and before each order is chosen.
-pub fn play_to_the_end(players: [Str], meanwhile: fn(game.Game)) -> Text {
-  var state = game.deal(0, players.size), reply = ""
-  while not state.is_over() {
-    meanwhile(state)
-    if copy state.phase is :acting(turn) {
-      for action in bot.choose_turn(state, turn.seat) {
-        expect not reply.contains("You win!")
-        reply = send(players[turn.seat], as_typed(action))
-        state.act(turn.seat, action)
-      }
-    } else {
-      order = bot.choose_order(state)
-      for seat in order {
-        _ = send(players[seat], "order {order.map(at => players[at]).join(" ")}")
-        state.propose(seat, order)
-      }
+// before each move, and before each order is chosen.
+pub fn play_to_the_end(players: [Str], meanwhile: fn(Game)) -> Text {
+  var reply = ""
+  for happening in bot.play(0, players.size) {
+    meanwhile(happening.before)
+    expect not reply.contains("You win!")
+    match happening.choice {
+      :order(order) => agree_on(order.map(seat => players[seat]))
+      :move(step) => reply = send(players[step.seat], as_typed(step.action))
     }
   }
 
