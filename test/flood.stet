@@ -1,20 +1,15 @@
-// Floods the built server over real sockets, whose buffers are far larger than a simulation's. Its
-// path is in PROGRAM, and a free port is in PORT.
+// Floods the built server over real sockets, whose buffers are far larger than a simulation's.
 import exec
 import net
-import settings
 import tasks
+import ./harness { connect, free_port, start_server }
 
 // bo sends `lines`, and ann then has to hear `news` `count` times.
 data Flood { family: Text, lines: Text, news: Text, count: Int }
 
 fn main() {
-  program = Env.get("PROGRAM") else panic("PROGRAM isn't set")
-  port = settings.port("PORT") else panic("PORT isn't set")
-  command = exec.any_program(program, ["--listen", "127.0.0.1:{port}", "--seed", "0"])
-  :started(server) = exec.start(command, exec.Start { output: :pipe, error: :inherit })
-    else panic("the server didn't start")
-  if Exec.stream(server, :output)?.next() is none { panic("the server didn't start") }
+  port = free_port()
+  server = start_server(port)
 
   speeches = "say {"o".repeat(1000)}\n".repeat(1000)
   votes = "order ann bo\n".repeat(50_000)
@@ -29,10 +24,10 @@ fn main() {
 }
 
 fn sit_through(port: net.Port, flood: Flood) {
-  ann = net.connect("127.0.0.1", port)
+  ann = connect(port)
   ann.add("join {flood.family} ann\n".bytes)
   _ = read_until(ann, "ann joins")
-  bo = net.connect("127.0.0.1", port)
+  bo = connect(port)
   bo.add("join {flood.family} bo\nstart\n".bytes)
   _ = read_until(ann, "Your cards")
 

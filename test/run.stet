@@ -1,8 +1,8 @@
-// Checks the built server over real sockets. Its path is in PROGRAM, and a free port is in PORT.
+// Checks the built server over real sockets.
 import exec
 import net
-import settings
 import unix
+import ./harness { connect, exchange, free_port, start_server }
 
 const family_count = 100
 const ann = 0
@@ -25,18 +25,14 @@ const crossing: List<(Int, Text, Text)> = [
 ]
 
 fn main() {
-  program = Env.get("PROGRAM") else panic("PROGRAM isn't set")
-  port = settings.port("PORT") else panic("PORT isn't set")
-  command = exec.any_program(program, ["--listen", "127.0.0.1:{port}", "--seed", "0"])
-  :started(server) = exec.start(command, exec.Start { output: :pipe, error: :inherit })
-    else panic("the server didn't start")
-  if Exec.stream(server, :output)?.next() is none { panic("the server didn't start") }
+  port = free_port()
+  server = start_server(port)
 
   var families = List<List<net.Conn>>()
   for number in 0..family_count {
     var players = List<net.Conn>()
     for name in ["ann", "bo"] {
-      player = net.connect("127.0.0.1", port)
+      player = connect(port)
       exchange(player, "join family{number} {name}", "{name} joins")
       players.push(player)
     }
@@ -65,7 +61,7 @@ fn make_the_longest_plan(port: net.Port) {
   names = List.filled_by(5, seat => "{seat}".repeat(16))
   var players = List<net.Conn>()
   for name in names {
-    players.push(net.connect("127.0.0.1", port))
+    players.push(connect(port))
     exchange(players[players.size - 1], "join planners {name}", "{name} joins")
   }
 
@@ -96,12 +92,4 @@ fn make_the_longest_plan(port: net.Port) {
   exchange(players[0], "agree", "Your turn")
   exchange(players[0], "carry b 1\nuntry", "Your plan has 143 steps.")
   exchange(players[1], "adopt {names[0]}", "No: at step 5, as {names[1]}, you don't have a 1.")
-}
-
-fn exchange(player: net.Conn, lines: Str, wanted: Str) {
-  player.add("{lines}\n".bytes)
-  var heard = List<u8>()
-  while not heard.contains(wanted) {
-    heard.extend(player.next() else panic("the wanted reply never came"))
-  }
 }
