@@ -6,7 +6,7 @@ import tasks
 import ./command { Command, Name, Refused }
 import ./family { ClientId, Family, Mail }
 import ./help
-import ./pace { Pace, TooSoon }
+import ./pace { Pace, TextKind, TooSoon }
 
 const max_outbox_size = 64 << 10  // A client that falls further behind than this is disconnected.
 const max_deserted_time = 10m     // How long a crossing is kept with nobody connected to it.
@@ -154,7 +154,7 @@ fn Lobby.is_dismissed(self, client: ClientId) -> Bool { @clients.at(client).outb
 
 // Fails if this mail would come too fast for someone. A reply to its sender alone never does.
 fn Lobby.check_pace(self, sender: ClientId, mail: Mail) {
-  if is_private(mail, sender) { return }
+  if kind_of(mail, sender) is :reply { return }
 
   now = Clock.monotonic()
   var delay = 0s
@@ -169,24 +169,40 @@ fn Lobby.check_pace(self, sender: ClientId, mail: Mail) {
 }
 
 fn Lobby.deliver(edit self, edit tx: Tx, sender: ClientId, mail: Mail) {
-  for letter in mail { @tell(edit tx, letter.to, letter.text) }
-  if is_private(mail, sender) { return }
-
+  kind = kind_of(mail, sender)
   now = Clock.monotonic()
-  var sizes = Map<ClientId, Size>()
-  for letter in mail {
-    sizes.get_or_insert(letter.to, 0) += letter.text.size + "\n".size
+  for letter in mail { @enqueue(edit tx, letter.to, kind, letter.text, now) }
+  if kind is :news {
+    @clients.at_to_edit(sender).pace.spend_allowance(largest_share(mail), now)
   }
-
-  for reader, size in sizes { @clients.at_to_edit(reader).pace.hear(size, now) }
-  largest = sizes.values().max() else panic("mail that isn't private has a letter")
-  @clients.at_to_edit(sender).pace.speak(largest, now)
 }
 
-fn is_private(mail: Mail, sender: ClientId) -> Bool { mail.all(letter => letter.to == sender) }
+fn kind_of(mail: Mail, sender: ClientId) -> TextKind {
+  if mail.all(letter => letter.to == sender) { :reply } else { :news }
+}
+
+// The most bytes that this mail has for any one client.
+fn largest_share(mail: Mail) -> Size {
+  var sizes = Map<ClientId, Size>()
+  for letter in mail { sizes.get_or_insert(letter.to, 0) += line_size(letter.text) }
+  sizes.values().max() else panic("news has a letter")
+}
+
+fn line_size(text: Str) -> Size { text.size + "\n".size }
 
 pub fn Lobby.tell(edit self, edit tx: Tx, client: ClientId, text: Str) {
-  @clients.at_to_edit(client).pace.receive(text.size + "\n".size, Clock.monotonic())
+  @enqueue(edit tx, client, :reply, text, Clock.monotonic())
+}
+
+fn Lobby.enqueue(
+  edit self,
+  edit tx: Tx,
+  client: ClientId,
+  kind: TextKind,
+  text: Str,
+  now: MonotonicTime,
+) {
+  @clients.at_to_edit(client).pace.count_output(kind, line_size(text), now)
   edit outbox = @clients.at_to_edit(client).outbox
   if outbox.is_last { return }
   outbox.is_last = outbox.text.size + text.size > max_outbox_size

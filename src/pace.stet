@@ -2,75 +2,105 @@
 //
 // It goes by the clock, and not by when a socket fills. A system can buffer megabytes, and a
 // player's own replies would come behind all of that.
+//
+// News is all that a line causes to be sent, unless only its sender hears of it. A client that has
+// used up its allowance of news is flooding.
 
 const reading_rate = 80_000  // bytes a second, which leaves a reader of 100 KB a second some slack
 const flood_backlog = 16 << 10  // A flood waits while a reader is further behind than this.
-const max_backlog = 48 << 10  // Any line waits at this, which takes many connections to reach.
 
-// A client that tells its family more than this is flooding. A whole turn or plan is less.
-const allowance = 8 << 10
-const allowance_rate = 2000
+// Any news waits while a reader is further behind than this. It takes the allowances of many
+// connections, or else more replies of its own than the reader can keep up with.
+const max_backlog = 48 << 10
+
+const allowance = 8 << 10    // A whole turn or plan is less.
+const allowance_rate = 2000  // how many bytes of it come back each second
 
 const outbox_recheck = 50ms
 
 // A line can't be run yet, and should be tried again after `delay`.
 pub data TooSoon { delay: Duration }
 
-// When a client will have read what its family has been told, at `reading_rate`, when it will have
-// read its own replies too, and when it will have its whole allowance back.
+// Bytes that drain away, `rate` of them each second.
+data Backlog<rate> { empty_at: MonotonicTime = MonotonicTime.distant_past() }
+
+fn Backlog.add(edit self, size: Size, now: MonotonicTime) {
+  @empty_at = max(@empty_at, now) + time_for(size, rate)
+}
+
+fn Backlog.has_at_least(self, size: Size, now: MonotonicTime) -> Bool {
+  @empty_at - now >= time_for(size, rate)
+}
+
+fn Backlog.time_to_drain_to(self, size: Size, now: MonotonicTime) -> Duration {
+  max(@empty_at - now - time_for(size, rate), 0s)
+}
+
+fn time_for(size: Size, rate: Int) -> Duration { 1s * size / rate }
+
+// What one client would have left to read if it read steadily, and how much news it has made.
 pub type Pace {
-  caught_up_at: MonotonicTime = MonotonicTime.distant_past(),
-  all_read_at: MonotonicTime = MonotonicTime.distant_past(),
-  rested_at: MonotonicTime = MonotonicTime.distant_past(),
+  unread_news: Backlog<reading_rate> = Backlog {},
+  unread_output: Backlog<reading_rate> = Backlog {},  // the news, and its own replies too
+  spent_allowance: Backlog<allowance_rate> = Backlog {},
 }
 
 pub fn Pace.new() -> Pace { Pace {} }
 
-// How long a line of this client's has to wait for `reader`, who has `unsent` bytes in its outbox.
+pub type TextKind = news | reply
+
+// Counts a text that this client is sent.
+pub fn Pace.count_output(edit self, kind: TextKind, size: Size, now: MonotonicTime) {
+  @unread_output.add(size, now)
+  if kind is :news { @unread_news.add(size, now) }
+}
+
+// Counts news that this client made. A flood runs up no debt, so the allowance soon comes back.
+pub fn Pace.spend_allowance(edit self, size: Size, now: MonotonicTime) {
+  if @spent_allowance.time_to_drain_to(allowance, now) == 0s { @spent_allowance.add(size, now) }
+}
+
+// What a reader's outbox shows of how it's getting on.
+type Progress =
+  | keeping_up  // The network takes what it's sent, so only the clock can say how far behind it is.
+  | lagging     // Its text is piling up, and it may have stopped reading.
+  | swamped     // Its outbox is nearly full, and would be even if it were reading steadily.
+
+fn Pace.progress(self, unsent: Size, now: MonotonicTime) -> Progress {
+  if unsent <= flood_backlog {
+    :keeping_up
+  } else if unsent > max_backlog and @unread_output.has_at_least(unsent, now) {
+    :swamped
+  } else {
+    :lagging
+  }
+}
+
+// How long this client's news has to wait for `reader`, who has `unsent` bytes in its outbox.
 pub fn Pace.delay_for(self, reader: Pace, unsent: Size, now: MonotonicTime) -> Duration {
+  // The claims give README.md's numbers afresh, so that a slip in a constant can't change them.
+  spec time_to_read_48_kb = 1s * (48 * 1024) / 80_000
+  spec time_to_regain_8_kb = 1s * (8 * 1024) / 2000
+
   // Nobody is sent more while over 48 KB behind, at 80 KB a second.
-  claim if result == 0s { reader.caught_up_at - now <= 615ms }
+  claim if result == 0s { reader.unread_news.empty_at - now <= time_to_read_48_kb }
 
   // A reader who isn't that far behind never holds up someone who's within their allowance.
   // Its own replies only count once its outbox is nearly full.
-  claim if @rested_at - now <= 4s
-      and reader.caught_up_at - now <= 614ms
-      and (unsent <= 48 << 10 or reader.all_read_at - now <= 614ms) {
+  claim if @spent_allowance.empty_at - now <= time_to_regain_8_kb
+      and reader.unread_news.empty_at - now <= time_to_read_48_kb
+      and (unsent <= 48 * 1024 or reader.unread_output.empty_at - now <= time_to_read_48_kb) {
     result == 0s
   }
 
-  // Nothing is added to a nearly full outbox that a steady reader would still be working through.
-  if unsent > max_backlog and reader.all_read_at - now >= time_for(unsent, reading_rate) {
-    return outbox_recheck
+  until_room_for_news = reader.unread_news.time_to_drain_to(max_backlog, now)
+  until_room_for_flood = reader.unread_news.time_to_drain_to(flood_backlog, now)
+  until_not_flooding = @spent_allowance.time_to_drain_to(allowance, now)
+  match reader.progress(unsent, now) {
+    :keeping_up => max(until_room_for_news, min(until_room_for_flood, until_not_flooding))
+    // Only a flood waits for the outbox, so a client that has stopped reading still overflows it.
+    :lagging => max(until_room_for_news, until_not_flooding)
+    // Any more could drop a steady reader, and the clock can't say when its outbox will be sent.
+    :swamped => outbox_recheck
   }
-
-  // Any other only slows a flood, so a client that has stopped reading still overflows it.
-  flood_delay = if unsent > flood_backlog { forever } else { reader.time_to(flood_backlog, now) }
-  max(min(flood_delay, @time_to_allowance(now)), reader.time_to(max_backlog, now))
 }
-
-// Counts what the family is told.
-pub fn Pace.hear(edit self, size: Size, now: MonotonicTime) {
-  @caught_up_at = max(@caught_up_at, now) + time_for(size, reading_rate)
-}
-
-// Counts any text for this client, even a reply that nobody else hears.
-pub fn Pace.receive(edit self, size: Size, now: MonotonicTime) {
-  @all_read_at = max(@all_read_at, now) + time_for(size, reading_rate)
-}
-
-// What goes out as a flood runs up no debt, so the allowance soon comes back.
-pub fn Pace.speak(edit self, size: Size, now: MonotonicTime) {
-  if @time_to_allowance(now) > 0s { return }
-  @rested_at = max(@rested_at, now) + time_for(size, allowance_rate)
-}
-
-fn Pace.time_to(self, backlog: Size, now: MonotonicTime) -> Duration {
-  max(@caught_up_at - now - time_for(backlog, reading_rate), 0s)
-}
-
-fn Pace.time_to_allowance(self, now: MonotonicTime) -> Duration {
-  max(@rested_at - now - time_for(allowance, allowance_rate), 0s)
-}
-
-fn time_for(size: Size, rate: Int) -> Duration { 1s * size / rate }
