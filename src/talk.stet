@@ -8,6 +8,7 @@ import ./family { ClientId }
 import ./help
 import ./lobby { Shared }
 import ./pace { TooSoon }
+import ./post
 
 const max_line_size = 1024
 const server_is_full = "The server is full.\n"
@@ -38,14 +39,14 @@ fn converse(edit connection: listener.Connection) {
   connection.send(help.greeting)
   var next_line: List<u8>? = none, is_in_long_line = false
   loop {
-    outbox = shared_state.change(Shared, (state, _) => state.take_outbox(visit.client))
+    outbox = shared_state.change(Shared, (state, _) => state.post.take_outbox(visit.client))
     connection.send(outbox.text)
     if outbox.is_last { return }
 
     is_member = shared_state.read(Shared, state => state.is_member(visit.client))
     connection.evict_when_full = if is_member { :never } else { :any_idle }
     connection.mark_idle()
-    signal = lobby.output_signal(visit.client)
+    signal = post.output_signal(visit.client)
     if next_line is none {
       next_line = connection.read_line_or(
         max_line_size,
@@ -74,7 +75,7 @@ fn converse(edit connection: listener.Connection) {
 }
 
 fn has_output(client: ClientId) -> Bool {
-  shared_state.read(Shared, state => state.has_output(client))
+  shared_state.read(Shared, state => state.post.has_output(client))
 }
 
 // People mistype, so a bad line doesn't close the connection.
@@ -88,7 +89,7 @@ fn run_line(client: ClientId, line: [u8]) {
 }
 
 fn refuse(client: ClientId, reason: Str) {
-  shared_state.change(Shared, (state, tx) => state.tell(edit tx, client, "No: {reason}."))
+  shared_state.change(Shared, (state, tx) => state.post.reply(edit tx, client, "No: {reason}."))
 }
 
 pub fn send_goodbye(socket: net.Conn, reason: listener.EndReason) {
