@@ -3,7 +3,7 @@ import net
 import shared_state
 import tasks
 import server/listener
-import ./command { Refused }
+import ./command { Command, Refused }
 import ./family { ClientId }
 import ./help
 import ./lobby { Shared }
@@ -22,6 +22,9 @@ pub const options: listener.Options = listener.Options {
   limits: tasks.Limits { cpu: :per_slice(10s), memory: 4 << 20 },
 }
 
+// The client has been sent the server's last words to it.
+data Dismissed {}
+
 // However the connection ends, even in a panic, the cleanup runs.
 unique type Visit { client: ClientId } cleanup disconnect(client)
 
@@ -37,59 +40,82 @@ pub fn handle_connection(edit connection: listener.Connection) {
 fn converse(edit connection: listener.Connection) {
   visit = Visit { client: shared_state.change(Shared, (state, _) => state.connect()) }
   connection.send(help.greeting)
-  var next_line: List<u8>? = none, is_in_long_line = false
   loop {
-    outbox = shared_state.change(Shared, (state, _) => state.post.take_outbox(visit.client))
-    connection.send(outbox.text)
-    if outbox.is_last { return }
-
-    is_member = shared_state.read(Shared, state => state.is_member(visit.client))
-    connection.evict_when_full = if is_member { :never } else { :any_idle }
-    connection.mark_idle()
-    signal = post.output_signal(visit.client)
-    if next_line is none {
-      next_line = connection.read_line_or(
-        max_line_size,
-        signal,
-        () => has_output(visit.client),
-      ) catch :too_long {
-        // It's dropped a piece at a time, so that the outbox is still sent while the rest arrives.
-        connection.skip(max_line_size)
-        is_in_long_line = true
-        continue
-      }
-    }
-
-    line = next_line.take() else continue
-    if replace(edit is_in_long_line, false) {
-      refuse(visit.client, "that line is too long")
-    } else if not line.trim().is_empty() {
-      run_line(visit.client, line) catch TooSoon { delay } {
-        if listener.is_draining() { fail listener.EndReason.draining }
-        next_line = line  // It's tried again before any more is read.
-        connection.flush()
-        _ = connection.wait_for(signal, delay, () => has_output(visit.client))
-      }
-    }
+    answer_next_line(edit connection, visit.client) catch Dismissed(_) { return }
   }
+}
+
+// People mistype, so a bad line doesn't close the connection.
+fn answer_next_line(edit connection: listener.Connection, client: ClientId) {
+  {
+    line = read_line(edit connection, client)
+    if not line.trim().is_empty() { run_when_due(edit connection, client, command.parse(line)) }
+  } catch Refused { reason } {
+    shared_state.change(Shared, (state, tx) => state.post.reply(edit tx, client, "No: {reason}."))
+  }
+}
+
+// Waits for a whole line, and sends the outbox meanwhile.
+fn read_line(edit connection: listener.Connection, client: ClientId) -> List<u8> {
+  signal = post.output_signal(client)
+  var is_too_long = false
+  loop {
+    send_outbox(edit connection, client)
+    mark_idle(edit connection, client)
+    arrived = connection.read_line_or(
+      max_line_size,
+      signal,
+      () => has_output(client),
+    ) catch :too_long {
+      // It's dropped a piece at a time, so that the outbox is still sent while the rest arrives.
+      connection.skip(max_line_size)
+      is_too_long = true
+      continue
+    }
+
+    line = take arrived else continue
+    if is_too_long { fail Refused { reason: "that line is too long" } }
+    return line
+  }
+}
+
+// Tries a command until it no longer comes too soon. Meanwhile it sends the outbox, but reads no
+// more lines.
+fn run_when_due(edit connection: listener.Connection, client: ClientId, request: Command) {
+  while try_to_run(client, request) is some(delay) {
+    if listener.is_draining() { fail listener.EndReason.draining }
+    connection.flush()
+    _ = connection.wait_for(post.output_signal(client), delay, () => has_output(client))
+    send_outbox(edit connection, client)
+    mark_idle(edit connection, client)
+  }
+}
+
+// Returns how long to wait before trying again, or none if the command has been run.
+fn try_to_run(client: ClientId, request: Command) -> Duration? {
+  {
+    shared_state.change(Shared, (state, tx) => state.run(edit tx, client, request))
+    none
+  } catch TooSoon { delay } {
+    delay
+  }
+}
+
+fn send_outbox(edit connection: listener.Connection, client: ClientId) {
+  outbox = shared_state.change(Shared, (state, _) => state.post.take_outbox(client))
+  connection.send(outbox.text)
+  if outbox.is_last { fail Dismissed {} }
+}
+
+// In a full server, an idle connection gives way to a newcomer, unless it's in a family.
+fn mark_idle(edit connection: listener.Connection, client: ClientId) {
+  is_member = shared_state.read(Shared, state => state.is_member(client))
+  connection.evict_when_full = if is_member { :never } else { :any_idle }
+  connection.mark_idle()
 }
 
 fn has_output(client: ClientId) -> Bool {
   shared_state.read(Shared, state => state.post.has_output(client))
-}
-
-// People mistype, so a bad line doesn't close the connection.
-fn run_line(client: ClientId, line: [u8]) {
-  {
-    request = command.parse(line)
-    shared_state.change(Shared, (state, tx) => state.run(edit tx, client, request))
-  } catch Refused { reason } {
-    refuse(client, reason)
-  }
-}
-
-fn refuse(client: ClientId, reason: Str) {
-  shared_state.change(Shared, (state, tx) => state.post.reply(edit tx, client, "No: {reason}."))
 }
 
 pub fn send_goodbye(socket: net.Conn, reason: listener.EndReason) {
