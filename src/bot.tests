@@ -9,29 +9,29 @@ data Line { state: Game, actions: List<Action> }
 // Whoever is hanging goes last, and the infant's holder just before them.
 fn choose_order(state: Game) -> List<Size> {
   state.crossing().sorted_by(seat => {
-    gibbon = state.family.gibbons[seat]
-    (gibbon.pull > 0, state.family.infant == :held_by(seat), -state.family.position(gibbon.hold).x)
+    gibbon = state.troop.gibbons[seat]
+    (gibbon.pull > 0, state.troop.infant == :held_by(seat), -state.troop.position(gibbon.hold).x)
   })
 }
 
 // Higher is better: trees crossed, then an easy next leap, then cards in hand.
 fn score(state: Game) -> Int {
-  family = state.family
-  holds = family.trees.holds
-  last_tree = holds[family.trees.home].tree
-  rear = family.gibbons.map(gibbon => holds[gibbon.hold].tree).min() else panic("no gibbons")
+  troop = state.troop
+  holds = troop.trees.holds
+  last_tree = holds[troop.trees.home].tree
+  rear = troop.gibbons.map(gibbon => holds[gibbon.hold].tree).min() else panic("no gibbons")
   var total = 0
-  for seat, gibbon in family.gibbons {
+  for seat, gibbon in troop.gibbons {
     tree = holds[gibbon.hold].tree
-    var next_leap = family.needed(seat, family.trees.home)
+    var next_leap = troop.needed(seat, troop.trees.home)
     for to, hold in holds {
-      if hold.tree == tree + 1 { next_leap = min(next_leap, family.needed(seat, to)) }
+      if hold.tree == tree + 1 { next_leap = min(next_leap, troop.needed(seat, to)) }
     }
 
-    importance = if family.infant == :held_by(seat) { 4 } else if tree == rear { 2 } else { 1 }
+    importance = if troop.infant == :held_by(seat) { 4 } else if tree == rear { 2 } else { 1 }
     total += 400 * min(tree, rear + 1) - 3 * importance * max(next_leap, 5)
     total += 2 * state.cards(seat).size + state.cards(seat).sum(card => Int(card))
-    if family.is_across(seat) {
+    if troop.is_across(seat) {
       total += if rear == last_tree { 400 } else { -400 }
     }
   }
@@ -46,8 +46,8 @@ fn choices(state: Game, seat: Size, may_hang: Bool) -> List<Action> {
     if may_hang { actions.push_unique(:hang(card)) }
   }
 
-  holds = state.family.trees.holds
-  tree = holds[state.family.gibbons[seat].hold].tree
+  holds = state.troop.trees.holds
+  tree = holds[state.troop.gibbons[seat].hold].tree
   for to, hold in holds {
     if hold.tree != tree and hold.tree != tree + 1 { continue }
     for style in Style.all {
@@ -71,8 +71,8 @@ fn choose_turn(state: Game, seat: Size, may_hang: Bool) -> List<Action> {
       if next.state.phase is :acting(turn)
           and turn.seat == seat
           and next.state.round == state.round {
-        family = next.state.family
-        key = "{family.gibbons[seat].hold} {family.infant} {turn.momentum} {next.state.cards(seat).map(card => Int(card))}"
+        troop = next.state.troop
+        key = "{troop.gibbons[seat].hold} {troop.infant} {turn.momentum} {next.state.cards(seat).map(card => Int(card))}"
         if seen.add(key) { open.push(next) }
       } else {
         value = score(next.state)

@@ -11,8 +11,8 @@ pub type Name = Text
 pub type Command =
   | help
   | rules
-  | join(family: Name, name: Name)
-  | rejoin(family: Name, key: Text)
+  | join(family_name: Name, name: Name)
+  | rejoin(family_name: Name, key: Text)
   | leave
   | quit
   | say(Text)
@@ -48,8 +48,8 @@ pub fn parse(line: [u8]) -> Command {
   match words {
     ["help"] => :help
     ["rules"] => :rules
-    ["join", family, name] => :join(parse_name(family), parse_name(name))
-    ["rejoin", family, key] => :rejoin(parse_name(family), key)
+    ["join", family_name, name] => :join(parse_name(family_name), parse_name(name))
+    ["rejoin", family_name, key] => :rejoin(parse_name(family_name), key)
     ["leave"] => :leave
     ["quit"] => :quit
     ["say", _, ..] => :say(parse_speech(text.trim()["say".size..].trim()))

@@ -84,7 +84,7 @@ pub fn Family.join(edit self, edit mail: Mail, client: ClientId, name: Name) {
 // Leaving calls a crossing off, unless this gibbon is across. Then it keeps its place.
 pub fn Family.leave(edit self, edit mail: Mail, client: ClientId) {
   seat = @seat_of(client)
-  if @crossing is some(state) and state.family.is_across(seat) {
+  if @crossing is some(state) and state.troop.is_across(seat) {
     @members[seat].client = none
     return @announce(edit mail, "{@members[seat].name} leaves, but is across, so play on.")
   }
@@ -103,7 +103,7 @@ pub fn Family.lose_connection(edit self, edit mail: Mail, client: ClientId) {
 
   seat = @seat_of(client)
   name = @members[seat].name
-  news = if state.family.is_across(seat) {
+  news = if state.troop.is_across(seat) {
     "{name} lost the connection, but is across, so play on."
   } else {
     "{name} lost the connection. Wait for them, or type leave."
@@ -118,7 +118,7 @@ pub proof fn being_across_spoils_nothing(family: Family, client: ClientId, event
   require family.crossing is some(state)
     and not state.is_over()
     and family.find_seat(client) is some(seat)
-    and state.family.gibbons.get(seat)?.hold == state.family.trees.home
+    and state.troop.gibbons.get(seat)?.hold == state.troop.trees.home
   claim if outcome(family, client, event) returns after {
     after.family.crossing == family.crossing
       and after.family.keys == family.keys

@@ -32,7 +32,7 @@ fn KnownHand.draw(edit self) {
 pub type Stage = open(List<Size>) | acting(Turn) | won | lost
 
 pub type Forecast {
-  pub readonly family: Troop,
+  pub readonly troop: Troop,
   pub readonly round: Int,
   pub readonly stage: Stage,
   is_order_agreed: Bool,
@@ -56,7 +56,7 @@ pub fn Forecast.new(state: Game, viewer: Size) -> Forecast {
   }
 
   is_order_agreed = state.phase is :acting(_)
-  Forecast { family: state.family, round: state.round, stage, is_order_agreed, hands }
+  Forecast { troop: state.troop, round: state.round, stage, is_order_agreed, hands }
 }
 
 pub fn Forecast.card_counts(self) -> List<Size> { @hands.map(held => held.size()) }
@@ -67,7 +67,7 @@ pub fn Forecast.playable(self, seat: Size) -> List<Card> { @hands[seat].playable
 pub fn Forecast.begin(edit self, seat: Size) -> Turn {
   if @stage is :open(seats) and seats.has(seat) {
     order = [seat] + seats.filter(other => other != seat)
-    @stage = :acting(begin_turn(edit @family, order))
+    @stage = :acting(begin_turn(edit @troop, order))
   }
 
   if @stage is :acting(turn) and turn.seat == seat { turn } else { fail Refusal.not_your_turn }
@@ -77,12 +77,12 @@ pub fn Forecast.begin(edit self, seat: Size) -> Turn {
 pub fn Forecast.after(take self, step: Step) -> Forecast {
   Step { seat, action } = step
   var turn = @begin(seat)
-  if turn.refusal(@family, @playable(seat), action) is some(refusal) { fail refusal }
-  turn.perform(edit @family, action)
+  if turn.refusal(@troop, @playable(seat), action) is some(refusal) { fail refusal }
+  turn.perform(edit @troop, action)
   if action is :leap(_, _, card) | :hang(card) { @hands[seat].spend(card) }
 
-  can_go_on = not @family.is_across(seat) and @hands[seat].size() > 0
-  if @family.is_everyone_across() {
+  can_go_on = not @troop.is_across(seat) and @hands[seat].size() > 0
+  if @troop.is_everyone_across() {
     @stage = :won
   } else if action is :leap(_, _, _) and can_go_on {
     @stage = :acting(turn)
@@ -99,22 +99,22 @@ pub fn Forecast.after(take self, step: Step) -> Forecast {
 
 fn Forecast.begin_round(edit self) {
   spec before = old self
-  claim @round == before.round + 1 and @family.widening == before.family.widening + 1
-  claim rulebook.has_moved(before.family, @family, phase_of(self), 0, :rest)  // Nobody moves.
-  claim has_paid(before, Step { seat: 0, action: :rest }, self)               // Everyone draws.
+  claim @round == before.round + 1 and @troop.widening == before.troop.widening + 1
+  claim rulebook.has_moved(before.troop, @troop, phase_of(self), 0, :rest)  // Nobody moves.
+  claim has_paid(before, Step { seat: 0, action: :rest }, self)             // Everyone draws.
   claim not @is_order_agreed and has_new_round(self)
 
   @round += 1
-  @family.widen_gaps()
+  @troop.widen_gaps()
   for edit held in @hands { held.draw() }
   @is_order_agreed = false
-  @pass_to(@family.crossing())
+  @pass_to(@troop.crossing())
 }
 
 // The next turn begins at once if there's no choice of whose it is.
 fn Forecast.pass_to(edit self, waiting: [Size]) {
   @stage = if @is_order_agreed or waiting.size == 1 {
-    :acting(begin_turn(edit @family, waiting))
+    :acting(begin_turn(edit @troop, waiting))
   } else {
     :open(waiting)
   }
@@ -122,11 +122,11 @@ fn Forecast.pass_to(edit self, waiting: [Size]) {
 
 // Whether two games differ only in what other seats hold, and in what anyone will draw.
 pub spec fn show_the_same(one: Game, other: Game, viewer: Size) -> Bool {
-  one.family == other.family
+  one.troop == other.troop
     and one.round == other.round
     and one.phase == other.phase
     and one.card_counts() == other.card_counts()
-    and if viewer < one.family.gibbons.size { one.cards(viewer) == other.cards(viewer) }
+    and if viewer < one.troop.gibbons.size { one.cards(viewer) == other.cards(viewer) }
 }
 
 pub proof fn hidden_cards_are_left_out(one: Game, other: Game, viewer: Size) {

@@ -32,17 +32,17 @@ test "an agreed order binds its own round, and not the next" {
   }
 
   ahead.add(1, :rest)
-  expect ahead.round == 2 and ahead.family.widening == 1 and ahead.stage == :open([0, 2])
+  expect ahead.round == 2 and ahead.troop.widening == 1 and ahead.stage == :open([0, 2])
 }
 
 test "a hang ends with its gibbon's first step, or as soon as nobody else may go" {
   var ahead = Forecast(new_game(3), 0)
   for seat in 0..3 { ahead.add(seat, :hang(1)) }
-  expect ahead.family.gibbons.map(gibbon => gibbon.pull) == [1, 1, 1]
+  expect ahead.troop.gibbons.map(gibbon => gibbon.pull) == [1, 1, 1]
   ahead.add(1, :rest)
-  expect ahead.family.gibbons.map(gibbon => gibbon.pull) == [1, 0, 1]
+  expect ahead.troop.gibbons.map(gibbon => gibbon.pull) == [1, 0, 1]
   ahead.add(2, :rest)
-  expect ahead.family.gibbons.map(gibbon => gibbon.pull) == [0, 0, 0]
+  expect ahead.troop.gibbons.map(gibbon => gibbon.pull) == [0, 0, 0]
 }
 
 test "another's cards may be any numbers, but their turn ends with the last" {

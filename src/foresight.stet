@@ -14,25 +14,25 @@ spec fn same_seats(some_seats: [Size], others: [Size]) -> Bool {
 // are to come. While its order is open, it can't know whose turn has begun, and ended a hang.
 spec fn foresees(ahead: Forecast, state: Game) -> Bool {
   ahead.round == state.round
-    and ahead.hands.size == state.family.gibbons.size
+    and ahead.hands.size == state.troop.gibbons.size
     and (every seat, held in ahead.hands { held.seen.size + held.unseen == state.cards(seat).size })
     and match ahead.stage {
       :open(seats) => not ahead.is_order_agreed
         and if state.phase is :acting(real) {
           real.momentum == 0
             and same_seats(seats, [real.seat] + real.waiting)
-            and ahead.family.widening == state.family.widening
-            and rulebook.has_moved(ahead.family, state.family, state.phase, 0, :rest)
+            and ahead.troop.widening == state.troop.widening
+            and rulebook.has_moved(ahead.troop, state.troop, state.phase, 0, :rest)
         } else {
           state.phase is :planning(_)
-            and ahead.family == state.family
-            and rulebook.is_whole_order(state.family, seats)
+            and ahead.troop == state.troop
+            and rulebook.is_whole_order(state.troop, seats)
         }
-      :acting(turn) => ahead.family == state.family
+      :acting(turn) => ahead.troop == state.troop
         and state.phase is :acting(real)
         and is_same_turn(turn, real, ahead.is_order_agreed)
-      :won => ahead.family == state.family and state.phase is :won
-      :lost => ahead.family == state.family and state.phase is :lost
+      :won => ahead.troop == state.troop and state.phase is :won
+      :lost => ahead.troop == state.troop and state.phase is :lost
     }
 }
 
@@ -130,8 +130,8 @@ spec fn phase_of(ahead: Forecast) -> Phase {
 // All that a step does to a forecast, in a turn that has begun.
 spec fn has_stepped(before: Forecast, turn: Turn, step: Step, after: Forecast) -> Bool {
   step.seat == turn.seat
-    and rulebook.has_moved(before.family, after.family, phase_of(after), step.seat, step.action)
-    and after.family.widening - after.round == before.family.widening - before.round
+    and rulebook.has_moved(before.troop, after.troop, phase_of(after), step.seat, step.action)
+    and after.troop.widening - after.round == before.troop.widening - before.round
     and after.is_order_agreed == (before.is_order_agreed and after.round == before.round)
     and has_paid(before, step, after)
     and has_gone_on(before, turn, step.action, after)
@@ -145,10 +145,10 @@ spec fn has_paid(before: Forecast, step: Step, after: Forecast) -> Bool {
 }
 
 spec fn has_gone_on(before: Forecast, turn: Turn, action: Action, after: Forecast) -> Bool {
-  if after.family.is_everyone_across() {
+  if after.troop.is_everyone_across() {
     after.round == before.round and after.stage is :won
   } else if action is :leap(_, to, _)
-      and to != before.family.trees.home
+      and to != before.troop.trees.home
       and count_of(before, turn.seat) > 1 {
     after.round == before.round and rulebook.has_kept_turn(turn, phase_of(after), action)
   } else if turn.waiting.size > 0 {
@@ -162,21 +162,21 @@ spec fn has_gone_on(before: Forecast, turn: Turn, action: Action, after: Forecas
 
 spec fn has_new_round(ahead: Forecast) -> Bool {
   match ahead.stage {
-    :open(seats) => rulebook.is_whole_order(ahead.family, seats)
-    :acting(turn) => rulebook.is_new_round(ahead.family, :acting(turn))
+    :open(seats) => rulebook.is_whole_order(ahead.troop, seats)
+    :acting(turn) => rulebook.is_new_round(ahead.troop, :acting(turn))
     :won | :lost => false
   }
 }
 
 proof fn what_a_step_does(before: Forecast, turn: Turn, step: Step) {
-  require before.stage == :acting(turn) and before.family.gibbons.get(turn.seat)?.pull == 0
+  require before.stage == :acting(turn) and before.troop.gibbons.get(turn.seat)?.pull == 0
   claim if before.after(step) returns after { has_stepped(before, turn, step, after) }
 
   if before.after(step) returns after {
     prove step.seat == turn.seat
-    prove after.family.widening - after.round == before.family.widening - before.round
+    prove after.troop.widening - after.round == before.troop.widening - before.round
     prove after.is_order_agreed == (before.is_order_agreed and after.round == before.round)
-    prove rulebook.has_moved(before.family, after.family, phase_of(after), step.seat, step.action)
+    prove rulebook.has_moved(before.troop, after.troop, phase_of(after), step.seat, step.action)
     prove has_paid(before, step, after)
     prove has_gone_on(before, turn, step.action, after)
   }
@@ -185,18 +185,18 @@ proof fn what_a_step_does(before: Forecast, turn: Turn, step: Step) {
 // The same of a real move, from the claims of `Game.act`.
 spec fn has_acted(before: Game, turn: Turn, step: Step, after: Game) -> Bool {
   is_new_round = after.round != before.round
-  rulebook.has_moved(before.family, after.family, after.phase, step.seat, step.action)
-    and (every seat in 0..before.family.gibbons.size {
+  rulebook.has_moved(before.troop, after.troop, after.phase, step.seat, step.action)
+    and (every seat in 0..before.troop.gibbons.size {
       after.cards(seat).size == count_after(before.cards(seat).size, seat, step, is_new_round)
     })
-    and if after.family.is_everyone_across() {
+    and if after.troop.is_everyone_across() {
       not is_new_round
-    } else if rulebook.keeps_turn(before.family, before.cards(turn.seat), step.action) {
+    } else if rulebook.keeps_turn(before.troop, before.cards(turn.seat), step.action) {
       not is_new_round and rulebook.has_kept_turn(turn, after.phase, step.action)
     } else if turn.waiting.size > 0 {
       not is_new_round and rulebook.has_begun(after.phase, turn.waiting)
     } else if before.round < 7 {
-      after.round == before.round + 1 and rulebook.is_new_round(after.family, after.phase)
+      after.round == before.round + 1 and rulebook.is_new_round(after.troop, after.phase)
     } else {
       after.phase is :lost
     }
@@ -241,14 +241,14 @@ proof fn results_match(
   (ahead, planned) = forecasts
   played = games.1
   prove every at: Size {
-    rulebook.is_crossing(planned.family, at) == rulebook.is_crossing(played.family, at)
+    rulebook.is_crossing(planned.troop, at) == rulebook.is_crossing(played.troop, at)
   }
 
-  prove planned.family.is_everyone_across() == played.family.is_everyone_across()
+  prove planned.troop.is_everyone_across() == played.troop.is_everyone_across()
   prove (turns.0.waiting.size > 0) == (turns.1.waiting.size > 0)
   prove count_of(ahead, step.seat) == games.0.cards(step.seat).size
   prove planned.round == played.round
-  prove planned.hands.size == played.family.gibbons.size
+  prove planned.hands.size == played.troop.gibbons.size
   prove every seat, held in planned.hands {
     held.seen.size + held.unseen == played.cards(seat).size
   }
@@ -258,7 +258,7 @@ proof fn results_match(
     played.phase is :acting(real) and is_same_turn(turn, real, planned.is_order_agreed)
   }
 
-  prove if planned.stage is :acting(_) { planned.family == played.family }
+  prove if planned.stage is :acting(_) { planned.troop == played.troop }
   prove if planned.stage is :open(_) and planned.round == ahead.round { foresees(planned, played) }
   prove if planned.stage is :open(_) and planned.round != ahead.round { foresees(planned, played) }
 }

@@ -35,45 +35,45 @@ pub type Refusal =
   | blocked(Obstacle)
 
 pub type Game {
-  pub readonly family: Troop,
+  pub readonly troop: Troop,
   pub readonly round: Int = 1,
   pub readonly phase: Phase = :planning(none),
   hands: List<Hand>,
 }
-  claim (@phase is :won) == @family.is_everyone_across()
-  claim @hands.size == @family.gibbons.size
+  claim (@phase is :won) == @troop.is_everyone_across()
+  claim @hands.size == @troop.gibbons.size
 
   // The gaps have widened by 1 for each round that's over, and night only falls on round 7.
-  claim 1 <= @round <= 7 and @family.widening == @round - 1
+  claim 1 <= @round <= 7 and @troop.widening == @round - 1
   claim if @phase is :lost { @round == 7 }
 
   // An order that's proposed leaves nobody out, and is still waiting for someone who can vote.
   claim if @phase is :planning(some(proposal)) {
-    rulebook.is_whole_order(@family, proposal.order)
+    rulebook.is_whole_order(@troop, proposal.order)
       and any seat in proposal.order { not proposal.agreed.has(seat) }
   }
 
   // The game never waits for a gibbon that's across, and nobody has two turns to come.
   claim if @phase is :acting(turn) {
-    rulebook.is_crossing(@family, turn.seat)
-      and rulebook.can_take_turns(@family, turn.waiting)
+    rulebook.is_crossing(@troop, turn.seat)
+      and rulebook.can_take_turns(@troop, turn.waiting)
       and not turn.waiting.has(turn.seat)
   }
 
   // A gibbon has stopped hanging by the time that it acts.
-  claim if @phase is :acting(turn) { @family.gibbons[turn.seat].pull == 0 }
+  claim if @phase is :acting(turn) { @troop.gibbons[turn.seat].pull == 0 }
 
 pub fn Game.new(take trees: Canopy, take hands: List<Hand>) -> Game {
   require 2 <= hands.size <= 5
 
-  Game { family: Troop(trees, hands.size), hands }
+  Game { troop: Troop(trees, hands.size), hands }
 }
 
 // The seed decides the canopy and all of the cards.
 pub fn deal(seed: Int, size: FamilySize) -> Game {
   claim result.round == 1 and result.phase == :planning(none) and result.hands.size == size
-  claim every gibbon in result.family.gibbons { gibbon == Gibbon { hold: 0 } }
-  claim result.family.infant == :held_by(0)
+  claim every gibbon in result.troop.gibbons { gibbon == Gibbon { hold: 0 } }
+  claim result.troop.infant == :held_by(0)
   claim every held in result.hands { held.cards.size == 5 and held.pile.size >= 6 * 3 }
 
   var rng = random.new(seed)
@@ -87,15 +87,15 @@ pub fn Game.card_counts(self) -> List<Size> { @hands.map(held => held.cards.size
 
 pub fn Game.is_over(self) -> Bool { @phase is :won | :lost }
 
-pub fn Game.crossing(self) -> List<Size> { @family.crossing() }
+pub fn Game.crossing(self) -> List<Size> { @troop.crossing() }
 
 // Proposing the order that's already proposed agrees to it. Any other order replaces that one.
 pub fn Game.propose(edit self, seat: Size, order: [Size]) {
   spec before = old self
   claim succeeds
     == (before.phase is :planning(_)
-      and rulebook.is_crossing(before.family, seat)
-      and rulebook.is_whole_order(before.family, order))
+      and rulebook.is_crossing(before.troop, seat)
+      and rulebook.is_whole_order(before.troop, order))
   claim if fails { identical(self, before) }
 
   // Play only begins when everyone who's still crossing has asked for this very order.
@@ -113,9 +113,9 @@ pub fn Game.propose(edit self, seat: Size, order: [Size]) {
   claim if succeeds { rulebook.is_numbered(before.phase, @phase) }
 
   :planning(proposal) = @phase else fail Refusal.not_planning
-  if @family.is_across(seat) { fail Refusal.already_across }
+  if @troop.is_across(seat) { fail Refusal.already_across }
   crossing = @crossing()
-  proof whole_orders_sort_alike(@family, order, crossing)
+  proof whole_orders_sort_alike(@troop, order, crossing)
   if order.sorted() != crossing { fail Refusal.incomplete_order }
 
   var number = 1, agreed = List<Size>()
@@ -126,7 +126,7 @@ pub fn Game.propose(edit self, seat: Size, order: [Size]) {
 
   agreed.push_unique(seat)
   if crossing.all(other => agreed.has(other)) {
-    @phase = :acting(begin_turn(edit @family, order))
+    @phase = :acting(begin_turn(edit @troop, order))
   } else {
     @phase = :planning(Proposal { number, order, agreed })
   }
@@ -138,7 +138,7 @@ pub fn Game.agree(edit self, seat: Size, number: Int?) {
   // Agreeing is a vote for the proposal with that number, and only while it stands.
   claim if before.phase is :planning(some(latest))
       and number == latest.number
-      and rulebook.is_crossing(before.family, seat) {
+      and rulebook.is_crossing(before.troop, seat) {
     succeeds
       and rulebook.has_voted(before.phase, @phase, seat, latest.order)
       and has_only_voted(before, self, seat)
@@ -149,7 +149,7 @@ pub fn Game.agree(edit self, seat: Size, number: Int?) {
 
   :planning(proposal) = @phase else fail Refusal.not_planning
   standing = proposal else fail Refusal.nothing_proposed
-  if @family.is_across(seat) { fail Refusal.already_across }
+  if @troop.is_across(seat) { fail Refusal.already_across }
   if number != standing.number { fail Refusal.wrong_number(standing) }
   @propose(seat, standing.order)
 }
@@ -158,12 +158,12 @@ pub fn Game.agree(edit self, seat: Size, number: Int?) {
 spec fn has_only_voted(before: Game, after: Game, seat: Size) -> Bool {
   after.round == before.round
     and after.hands == before.hands
-    and rulebook.has_moved(before.family, after.family, after.phase, seat, :rest)
+    and rulebook.has_moved(before.troop, after.troop, after.phase, seat, :rest)
 }
 
 // A gibbon hangs on until its next turn, so one that goes last can hold a branch down for everyone.
-pub fn begin_turn(edit family: Troop, order: [Size]) -> Turn {
-  family.set_pull(order[0], 0)
+pub fn begin_turn(edit troop: Troop, order: [Size]) -> Turn {
+  troop.set_pull(order[0], 0)
   Turn { seat: order[0], waiting: order[1..] }
 }
 
@@ -173,26 +173,26 @@ pub fn Turn.reach(self, style: Style, card: Card) -> Int {
 }
 
 // Why the gibbon whose turn this is can't take an action with these cards, or none if it can.
-pub fn Turn.refusal(self, family: Troop, cards: [Card], action: Action) -> Refusal? {
+pub fn Turn.refusal(self, troop: Troop, cards: [Card], action: Action) -> Refusal? {
   if action is :leap(_, _, card) | :hang(card) and not cards.has(card) {
     return :no_such_card(card)
   }
 
   :leap(style, to, card) = action else return none
-  :blocked(try family.obstacle(@seat, style, to, @reach(style, card)))
+  :blocked(try troop.obstacle(@seat, style, to, @reach(style, card)))
 }
 
 // What an action that isn't refused does, apart from costing a card and ending the turn.
-pub fn Turn.perform(edit self, edit family: Troop, action: Action) {
+pub fn Turn.perform(edit self, edit troop: Troop, action: Action) {
   match action {
     :leap(style, to, card) => {
-      family.leap(@seat, style, to, @reach(style, card)) catch _ {
+      troop.leap(@seat, style, to, @reach(style, card)) catch _ {
         panic("a leap that isn't refused has no obstacle")
       }
 
       @momentum = if style is :swing { @momentum + momentum_per_swing } else { 0 }
     }
-    :hang(card) => family.set_pull(@seat, card)
+    :hang(card) => troop.set_pull(@seat, card)
     :rest => {}
   }
 }
@@ -213,7 +213,7 @@ pub fn Game.has_had_turn(self, seat: Size) -> Bool {
 // Why this seat can't take this action right now, or none if it can.
 pub fn Game.refusal(self, seat: Size, action: Action) -> Refusal? {
   turn = @turn_of(seat) else return :not_your_turn
-  turn.refusal(@family, @cards(seat), action)
+  turn.refusal(@troop, @cards(seat), action)
 }
 
 pub fn Game.act(edit self, seat: Size, action: Action) {
@@ -221,11 +221,11 @@ pub fn Game.act(edit self, seat: Size, action: Action) {
   claim fails == (before.refusal(seat, action) is not none)
   claim succeeds
     == (before.hands.get(seat) is some(held)
-      and rulebook.can_act(before.family, before.phase, seat, held.cards, action))
+      and rulebook.can_act(before.troop, before.phase, seat, held.cards, action))
   claim if fails { identical(self, before) }
   claim if succeeds { before.phase is :acting(turn) and turn.seat == seat }
   claim if succeeds {
-    rulebook.has_moved(before.family, @family, @phase, seat, action)
+    rulebook.has_moved(before.troop, @troop, @phase, seat, action)
   }
 
   // Apart from the draw that begins a round, a move costs its own card and nobody else's.
@@ -248,14 +248,14 @@ pub fn Game.act(edit self, seat: Size, action: Action) {
 
   // Turns follow the agreed order, and a round ends with the last of them.
   claim if succeeds and before.phase is :acting(turn) {
-    if @family.is_everyone_across() {
+    if @troop.is_everyone_across() {
       @round == before.round
-    } else if rulebook.keeps_turn(before.family, before.hands[seat].cards, action) {
+    } else if rulebook.keeps_turn(before.troop, before.hands[seat].cards, action) {
       @round == before.round and rulebook.has_kept_turn(turn, @phase, action)
     } else if turn.waiting.size > 0 {
       @round == before.round and rulebook.has_begun(@phase, turn.waiting)
     } else if before.round < 7 {
-      @round == before.round + 1 and rulebook.is_new_round(@family, @phase)
+      @round == before.round + 1 and rulebook.is_new_round(@troop, @phase)
     } else {
       @phase is :lost
     }
@@ -263,16 +263,16 @@ pub fn Game.act(edit self, seat: Size, action: Action) {
 
   if @refusal(seat, action) is some(refusal) { fail refusal }
   var turn = @turn_of(seat) else panic("it's this seat's turn")
-  turn.perform(edit @family, action)
+  turn.perform(edit @troop, action)
   if action is :leap(_, _, card) | :hang(card) { @hands[seat].spend(card) }
 
-  can_go_on = not @family.is_across(seat) and not @hands[seat].cards.is_empty()
-  if @family.is_everyone_across() {
+  can_go_on = not @troop.is_across(seat) and not @hands[seat].cards.is_empty()
+  if @troop.is_everyone_across() {
     @phase = :won
   } else if action is :leap(_, _, _) and can_go_on {
     @phase = :acting(turn)
   } else if not turn.waiting.is_empty() {
-    @phase = :acting(begin_turn(edit @family, turn.waiting))
+    @phase = :acting(begin_turn(edit @troop, turn.waiting))
   } else {
     @phase = :planning(none)  // Nobody has a turn while the round ends.
     @end_round()
@@ -282,12 +282,12 @@ pub fn Game.act(edit self, seat: Size, action: Action) {
 fn Game.end_round(edit self) {
   proved require @phase == :planning(none)
   spec before = old self
-  claim rulebook.has_moved(before.family, @family, @phase, 0, :rest)  // Nobody moves.
+  claim rulebook.has_moved(before.troop, @troop, @phase, 0, :rest)  // Nobody moves.
   claim if before.round == 7 {
     identical(self, Game { ..before, phase: :lost })
   } else {
     @round == before.round + 1
-      and rulebook.is_new_round(@family, @phase)
+      and rulebook.is_new_round(@troop, @phase)
       and @hands.size == before.hands.size
       and every seat, held in before.hands { rulebook.has_drawn(held, @hands[seat], 3) }
   }
@@ -298,23 +298,23 @@ fn Game.end_round(edit self) {
   }
 
   @round += 1
-  @family.widen_gaps()
+  @troop.widen_gaps()
   for edit held in @hands { held.draw(cards_per_round) }
 
   // The last gibbon left has nobody to agree with.
   crossing = @crossing()
   @phase = if crossing.size == 1 {
-    :acting(begin_turn(edit @family, crossing))
+    :acting(begin_turn(edit @troop, crossing))
   } else {
     :planning(none)
   }
 }
 
-proof fn whole_orders_sort_alike(family: Troop, order: [Size], by_seat: [Size]) {
-  require rulebook.is_whole_order(family, by_seat) and by_seat.is_sorted()
-  claim rulebook.is_whole_order(family, order) == (order.sorted() == by_seat)
+proof fn whole_orders_sort_alike(troop: Troop, order: [Size], by_seat: [Size]) {
+  require rulebook.is_whole_order(troop, by_seat) and by_seat.is_sorted()
+  claim rulebook.is_whole_order(troop, order) == (order.sorted() == by_seat)
 
-  if rulebook.is_whole_order(family, order) {
+  if rulebook.is_whole_order(troop, order) {
     same_members_sorted(order.sorted(), by_seat, (a, b) => a < b)
   }
 }

@@ -82,9 +82,9 @@ test "a hang lasts into the next round, until the gibbon's own turn" {
   game.scout()
   expect game.round == 2 and game.cards(1).size == 4
   game.settle([0, 1])
-  expect game.family.sag(far_twig) == 12
+  expect game.troop.sag(far_twig) == 12
   game.act(0, :rest)
-  expect game.family.sag(far_twig) == 4
+  expect game.troop.sag(far_twig) == 4
 }
 
 test "the family wins with its last gibbon, even in the last round" {
@@ -103,7 +103,7 @@ test "the family wins with its last gibbon, even in the last round" {
 
   while game.round < last_round { game.act(0, :rest) }
   game.act(0, :leap(:carry, home, 2))
-  expect game.phase == :won and game.family.infant == :across
+  expect game.phase == :won and game.troop.infant == :across
 }
 
 test "a gibbon that's across has no turn and no say in the order" {
@@ -127,7 +127,7 @@ test "a gibbon that's across has no turn and no say in the order" {
 test "night falls after the last round" {
   var game = new_game(2)
   for round in 1..=7 {
-    expect game.round == round and game.family.widening == round - 1
+    expect game.round == round and game.troop.widening == round - 1
     game.settle([0, 1])
     game.act(0, :rest)
     game.act(1, :rest)

@@ -15,11 +15,11 @@ spec fn hangs_from(cell: Cell, holds: [Cell], hold: Size) -> Bool {
 }
 
 // One hold's letter is left of another's just when that hold is less far along.
-spec fn is_in_order(family: Troop, holds: [Cell]) -> Bool {
+spec fn is_in_order(troop: Troop, holds: [Cell]) -> Bool {
   every one, left in holds {
     every other, right in holds {
       (left.column < right.column)
-        == (rulebook.distance(family, one) < rulebook.distance(family, other))
+        == (rulebook.distance(troop, one) < rulebook.distance(troop, other))
     }
   }
 }
@@ -78,10 +78,10 @@ spec fn are_apart(one: Cell, other: Cell) -> Bool {
 }
 
 // Whether this mark stands for a gibbon that's on this hold, or for the infant that one is holding.
-spec fn is_on(family: Troop, seat_marks: [u8], hold: Size, mark: u8) -> Bool {
-  any seat, gibbon in family.gibbons {
+spec fn is_on(troop: Troop, seat_marks: [u8], hold: Size, mark: u8) -> Bool {
+  any seat, gibbon in troop.gibbons {
     gibbon.hold == hold
-      and (seat_marks.get(seat) == mark or (mark == '*' and rulebook.has_infant(family, seat)))
+      and (seat_marks.get(seat) == mark or (mark == '*' and rulebook.has_infant(troop, seat)))
   }
 }
 

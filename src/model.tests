@@ -85,15 +85,15 @@ fn random_action(edit rng: random.Rng, model: Model, seat: Int, cards: [Card]) -
   }
 }
 
-fn expect_same(family: Troop, model: Model) {
+fn expect_same(troop: Troop, model: Model) {
   for hold in 0..model.holds.size {
-    point = family.position(hold)
+    point = troop.position(hold)
     expect (point.x, point.y) == model.place(hold)
   }
 
   for seat, ape in model.apes {
-    expect family.gibbons[seat].hold == ape.hold
-    expect (family.infant == :held_by(seat)) == ape.has_infant
+    expect troop.gibbons[seat].hold == ape.hold
+    expect (troop.infant == :held_by(seat)) == ape.has_infant
   }
 }
 
@@ -102,7 +102,7 @@ fn play_turn(edit rng: random.Rng, edit state: Game, edit model: Model, seat: In
   model.swings = 0
   var cards = copy state.cards(seat)
   while not cards.is_empty() and model.apes[seat].hold != model.home {
-    expect_same(state.family, model)
+    expect_same(state.troop, model)
     var action = random_action(edit rng, model, seat, cards)
     while not model.act(seat, action) {
       expect state.act(seat, action) fails :blocked(_)
@@ -119,8 +119,8 @@ test "a game agrees with the model" (seed: Int, size: FamilySize) {
   set_time_limit(120s)
   var state = game.deal(seed, size), rng = random.stream(seed, 1)
   var model = Model {
-    holds: state.family.trees.holds,
-    home: state.family.trees.home,
+    holds: state.troop.trees.holds,
+    home: state.troop.trees.home,
     apes: List.filled_by(size, seat => Ape { has_infant: seat == 0 }),
   }
 
@@ -196,18 +196,18 @@ fn PlanModel.after(take self, seat: Int, action: Action) -> PlanModel? {
 }
 
 fn plan_model(state: Game, viewer: Size) -> PlanModel {
-  family = state.family
-  apes = List.filled_by(family.gibbons.size, seat => Ape {
-    hold: family.gibbons[seat].hold,
-    pull: family.gibbons[seat].pull,
-    has_infant: family.infant == :held_by(seat),
+  troop = state.troop
+  apes = List.filled_by(troop.gibbons.size, seat => Ape {
+    hold: troop.gibbons[seat].hold,
+    pull: troop.gibbons[seat].pull,
+    has_infant: troop.infant == :held_by(seat),
   })
 
   hands = List.filled_by(apes.size, seat => {
     state.cards(seat).map(card => if seat == viewer { Int(card) } else { unseen })
   })
 
-  var world = Model { holds: family.trees.holds, home: family.trees.home, apes, round: state.round }
+  var world = Model { holds: troop.trees.holds, home: troop.trees.home, apes, round: state.round }
   :acting(turn) = state.phase else {
     to_go = state.crossing().map(seat => Int(seat))
     return PlanModel { world, hands, to_go, is_bound: false, mover: none }
@@ -241,7 +241,7 @@ test "a plan agrees with the model" (seed: Int, size: FamilySize, is_from_the_de
     }
 
     ahead = ahead.after(Step { seat, action })
-    expect_same(ahead.family, model.world)
+    expect_same(ahead.troop, model.world)
     expect ahead.card_counts() == model.hands.map(cards => Size(cards.size))
   }
 

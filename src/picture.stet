@@ -70,53 +70,54 @@ fn Canvas.join(edit self, from: Cell, to: Cell) {
   }
 }
 
-// Each gibbon is drawn under its hold, as the capital of its name, with * for the infant.
-pub fn draw(family: Troop, names: [Text]) -> Text {
+// Each gibbon is drawn under its hold, as the character that `marks` gives it, with * for the
+// infant.
+pub fn draw(troop: Troop, names: [Text]) -> Text {
   claim terminates
 
-  paint(family, marks(names)).canvas.rows.map(row => row.utf8_lossy()).join("\n")
+  paint(troop, marks(names)).canvas.rows.map(row => row.utf8_lossy()).join("\n")
 }
 
 // `holds` says where each hold's letter is.
 data Painting { canvas: Canvas, holds: List<Cell> }
 
-fn paint(family: Troop, seat_marks: [u8]) -> Painting {
-  require seat_marks.size == family.gibbons.size
-  claim result.holds.size == family.trees.holds.size
+fn paint(troop: Troop, seat_marks: [u8]) -> Painting {
+  require seat_marks.size == troop.gibbons.size
+  claim result.holds.size == troop.trees.holds.size
 
   // It fits a terminal, with the holds in their true order from left to right.
   claim every row in result.canvas.rows { row.size <= 80 }
-  claim is_in_order(family, result.holds)
+  claim is_in_order(troop, result.holds)
 
   // Every gibbon can be seen under its own hold, and so can the infant until it's across.
-  claim every seat, gibbon in family.gibbons { result.shows(gibbon.hold, seat_marks[seat]) }
-  claim if family.infant is :held_by(seat) { result.shows(family.gibbons[seat].hold, '*') }
+  claim every seat, gibbon in troop.gibbons { result.shows(gibbon.hold, seat_marks[seat]) }
+  claim if troop.infant is :held_by(seat) { result.shows(troop.gibbons[seat].hold, '*') }
 
   // Nobody is drawn anywhere else.
   claim every cell: Cell {
     is_scenery(result.canvas.at(cell)) or result.holds.has(cell) or any hold: Size {
       hangs_from(cell, result.holds, hold)
-        and is_on(family, seat_marks, hold, result.canvas.at(cell))
+        and is_on(troop, seat_marks, hold, result.canvas.at(cell))
     }
   }
 
   // Every hold's letter can be seen, as long as no other hold is the same distance along.
   claim every hold, cell in result.holds {
     if every later in hold + 1..result.holds.size {
-      rulebook.distance(family, later) != rulebook.distance(family, hold)
+      rulebook.distance(troop, later) != rulebook.distance(troop, hold)
     } {
       result.canvas.at(cell) == 'a' + hold
     }
   }
 
-  holds = family.trees.holds
-  var cells = place(List.filled_by(holds.size, hold => family.position(hold)))
-  crowds = List.filled_by(holds.size, hold => crowd_on(family, seat_marks, hold))
+  holds = troop.trees.holds
+  var cells = place(List.filled_by(holds.size, hold => troop.position(hold)))
+  crowds = List.filled_by(holds.size, hold => crowd_on(troop, seat_marks, hold))
 
   // Its width depends on whether the crowds are in rows, so it's measured once it has been drawn.
   loop {
     // Narrowing never changes the holds' order, so no letter comes to hide another.
-    invariant cells.size == holds.size and is_in_order(family, cells)
+    invariant cells.size == holds.size and is_in_order(troop, cells)
     decreases rightmost(cells)
 
     figures = arrange(cells, crowds)
@@ -311,20 +312,20 @@ fn highest(numbers: [Int]) -> Int { numbers.max() else panic("a canopy has holds
 
 fn lowest(numbers: [Int]) -> Int { numbers.min() else panic("a canopy has holds") }
 
-fn crowd_on(family: Troop, seat_marks: [u8], hold: Size) -> List<u8> {
-  require seat_marks.size == family.gibbons.size
-  claim every mark in result { is_on(family, seat_marks, hold, mark) }
-  claim every seat, gibbon in family.gibbons {
+fn crowd_on(troop: Troop, seat_marks: [u8], hold: Size) -> List<u8> {
+  require seat_marks.size == troop.gibbons.size
+  claim every mark in result { is_on(troop, seat_marks, hold, mark) }
+  claim every seat, gibbon in troop.gibbons {
     if gibbon.hold == hold {
-      result.has(seat_marks[seat]) and if rulebook.has_infant(family, seat) { result.has('*') }
+      result.has(seat_marks[seat]) and if rulebook.has_infant(troop, seat) { result.has('*') }
     }
   }
 
   var crowd = List<u8>()
-  for seat, gibbon in family.gibbons {
+  for seat, gibbon in troop.gibbons {
     if gibbon.hold != hold { continue }
     crowd.push(seat_marks[seat])
-    if family.infant == :held_by(seat) { crowd.push('*') }
+    if troop.infant == :held_by(seat) { crowd.push('*') }
   }
 
   crowd

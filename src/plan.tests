@@ -17,8 +17,8 @@ fn expect_true_reply(reply: Str, ahead: Forecast, real: Happening, step: Step, n
   expect reply.ends_with("You would lose.") == (real.after.phase is :lost)
   var shown = copy ahead
   if real.after.phase is :acting(turn) { expect shown.begin(turn.seat).momentum == turn.momentum }
-  expect shown.family == real.after.family
-  if shown.family == ahead.family {
+  expect shown.troop == real.after.troop
+  if shown.troop == ahead.troop {
     report = view.describe(real.before, real.after, names, step.seat, step.action)
     expect reply.contains(": {report}\n")
   } else {

@@ -21,32 +21,32 @@ pub spec fn shared_branches(trees: Canopy, hold: Int, other: Int) -> Int {
   branches_to(trees, hold).count(branch => branches_to(trees, other).has(branch))
 }
 
-pub spec fn has_infant(family: Troop, seat: Int) -> Bool {
-  family.infant is :held_by(holder) and holder == seat
+pub spec fn has_infant(troop: Troop, seat: Int) -> Bool {
+  troop.infant is :held_by(holder) and holder == seat
 }
 
 // An adult weighs 2 and the infant 1, and a hang adds its card.
-pub spec fn weight(family: Troop, seat: Int) -> Int {
-  gibbon = family.gibbons.get(seat) else return 0
-  2 + Int(gibbon.pull) + if has_infant(family, seat) { 1 } else { 0 }
+pub spec fn weight(troop: Troop, seat: Int) -> Int {
+  gibbon = troop.gibbons.get(seat) else return 0
+  2 + Int(gibbon.pull) + if has_infant(troop, seat) { 1 } else { 0 }
 }
 
 // Each gibbon lowers a hold by its weight, once for each branch that supports them both.
-pub spec fn sag(family: Troop, hold: Int) -> Int {
-  range_list(0, family.gibbons.size).sum(seat => {
-    weight(family, seat) * shared_branches(family.trees, hold, family.gibbons[seat].hold)
+pub spec fn sag(troop: Troop, hold: Int) -> Int {
+  range_list(0, troop.gibbons.size).sum(seat => {
+    weight(troop, seat) * shared_branches(troop.trees, hold, troop.gibbons[seat].hold)
   })
 }
 
 // How far along a hold is, with each gap before its tree widened.
-pub spec fn distance(family: Troop, hold: Int) -> Int {
-  place = family.trees.holds.get(hold) else return 0
-  place.at_rest.x + place.tree * family.widening
+pub spec fn distance(troop: Troop, hold: Int) -> Int {
+  place = troop.trees.holds.get(hold) else return 0
+  place.at_rest.x + place.tree * troop.widening
 }
 
-pub spec fn height(family: Troop, hold: Int) -> Int {
-  place = family.trees.holds.get(hold) else return 0
-  place.at_rest.y - sag(family, hold)
+pub spec fn height(troop: Troop, hold: Int) -> Int {
+  place = troop.trees.holds.get(hold) else return 0
+  place.at_rest.y - sag(troop, hold)
 }
 
 spec fn grows_from(trees: Canopy, twig: Int, branch: Int) -> Bool {
@@ -55,33 +55,33 @@ spec fn grows_from(trees: Canopy, twig: Int, branch: Int) -> Bool {
 
 // A leap needs its distance across, plus any climb or less any drop, and a drop saves half the
 // distance at most. Going along a branch needs 0.
-pub spec fn need(family: Troop, from: Int, to: Int) -> Int {
-  if grows_from(family.trees, from, to) or grows_from(family.trees, to, from) { return 0 }
+pub spec fn need(troop: Troop, from: Int, to: Int) -> Int {
+  if grows_from(troop.trees, from, to) or grows_from(troop.trees, to, from) { return 0 }
 
-  across = (distance(family, to) - distance(family, from)).abs()
-  climb = height(family, to) - height(family, from)
+  across = (distance(troop, to) - distance(troop, from)).abs()
+  climb = height(troop, to) - height(troop, from)
   if climb >= 0 { across + climb } else { across - min(-climb, across / 2) }
 }
 
 // A gibbon can go to any other hold that's within its reach. It swings if its arms are free, and
 // carries if it or another adult on its hold has the infant.
-pub spec fn can_leap(family: Troop, seat: Int, style: Style, to: Int, reach: Int) -> Bool {
-  from = family.gibbons.get(seat)?.hold else return false
+pub spec fn can_leap(troop: Troop, seat: Int, style: Style, to: Int, reach: Int) -> Bool {
+  from = troop.gibbons.get(seat)?.hold else return false
   suits_style = match style {
-    :swing => not has_infant(family, seat)
-    :carry => any holder, gibbon in family.gibbons {
-      has_infant(family, holder) and gibbon.hold == from
+    :swing => not has_infant(troop, seat)
+    :carry => any holder, gibbon in troop.gibbons {
+      has_infant(troop, holder) and gibbon.hold == from
     }
   }
 
-  to < family.trees.holds.size and to != from and suits_style and need(family, from, to) <= reach
+  to < troop.trees.holds.size and to != from and suits_style and need(troop, from, to) <= reach
 }
 
 // A carry leaves the infant with its carrier, or takes it across. A swing leaves it alone.
-pub spec fn infant_after(family: Troop, seat: Size, style: Style, to: Int) -> Infant {
+pub spec fn infant_after(troop: Troop, seat: Size, style: Style, to: Int) -> Infant {
   match style {
-    :swing => family.infant
-    :carry => if to == family.trees.home { :across } else { :held_by(seat) }
+    :swing => troop.infant
+    :carry => if to == troop.trees.home { :across } else { :held_by(seat) }
   }
 }
 
@@ -95,21 +95,21 @@ pub spec fn has_drawn(before: Hand, after: Hand, count: Int) -> Bool {
     and is_permutation(after.cards, before.cards + before.pile[left..])
 }
 
-pub spec fn is_crossing(family: Troop, seat: Int) -> Bool {
-  family.gibbons.get(seat) is some(gibbon) and gibbon.hold != family.trees.home
+pub spec fn is_crossing(troop: Troop, seat: Int) -> Bool {
+  troop.gibbons.get(seat) is some(gibbon) and gibbon.hold != troop.trees.home
 }
 
 // These gibbons are all still crossing, and none is named twice.
-pub spec fn can_take_turns(family: Troop, seats: [Size]) -> Bool {
-  (every seat in seats { is_crossing(family, seat) }) and every later in 0..seats.size {
+pub spec fn can_take_turns(troop: Troop, seats: [Size]) -> Bool {
+  (every seat in seats { is_crossing(troop, seat) }) and every later in 0..seats.size {
     every earlier in 0..later { seats[earlier] != seats[later] }
   }
 }
 
 // An order gives one turn to each gibbon that's still crossing.
-pub spec fn is_whole_order(family: Troop, order: [Size]) -> Bool {
-  can_take_turns(family, order) and every seat in 0..family.gibbons.size {
-    if is_crossing(family, seat) { order.has(seat) }
+pub spec fn is_whole_order(troop: Troop, order: [Size]) -> Bool {
+  can_take_turns(troop, order) and every seat in 0..troop.gibbons.size {
+    if is_crossing(troop, seat) { order.has(seat) }
   }
 }
 
@@ -166,28 +166,28 @@ pub spec fn has_moved(
 }
 
 // A swing reaches 4 + card + momentum, and a carry 4 + card.
-spec fn gets_there(family: Troop, turn: Turn, style: Style, to: Size, card: Int) -> Bool {
+spec fn gets_there(troop: Troop, turn: Turn, style: Style, to: Size, card: Int) -> Bool {
   reach = match style {
     :swing => 4 + card + turn.momentum
     :carry => 4 + card
   }
 
-  can_leap(family, turn.seat, style, to, reach)
+  can_leap(troop, turn.seat, style, to, reach)
 }
 
 // A gibbon acts in its own turn, and pays with a card that it has.
-pub spec fn can_act(family: Troop, phase: Phase, seat: Int, cards: [Card], action: Action) -> Bool {
+pub spec fn can_act(troop: Troop, phase: Phase, seat: Int, cards: [Card], action: Action) -> Bool {
   :acting(turn) = phase else return false
   turn.seat == seat and match action {
-    :leap(style, to, card) => cards.has(card) and gets_there(family, turn, style, to, card)
+    :leap(style, to, card) => cards.has(card) and gets_there(troop, turn, style, to, card)
     :hang(card) => cards.has(card)
     :rest => true
   }
 }
 
 // A turn goes on after a leap, unless that took the gibbon across or was its last card.
-pub spec fn keeps_turn(family: Troop, cards: [Card], action: Action) -> Bool {
-  action is :leap(_, to, _) and to != family.trees.home and cards.size > 1
+pub spec fn keeps_turn(troop: Troop, cards: [Card], action: Action) -> Bool {
+  action is :leap(_, to, _) and to != troop.trees.home and cards.size > 1
 }
 
 // Each swing adds 2 momentum, and a carry ends it.
@@ -212,11 +212,11 @@ pub spec fn has_turn_left(round: Int, phase: Phase, seat: Size) -> Bool {
 }
 
 // A round begins with nothing proposed, except that the last gibbon left needs no order.
-pub spec fn is_new_round(family: Troop, phase: Phase) -> Bool {
+pub spec fn is_new_round(troop: Troop, phase: Phase) -> Bool {
   if phase is :acting(turn) {
-    is_whole_order(family, [turn.seat]) and has_begun(phase, [turn.seat])
+    is_whole_order(troop, [turn.seat]) and has_begun(phase, [turn.seat])
   } else {
-    phase == :planning(none) and every seat: Size { not is_whole_order(family, [seat]) }
+    phase == :planning(none) and every seat: Size { not is_whole_order(troop, [seat]) }
   }
 }
 
@@ -229,24 +229,24 @@ pub spec fn after_paying(held: Hand, action: Action) -> Hand {
 }
 
 // Whether the gibbon whose turn it is has any way to get to this hold.
-pub spec fn is_in_reach(family: Troop, turn: Turn, cards: [Card], to: Size) -> Bool {
+pub spec fn is_in_reach(troop: Troop, turn: Turn, cards: [Card], to: Size) -> Bool {
   any card in cards {
-    gets_there(family, turn, :swing, to, card) or gets_there(family, turn, :carry, to, card)
+    gets_there(troop, turn, :swing, to, card) or gets_there(troop, turn, :carry, to, card)
   }
 }
 
 // The cards that make this leap are `lowest` and all those above it.
 pub spec fn is_lowest_card(
-  family: Troop,
+  troop: Troop,
   turn: Turn,
   cards: [Card],
   style: Style,
   to: Size,
   lowest: Card?,
 ) -> Bool {
-  least = lowest else return every card in cards { not gets_there(family, turn, style, to, card) }
+  least = lowest else return every card in cards { not gets_there(troop, turn, style, to, card) }
   cards.has(least)
-    and every card in cards { gets_there(family, turn, style, to, card) == (card >= least) }
+    and every card in cards { gets_there(troop, turn, style, to, card) == (card >= least) }
 }
 
 pub proof fn a_draw_has_one_result(before: Hand, one: Hand, other: Hand, count: Int) {

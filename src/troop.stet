@@ -28,7 +28,7 @@ pub type Troop {
   pub readonly gibbons: List<Gibbon>,
   pub readonly infant: Infant,
 }
-  // Until the infant is across, it's with one of the family, who hasn't gone home without it.
+  // Until the infant is across, it's with one of the adults, who hasn't gone home without it.
   claim if @infant is :held_by(seat) { seat < @gibbons.size and @gibbons[seat].hold != @trees.home }
   claim every gibbon in @gibbons { gibbon.hold < @trees.holds.size }
 
@@ -141,7 +141,7 @@ pub fn Troop.leap(edit self, seat: Size, style: Style, to: Size, reach: Int) {
   }
 }
 
-// The family as it would be with this gibbon ready to take off from `hold`, however it got there.
+// The troop as it would be with this gibbon ready to take off from `hold`, however it got there.
 pub fn Troop.imagine(self, seat: Size, hold: Size, takes_infant: Bool) -> Troop {
   require seat < @gibbons.size and hold < @trees.holds.size and hold != @trees.home
 
@@ -162,9 +162,9 @@ pub fn Troop.widen_gaps(edit self) { @widening += 1 }
 
 // However far its branch has sagged, a gibbon can go back along it, and keep the infant if it has
 // it.
-pub proof fn nobody_is_trapped(family: Troop, seat: Size, back: Size) {
-  require seat < family.gibbons.size and family.trees.parent(family.gibbons[seat].hold) == back
+pub proof fn nobody_is_trapped(troop: Troop, seat: Size, back: Size) {
+  require seat < troop.gibbons.size and troop.trees.parent(troop.gibbons[seat].hold) == back
 
-  spec style = if rulebook.has_infant(family, seat) { Style.carry } else { Style.swing }
-  claim family.obstacle(seat, style, back, reach: 0) is none
+  spec style = if rulebook.has_infant(troop, seat) { Style.carry } else { Style.swing }
+  claim troop.obstacle(seat, style, back, reach: 0) is none
 }

@@ -8,31 +8,31 @@ import ./troop { Gibbon, Style, Troop }
 
 // What everyone may know. It has the size of each hand, but none of the cards.
 pub fn board(state: Game, names: [Text]) -> Text {
-  home = hold_name(state.family.trees.home)
+  home = hold_name(state.troop.trees.home)
   heading = "Round {state.round} of {last_round}. Get everyone to {home}."
-  public_board(heading, state.family, state.card_counts(), names)
+  public_board(heading, state.troop, state.card_counts(), names)
 }
 
-fn public_board(heading: Str, family: Troop, card_counts: [Size], names: [Text]) -> Text {
-  var lines: List<Text> = ["", "== {heading} ==", picture.draw(family, names)]
+fn public_board(heading: Str, troop: Troop, card_counts: [Size], names: [Text]) -> Text {
+  var lines: List<Text> = ["", "== {heading} ==", picture.draw(troop, names)]
   for seat, mark in picture.marks(names) {
     name = names[seat]
     label = if mark == picture.initial(name) { name } else { "{name} ({Char(mark)})" }
-    lines.push("{label} {whereabouts(family, seat, card_counts[seat])}.")
+    lines.push("{label} {whereabouts(troop, seat, card_counts[seat])}.")
   }
 
-  if family.infant is :across { lines.push("The infant is safely across.") }
+  if troop.infant is :across { lines.push("The infant is safely across.") }
   lines.join("\n")
 }
 
-fn whereabouts(family: Troop, seat: Size, card_count: Size) -> Text {
-  if family.is_across(seat) { return "is across" }
+fn whereabouts(troop: Troop, seat: Size, card_count: Size) -> Text {
+  if troop.is_across(seat) { return "is across" }
 
-  gibbon = family.gibbons[seat]
-  sag = family.sag(gibbon.hold)
+  gibbon = troop.gibbons[seat]
+  sag = troop.sag(gibbon.hold)
   var text = "is on {hold_name(gibbon.hold)}"
   if sag > 0 { text += " (down {sag})" }
-  if family.infant == :held_by(seat) { text += " with the infant" }
+  if troop.infant == :held_by(seat) { text += " with the infant" }
   if gibbon.pull > 0 { text += ", hanging with a {gibbon.pull}" }
   "{text}, and has {card_count.with_noun("card", "cards")}"
 }
@@ -44,7 +44,7 @@ pub fn prompt(state: Game, names: [Text], seat: Size) -> Text {
     :acting(turn) => {
       after = if turn.waiting.is_empty() { "" } else { " Then: {list(names, turn.waiting)}." }
       if turn.seat == seat {
-        "{options(state.family, turn, state.cards(seat))}\nYour turn: swing, carry, hang or rest.{after}"
+        "{options(state.troop, turn, state.cards(seat))}\nYour turn: swing, carry, hang or rest.{after}"
       } else {
         "It's {names[turn.seat]}'s turn.{after}"
       }
@@ -53,7 +53,7 @@ pub fn prompt(state: Game, names: [Text], seat: Size) -> Text {
     :lost => return "Night falls with {list(names, state.crossing())} still out there. You lose."
   }
 
-  if state.family.is_across(seat) or state.cards(seat).is_empty() { return next }
+  if state.troop.is_across(seat) or state.cards(seat).is_empty() { return next }
   "Your cards: {state.cards(seat).map(card => "{card}").join(" ")}\n{next}"
 }
 
@@ -67,48 +67,48 @@ fn Offer.lowest(self, style: Style) -> Card? {
   }
 }
 
-fn offers(family: Troop, turn: Turn, cards: [Card]) -> List<Offer> {
+fn offers(troop: Troop, turn: Turn, cards: [Card]) -> List<Offer> {
   // Every hold that can be reached is offered.
   claim every to: Size {
-    if rulebook.is_in_reach(family, turn, cards, to) {
+    if rulebook.is_in_reach(troop, turn, cards, to) {
       any offer in result { offer.to == to }
     }
   }
 
   // Every hold that's offered can be reached, with just the cards that it says.
   claim every offer in result {
-    rulebook.is_in_reach(family, turn, cards, offer.to)
-      and rulebook.is_lowest_card(family, turn, cards, :swing, offer.to, offer.lowest(:swing))
-      and rulebook.is_lowest_card(family, turn, cards, :carry, offer.to, offer.lowest(:carry))
+    rulebook.is_in_reach(troop, turn, cards, offer.to)
+      and rulebook.is_lowest_card(troop, turn, cards, :swing, offer.to, offer.lowest(:swing))
+      and rulebook.is_lowest_card(troop, turn, cards, :carry, offer.to, offer.lowest(:carry))
   }
 
   List
-    .filled_by(family.trees.holds.size, to => Offer {
+    .filled_by(troop.trees.holds.size, to => Offer {
       to,
-      swing: lowest_card(family, turn, cards, :swing, to),
-      carry: lowest_card(family, turn, cards, :carry, to),
+      swing: lowest_card(troop, turn, cards, :swing, to),
+      carry: lowest_card(troop, turn, cards, :carry, to),
     })
     .filter(offer => offer.swing is not none or offer.carry is not none)
 }
 
-fn lowest_card(family: Troop, turn: Turn, cards: [Card], style: Style, to: Size) -> Card? {
-  claim rulebook.is_lowest_card(family, turn, cards, style, to, result)
+fn lowest_card(troop: Troop, turn: Turn, cards: [Card], style: Style, to: Size) -> Card? {
+  claim rulebook.is_lowest_card(troop, turn, cards, style, to, result)
 
-  cards.filter(card => family.obstacle(turn.seat, style, to, turn.reach(style, card)) is none).min()
+  cards.filter(card => troop.obstacle(turn.seat, style, to, turn.reach(style, card)) is none).min()
 }
 
 // Every hold that can be reached now, and then the ones to work towards.
-fn options(family: Troop, turn: Turn, cards: [Card]) -> Text {
-  in_reach = offers(family, turn, cards)
+fn options(troop: Troop, turn: Turn, cards: [Card]) -> Text {
+  in_reach = offers(troop, turn, cards)
   var lines: List<Text> = ["Momentum {turn.momentum}. In reach:"], too_far = List<Text>()
   for offer in in_reach {
     ways = Style.all.filter_map(style => "{style.name} with {try offer.lowest(style)}+")
-    lines.push("  {need(family, turn.seat, offer.to)}: {ways.join(", ")}")
+    lines.push("  {need(troop, turn.seat, offer.to)}: {ways.join(", ")}")
   }
 
-  for to in 0..family.trees.holds.size {
-    if is_nearby(family, turn.seat, to) and not in_reach.any(offer => offer.to == to) {
-      too_far.push(need(family, turn.seat, to))
+  for to in 0..troop.trees.holds.size {
+    if is_nearby(troop, turn.seat, to) and not in_reach.any(offer => offer.to == to) {
+      too_far.push(need(troop, turn.seat, to))
     }
   }
 
@@ -116,14 +116,14 @@ fn options(family: Troop, turn: Turn, cards: [Card]) -> Text {
   lines.join("\n")
 }
 
-// The family as it is now, but with the gaps that this gibbon will have when it next moves.
+// The troop as it is now, but with the gaps that this gibbon will have when it next moves.
 fn outlook(state: Game, seat: Size) -> Troop {
-  claim result.gibbons == state.family.gibbons and result.infant == state.family.infant
-  claim result.trees == state.family.trees
+  claim result.gibbons == state.troop.gibbons and result.infant == state.troop.infant
+  claim result.trees == state.troop.trees
 
-  var family = copy state.family
-  if state.has_had_turn(seat) { family.widen_gaps() }
-  family
+  var troop = copy state.troop
+  if state.has_had_turn(seat) { troop.widen_gaps() }
+  troop
 }
 
 // While a gibbon waits, no vote or move changes the gaps that `from` uses. So they're the ones that
@@ -144,14 +144,14 @@ pub fn previewed_gaps_last(
     return true
   }
 
-  if before.turn_of(seat) is not none or state.is_over() or state.family.is_across(seat) {
+  if before.turn_of(seat) is not none or state.is_over() or state.troop.is_across(seat) {
     return true
   }
 
   outlook(state, seat).widening == outlook(before, seat).widening
 }
 
-// If a gibbon goes to a hold and its turn goes on, the family is just as `from` imagined it, so
+// If a gibbon goes to a hold and its turn goes on, the troop is just as `from` imagined it, so
 // each leap needs what `from` worked out.
 pub fn preview_comes_true(take state: Game, seat: Size, style: Style, to: Size, card: Card) -> Bool
     fails nothing {
@@ -160,27 +160,27 @@ pub fn preview_comes_true(take state: Game, seat: Size, style: Style, to: Size, 
   before = copy state
   state.act(seat, :leap(style, to, card)) catch _ { return true }
   if state.round != before.round or state.turn_of(seat) is none { return true }
-  outlook(before, seat).imagine(seat, to, takes_infant: style is :carry) == state.family
+  outlook(before, seat).imagine(seat, to, takes_infant: style is :carry) == state.troop
 }
 
 // What this gibbon's leaps would need if it took off from `from`, with everyone else as they are,
 // and then those that would change if it took the infant from another adult.
 pub fn preview(state: Game, seat: Size, from: Size) -> Text {
   claim succeeds
-    == (rulebook.is_crossing(state.family, seat)
+    == (rulebook.is_crossing(state.troop, seat)
       and rulebook.has_turn_left(state.round, state.phase, seat)
-      and from < state.family.trees.holds.size)
+      and from < state.troop.trees.holds.size)
 
-  family = outlook(state, seat)
-  if family.is_across(seat) { fail Refusal.no_more_leaps }
+  troop = outlook(state, seat)
+  if troop.is_across(seat) { fail Refusal.no_more_leaps }
   if state.has_had_turn(seat) and state.round == last_round { fail Refusal.no_more_turns }
-  if from >= family.trees.holds.size { fail Refusal.blocked(:no_such_hold) }
-  if from == family.trees.home { return "There, you'd be across." }
+  if from >= troop.trees.holds.size { fail Refusal.blocked(:no_such_hold) }
+  if from == troop.trees.home { return "There, you'd be across." }
 
-  moved = family.imagine(seat, from, takes_infant: false)
-  laden = family.imagine(seat, from, takes_infant: true)
+  moved = troop.imagine(seat, from, takes_infant: false)
+  laden = troop.imagine(seat, from, takes_infant: true)
   var needs = List<Text>(), laden_needs = List<Text>()
-  for to in 0..family.trees.holds.size {
+  for to in 0..troop.trees.holds.size {
     if not is_nearby(moved, seat, to) { continue }
     needs.push(need(moved, seat, to))
     if laden.needed(seat, to) != moved.needed(seat, to) { laden_needs.push(need(laden, seat, to)) }
@@ -193,16 +193,16 @@ pub fn preview(state: Game, seat: Size, from: Size) -> Text {
 }
 
 // Whether a hold is ahead of this gibbon, and no further than the next trunk.
-fn is_nearby(family: Troop, seat: Size, to: Size) -> Bool {
-  holds = family.trees.holds
-  here = holds[family.gibbons[seat].hold]
+fn is_nearby(troop: Troop, seat: Size, to: Size) -> Bool {
+  holds = troop.trees.holds
+  here = holds[troop.gibbons[seat].hold]
   x = holds[to].at_rest.x
   x > here.at_rest.x
     and not holds.any(hold => hold.parent is none and hold.tree > here.tree and hold.at_rest.x < x)
 }
 
-fn need(family: Troop, seat: Size, to: Size) -> Text {
-  "{hold_name(to)} needs {family.needed(seat, to)}"
+fn need(troop: Troop, seat: Size, to: Size) -> Text {
+  "{hold_name(to)} needs {troop.needed(seat, to)}"
 }
 
 fn in_rows(items: [Text]) -> Text { items.chunks(6).map(row => "  {row.join(", ")}").join("\n") }
@@ -210,7 +210,7 @@ fn in_rows(items: [Text]) -> Text { items.chunks(6).map(row => "  {row.join(", "
 // What an action did, which everyone is told.
 pub fn describe(before: Game, after: Game, names: [Text], seat: Size, action: Action) -> Text {
   next: Size? = if after.phase is :acting(turn) { turn.seat } else { none }
-  report(before.family, after.family, next, names, seat, action)
+  report(before.troop, after.troop, next, names, seat, action)
 }
 
 // `next` is the seat whose turn it is afterwards, if one has begun.
@@ -268,14 +268,14 @@ fn list(names: [Text], seats: [Size]) -> Text { seats.map(seat => names[seat]).j
 // What a plan's step would do. `before` has its gibbon's turn begun, as it is before a real move.
 pub fn describe_step(before: Forecast, after: Forecast, names: [Text], step: Step) -> Text {
   next: Size? = if after.stage is :acting(turn) { turn.seat } else { none }
-  report(before.family, after.family, next, names, step.seat, step.action)
+  report(before.troop, after.troop, next, names, step.seat, step.action)
 }
 
 // A plan's steps, and then the crossing as they leave it.
 pub fn whole_plan(steps: [Step], ahead: Forecast, names: [Text]) -> Text {
   var lines = List.filled_by(steps.size, at => "{at + 1}. {as_typed(steps[at], names)}")
   heading = "Plan: round {ahead.round} of {last_round}"
-  lines.push(public_board(heading, ahead.family, ahead.card_counts(), names))
+  lines.push(public_board(heading, ahead.troop, ahead.card_counts(), names))
   lines.push(whats_next(ahead, names))
   lines.join("\n")
 }
@@ -300,7 +300,7 @@ pub fn whats_next(ahead: Forecast, names: [Text]) -> Text {
 }
 
 pub fn planned_options(ahead: Forecast, turn: Turn) -> Text {
-  options(ahead.family, turn, ahead.playable(turn.seat))
+  options(ahead.troop, turn, ahead.playable(turn.seat))
 }
 
 pub fn explain(refusal: Refusal, names: [Text]) -> Text {

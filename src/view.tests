@@ -28,7 +28,7 @@ test "what ann sees doesn't depend on bo's cards" (bos: [Card; 5], is_ann_first:
 fn expect_true_options(state: Game, seat: Size) {
   shown = prompt(state, ["ann", "bo", "cy", "di", "ed"], seat)
   offers = shown.lines().filter(line => line.has(':'))
-  for to in 0..state.family.trees.holds.size {
+  for to in 0..state.troop.trees.holds.size {
     offer = offers.first_where(line => line.starts_with("  {hold_name(to)} needs")) else ""
     for style in Style.all {
       lowest = offer.cut_text("{style.name} with ").1.map(rest => rest[0] - '0')
@@ -101,17 +101,17 @@ fn expect_true_preview(asked: Game, there: Game, seat: Size) {
   turn = there.turn_of(seat) else return
   if there.round != asked.round { return }
 
-  holds = there.family.trees.holds
-  via = there.family.gibbons[seat].hold
-  style: Style = if there.family.infant == :held_by(seat) { :carry } else { :swing }
+  holds = there.troop.trees.holds
+  via = there.troop.gibbons[seat].hold
+  style: Style = if there.troop.infant == :held_by(seat) { :carry } else { :swing }
   card = there.cards(seat)[0]
   reach = 4 + Int(card) + turn.momentum
 
   // A player who leaves the infant where it is doesn't read what's said about taking it.
   reply = preview(asked, seat, via)
-  has_taken_infant = there.family.infant != asked.family.infant
+  has_taken_infant = there.troop.infant != asked.troop.infant
   told = needs_in(if has_taken_infant { reply[..] } else { reply.cut_text("infant").0 })
-  next_trunk = holds.find_where(hold => hold.tree > holds[via].tree) else there.family.trees.home
+  next_trunk = holds.find_where(hold => hold.tree > holds[via].tree) else there.troop.trees.home
   for to, hold in holds {
     expect told.has(to) == (holds[via].at_rest.x < hold.at_rest.x <= holds[next_trunk].at_rest.x)
   }
@@ -163,8 +163,8 @@ test "while I wait, `from` uses the gaps of my next turn" (seed: Int, size: Fami
   var rng = random.stream(seed, 2)
   for (asked, _) in wander.turns(seed, size) {
     seat = asked.crossing()[rng.below(asked.crossing().size)]
-    from = rng.below(asked.family.trees.holds.size)
-    if from == asked.family.trees.home { continue }
+    from = rng.below(asked.troop.trees.holds.size)
+    if from == asked.troop.trees.home { continue }
     later = at_next_turn(asked, seat) else {
       expect preview(asked, seat, from) fails :no_more_turns
       continue
@@ -175,8 +175,8 @@ test "while I wait, `from` uses the gaps of my next turn" (seed: Int, size: Fami
     expect reply.starts_with("From {hold_name(from)}{when}:\n")
 
     // `from` keeps another's hang, even if that will have ended by then.
-    var as_they_are = copy later.family
-    for other, gibbon in asked.family.gibbons { as_they_are.set_pull(other, gibbon.pull) }
+    var as_they_are = copy later.troop
+    for other, gibbon in asked.troop.gibbons { as_they_are.set_pull(other, gibbon.pull) }
     for takes_infant in [false, true] {
       there = as_they_are.imagine(seat, from, takes_infant)
       told = needs_in(if takes_infant { reply[..] } else { reply.cut_text("infant").0 })
@@ -237,8 +237,8 @@ type Spelling = List<Character> where 1 <= it.size <= 3
 test "a player can tell each gibbon from the others, whatever their names" (
   spellings: [Spelling; 5],
 ) {
-  family = spellings.map(spelling => spelling.map(at => "abm17"[at]).utf8_lossy())
-  lines = board(game.deal(0, 5), family).lines()[2..]
+  spelled = spellings.map(spelling => spelling.map(at => "abm17"[at]).utf8_lossy())
+  lines = board(game.deal(0, 5), spelled).lines()[2..]
   captions = lines.last_items(5)
 
   // A gibbon looks like the first character of its name, unless its line says otherwise.
@@ -246,8 +246,8 @@ test "a player can tell each gibbon from the others, whatever their names" (
   expect Set.of(told).size == 5
   expect reader.crowds(lines[..lines.size - 5].join("\n"))
     == ["a: {Char(told[0])}*{told[1..].utf8_lossy()}"]
-  for seat, name in family {
-    is_first = family[..seat].all(earlier => earlier[0] != name[0])
+  for seat, name in spelled {
+    is_first = spelled[..seat].all(earlier => earlier[0] != name[0])
     expect captions[seat].starts_with("{name} is ") == is_first
     expect is_first or told[seat] is 'A'..='Z'
   }

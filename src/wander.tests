@@ -7,7 +7,7 @@ import ./troop { FamilySize, Style }
 
 pub fn allowed_leaps(state: Game, seat: Size) -> List<Action> {
   var leaps = List<Action>()
-  for to in 0..state.family.trees.holds.size {
+  for to in 0..state.troop.trees.holds.size {
     for style in Style.all {
       for card in state.cards(seat) { leaps.push(:leap(style, to, card)) }
     }
@@ -26,7 +26,7 @@ fn choose_action(edit rng: random.Rng, state: Game, seat: Size) -> Action {
     1 => :hang(cards[rng.below(cards.size)])
     2..=5 => leaps[0]
     else => leaps.max_by(leap => if leap is :leap(_, to, _) {
-      state.family.position(to).x
+      state.troop.position(to).x
     } else {
       0
     }) else panic("nobody is trapped")

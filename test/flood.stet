@@ -5,7 +5,7 @@ import tasks
 import ./harness { connect, free_port, start_server }
 
 // bo sends `lines`, and ann then has to hear `news` `count` times.
-data Flood { family: Text, lines: Text, news: Text, count: Int }
+data Flood { family_name: Text, lines: Text, news: Text, count: Int }
 
 fn main() {
   port = free_port()
@@ -15,9 +15,9 @@ fn main() {
   votes = "order ann bo\n".repeat(50_000)
   shares = "try bo rest\n" + "share\n".repeat(50_000)
   floods = [
-    Flood { family: "speeches", lines: speeches, news: "<bo> ooo", count: 1000 },
-    Flood { family: "votes", lines: votes, news: "bo votes.", count: 50_000 },
-    Flood { family: "shares", lines: shares, news: "bo's plan:", count: 50_000 },
+    Flood { family_name: "speeches", lines: speeches, news: "<bo> ooo", count: 1000 },
+    Flood { family_name: "votes", lines: votes, news: "bo votes.", count: 50_000 },
+    Flood { family_name: "shares", lines: shares, news: "bo's plan:", count: 50_000 },
   ]
   _ = tasks.map(floods, flood => sit_through(port, flood))
   _ = exec.stop(server, :term, 10s)
@@ -25,10 +25,10 @@ fn main() {
 
 fn sit_through(port: net.Port, flood: Flood) {
   ann = connect(port)
-  ann.add("join {flood.family} ann\n".bytes)
+  ann.add("join {flood.family_name} ann\n".bytes)
   _ = read_until(ann, "ann joins")
   bo = connect(port)
-  bo.add("join {flood.family} bo\nstart\n".bytes)
+  bo.add("join {flood.family_name} bo\nstart\n".bytes)
   _ = read_until(ann, "Your cards")
 
   (heard, _, _) = tasks.all(

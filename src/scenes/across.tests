@@ -12,7 +12,7 @@ test "all through a crossing, a gibbon is spoken of as across just when it is" w
     ways_back = set_out_with_keys(everyone)
     last_reply = play_to_the_end(everyone, state => {
       for seat, player in everyone {
-        is_across = state.family.is_across(seat)
+        is_across = state.troop.is_across(seat)
         friend = everyone[(seat + 1) % everyone.size]
         _ = receive(friend)
         close(player)
@@ -82,7 +82,7 @@ test "a family of any size still wins if each player goes on getting across" wit
     var staying = players.map(player => "{player}")
     last_reply = play_to_the_end(players, state => {
       for seat, player in players {
-        if not state.family.is_across(seat) or not staying.has(player) { continue }
+        if not state.troop.is_across(seat) or not staying.has(player) { continue }
         for listener in staying { _ = receive(listener) }
         staying.retain(other => other != player)
         expect send(player, farewell)

@@ -160,9 +160,9 @@ test "of two who come back to a kept crossing at once, both get in and stay" wit
 }
 
 // Has a family of two set out and be cut off, and returns a line for rejoining it.
-fn abandon(family: Str) -> Text {
-  _ = send("x", "join {family} x")
-  way_back = rejoin_line(send("y", "join {family} y\nstart"))
+fn abandon(family_name: Str) -> Text {
+  _ = send("x", "join {family_name} x")
+  way_back = rejoin_line(send("y", "join {family_name} y\nstart"))
   cut_off(["x", "y"])
   way_back
 }
@@ -183,7 +183,7 @@ test "1,000 crossings are kept, and one more pushes out the oldest" with scenari
 test "a crossing that's been come back to counts from when it was last left" with scenarios {
   set_time_limit(120s)
   with_server(() => {
-    ways_back = ["first", "second"].map(family => abandon(family))
+    ways_back = ["first", "second"].map(name => abandon(name))
     expect call_in("y", ways_back[0]).starts_with("y is back.\n")
     cut_off(["y"])
     expect call_in("cy", "join second cy\nrejoin second 00") == already_set_out + wrong_key
