@@ -8,7 +8,7 @@ data Line { state: Game, actions: List<Action> }
 
 // Whoever is hanging goes last, and the infant's holder just before them.
 fn choose_order(state: Game) -> List<Size> {
-  state.crossing().sorted_by(seat => {
+  state.seats_not_across().sorted_by(seat => {
     gibbon = state.troop.gibbons[seat]
     (gibbon.pull > 0, state.troop.infant == :held_by(seat), -state.troop.position(gibbon.hold).x)
   })

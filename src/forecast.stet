@@ -49,7 +49,7 @@ pub fn Forecast.new(state: Game, viewer: Size) -> Forecast {
   })
 
   stage: Stage = match state.phase {
-    :planning(_) => :open(state.crossing())
+    :planning(_) => :open(state.seats_not_across())
     :acting(turn) => :acting(turn)
     :won => :won
     :lost => :lost
@@ -108,7 +108,7 @@ fn Forecast.begin_round(edit self) {
   @troop.widen_gaps()
   for edit held in @hands { held.draw() }
   @is_order_agreed = false
-  @pass_to(@troop.crossing())
+  @pass_to(@troop.seats_not_across())
 }
 
 // The next turn begins at once if there's no choice of whose it is.

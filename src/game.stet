@@ -87,7 +87,7 @@ pub fn Game.card_counts(self) -> List<Size> { @hands.map(held => held.cards.size
 
 pub fn Game.is_over(self) -> Bool { @phase is :won | :lost }
 
-pub fn Game.crossing(self) -> List<Size> { @troop.crossing() }
+pub fn Game.seats_not_across(self) -> List<Size> { @troop.seats_not_across() }
 
 // Proposing the order that's already proposed agrees to it. Any other order replaces that one.
 pub fn Game.propose(edit self, seat: Size, order: [Size]) {
@@ -100,7 +100,7 @@ pub fn Game.propose(edit self, seat: Size, order: [Size]) {
 
   // Play only begins when everyone who's still crossing has asked for this very order.
   claim if succeeds and @phase is :acting(turn) {
-    [turn.seat] + turn.waiting == order and every other in before.crossing() {
+    [turn.seat] + turn.waiting == order and every other in before.seats_not_across() {
       other == seat
         or (before.phase is :planning(some(earlier))
           and earlier.order == order
@@ -114,9 +114,9 @@ pub fn Game.propose(edit self, seat: Size, order: [Size]) {
 
   :planning(proposal) = @phase else fail Refusal.not_planning
   if @troop.is_across(seat) { fail Refusal.already_across }
-  crossing = @crossing()
-  proof whole_orders_sort_alike(@troop, order, crossing)
-  if order.sorted() != crossing { fail Refusal.incomplete_order }
+  voters = @seats_not_across()
+  proof whole_orders_sort_alike(@troop, order, voters)
+  if order.sorted() != voters { fail Refusal.incomplete_order }
 
   var number = 1, agreed = List<Size>()
   if proposal is some(current) {
@@ -125,7 +125,7 @@ pub fn Game.propose(edit self, seat: Size, order: [Size]) {
   }
 
   agreed.push_unique(seat)
-  if crossing.all(other => agreed.has(other)) {
+  if voters.all(other => agreed.has(other)) {
     @phase = :acting(begin_turn(edit @troop, order))
   } else {
     @phase = :planning(Proposal { number, order, agreed })
@@ -302,9 +302,9 @@ fn Game.end_round(edit self) {
   for edit held in @hands { held.draw(cards_per_round) }
 
   // The last gibbon left has nobody to agree with.
-  crossing = @crossing()
-  @phase = if crossing.size == 1 {
-    :acting(begin_turn(edit @troop, crossing))
+  not_across = @seats_not_across()
+  @phase = if not_across.size == 1 {
+    :acting(begin_turn(edit @troop, not_across))
   } else {
     :planning(none)
   }

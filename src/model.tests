@@ -181,12 +181,12 @@ fn PlanModel.after(take self, seat: Int, action: Action) -> PlanModel? {
 
   @mover = none
   @to_go.retain(other => other != seat)
-  crossing = List
+  not_across = List
     .filled_by(@hands.size, other => other)
     .filter(other => @world.apes[other].hold != @world.home)
-  if @to_go.is_empty() and not crossing.is_empty() and @world.round < 7 {
+  if @to_go.is_empty() and not not_across.is_empty() and @world.round < 7 {
     @world.round += 1
-    @to_go = crossing
+    @to_go = not_across
     @is_bound = false
     for edit cards in @hands { cards = (cards + [unseen, unseen, unseen]).first_items(5) }
   }
@@ -209,7 +209,7 @@ fn plan_model(state: Game, viewer: Size) -> PlanModel {
 
   var world = Model { holds: troop.trees.holds, home: troop.trees.home, apes, round: state.round }
   :acting(turn) = state.phase else {
-    to_go = state.crossing().map(seat => Int(seat))
+    to_go = state.seats_not_across().map(seat => Int(seat))
     return PlanModel { world, hands, to_go, is_bound: false, mover: none }
   }
 

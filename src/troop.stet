@@ -39,7 +39,7 @@ pub fn Troop.new(take trees: Canopy, size: FamilySize) -> Troop {
 pub fn Troop.is_across(self, seat: Size) -> Bool { @gibbons[seat].hold == @trees.home }
 
 // The seats that aren't across yet.
-pub fn Troop.crossing(self) -> List<Size> {
+pub fn Troop.seats_not_across(self) -> List<Size> {
   claim rulebook.is_whole_order(self, result) and result.is_sorted()
 
   List.filled_by(@gibbons.size, seat => Size(seat)).filter(seat => not @is_across(seat))

@@ -50,7 +50,8 @@ pub fn prompt(state: Game, names: [Text], seat: Size) -> Text {
       }
     }
     :won => return "Everyone is across, and the whole forest hears you sing. You win!"
-    :lost => return "Night falls with {list(names, state.crossing())} still out there. You lose."
+    :lost =>
+      return "Night falls with {list(names, state.seats_not_across())} still out there. You lose."
   }
 
   if state.troop.is_across(seat) or state.cards(seat).is_empty() { return next }
@@ -250,11 +251,11 @@ fn report(
 
 // How far the family has got with choosing its order.
 pub fn vote(state: Game, names: [Text]) -> Text {
-  crossing = state.crossing()
+  voters = state.seats_not_across()
   :planning(some(proposal)) = state.phase
-    else return "Choose your order together, as in: order {crossing.reversed().map(seat => names[seat]).join(" ")}"
+    else return "Choose your order together, as in: order {voters.reversed().map(seat => names[seat]).join(" ")}"
 
-  undecided = crossing.filter(seat => not proposal.agreed.has(seat))
+  undecided = voters.filter(seat => not proposal.agreed.has(seat))
   waiting = "Waiting for {list(names, undecided)} to type: {agree_line(proposal)}"
   "Proposed order: {list(names, proposal.order)}. {waiting}"
 }

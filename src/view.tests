@@ -148,7 +148,7 @@ fn at_next_turn(take state: Game, seat: Size) -> Game? {
     match copy state.phase {
       :acting(turn) => state.act(turn.seat, :rest)
       :planning(_) => {
-        order = state.crossing().sorted_by(other => other != seat)
+        order = state.seats_not_across().sorted_by(other => other != seat)
         for voter in order { state.propose(voter, order) }
       }
       :won | :lost => return none
@@ -162,7 +162,7 @@ test "while I wait, `from` uses the gaps of my next turn" (seed: Int, size: Fami
   set_time_limit(120s)
   var rng = random.stream(seed, 2)
   for (asked, _) in wander.turns(seed, size) {
-    seat = asked.crossing()[rng.below(asked.crossing().size)]
+    seat = asked.seats_not_across()[rng.below(asked.seats_not_across().size)]
     from = rng.below(asked.troop.trees.holds.size)
     if from == asked.troop.trees.home { continue }
     later = at_next_turn(asked, seat) else {

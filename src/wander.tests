@@ -40,7 +40,7 @@ pub fn play(seed: Int, size: FamilySize) -> List<Happening> {
       return [:move(Step { seat: turn.seat, action: choose_action(edit rng, state, turn.seat) })]
     }
 
-    var order = state.crossing()
+    var order = state.seats_not_across()
     rng.shuffle(edit order)
     [:order(order)]
   })
