@@ -100,8 +100,8 @@ pub fn Forecast.after(take self, step: Step) -> Forecast {
 fn Forecast.begin_round(edit self) {
   spec before = old self
   claim @round == before.round + 1 and @troop.widening == before.troop.widening + 1
-  claim rulebook.has_moved(before.troop, @troop, phase_of(self), 0, :rest)  // Nobody moves.
-  claim has_paid(before, Step { seat: 0, action: :rest }, self)             // Everyone draws.
+  claim rulebook.nobody_has_moved(before.troop, @troop, phase_of(self))
+  claim everyone_has_drawn(before, self)
   claim not @is_order_agreed and has_new_round(self)
 
   @round += 1

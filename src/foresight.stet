@@ -22,7 +22,7 @@ spec fn foresees(ahead: Forecast, state: Game) -> Bool {
           real.momentum == 0
             and same_seats(seats, [real.seat] + real.waiting)
             and ahead.troop.widening == state.troop.widening
-            and rulebook.has_moved(ahead.troop, state.troop, state.phase, 0, :rest)
+            and rulebook.nobody_has_moved(ahead.troop, state.troop, state.phase)
         } else {
           state.phase is :planning(_)
             and ahead.troop == state.troop
@@ -104,10 +104,14 @@ proof fn beginning_catches_up(ahead: Forecast, state: Game, seat: Size) {
   claim if begun(ahead, seat) returns ready { ready.stage is :acting(_) and foresees(ready, state) }
 }
 
+spec fn count_after_draw(count: Int) -> Int {
+  if count < 5 { min(count + 3, 5) } else { count }
+}
+
 // How many cards a gibbon holds after a step, and after the draw if that ended the round.
 spec fn count_after(count: Int, seat: Int, step: Step, is_new_round: Bool) -> Int {
   left = if seat == step.seat and step.action is not :rest { count - 1 } else { count }
-  if is_new_round and left < 5 { min(left + 3, 5) } else { left }
+  if is_new_round { count_after_draw(left) } else { left }
 }
 
 spec fn count_of(ahead: Forecast, seat: Int) -> Int {
@@ -141,6 +145,12 @@ spec fn has_paid(before: Forecast, step: Step, after: Forecast) -> Bool {
   after.hands.size == before.hands.size and every seat in 0..before.hands.size {
     count_of(after, seat)
       == count_after(count_of(before, seat), seat, step, after.round != before.round)
+  }
+}
+
+spec fn everyone_has_drawn(before: Forecast, after: Forecast) -> Bool {
+  after.hands.size == before.hands.size and every seat in 0..before.hands.size {
+    count_of(after, seat) == count_after_draw(count_of(before, seat))
   }
 }
 

@@ -109,7 +109,7 @@ pub fn Game.propose(edit self, seat: Size, order: [Size]) {
   }
 
   claim if succeeds { rulebook.has_voted(before.phase, @phase, seat, order) }
-  claim if succeeds { has_only_voted(before, self, seat) }
+  claim if succeeds { has_only_voted(before, self) }
   claim if succeeds { rulebook.is_numbered(before.phase, @phase) }
 
   :planning(proposal) = @phase else fail Refusal.not_planning
@@ -141,7 +141,7 @@ pub fn Game.agree(edit self, seat: Size, number: Int?) {
       and rulebook.is_crossing(before.troop, seat) {
     succeeds
       and rulebook.has_voted(before.phase, @phase, seat, latest.order)
-      and has_only_voted(before, self, seat)
+      and has_only_voted(before, self)
       and rulebook.is_numbered(before.phase, @phase)
   } else {
     fails and identical(self, before)
@@ -155,10 +155,10 @@ pub fn Game.agree(edit self, seat: Size, number: Int?) {
 }
 
 // A vote costs nothing and moves nobody, though it may begin a turn and so end a hang.
-spec fn has_only_voted(before: Game, after: Game, seat: Size) -> Bool {
+spec fn has_only_voted(before: Game, after: Game) -> Bool {
   after.round == before.round
     and after.hands == before.hands
-    and rulebook.has_moved(before.troop, after.troop, after.phase, seat, :rest)
+    and rulebook.nobody_has_moved(before.troop, after.troop, after.phase)
 }
 
 // A gibbon hangs on until its next turn, so one that goes last can hold a branch down for everyone.
@@ -282,7 +282,7 @@ pub fn Game.act(edit self, seat: Size, action: Action) {
 fn Game.end_round(edit self) {
   proved require @phase == :planning(none)
   spec before = old self
-  claim rulebook.has_moved(before.troop, @troop, @phase, 0, :rest)  // Nobody moves.
+  claim rulebook.nobody_has_moved(before.troop, @troop, @phase)
   claim if before.round == 7 {
     identical(self, Game { ..before, phase: :lost })
   } else {

@@ -165,6 +165,18 @@ pub spec fn has_moved(
     }
 }
 
+// Everyone is where they were, though a gibbon whose turn it is in `phase` has stopped hanging.
+pub spec fn nobody_has_moved(before: Troop, after: Troop, phase: Phase) -> Bool {
+  after.trees == before.trees
+    and after.infant == before.infant
+    and after.gibbons.size == before.gibbons.size
+    and every seat, was in before.gibbons {
+      has_turn = phase is :acting(turn) and turn.seat == seat
+      after.gibbons[seat].hold == was.hold
+        and after.gibbons[seat].pull == if has_turn { 0 } else { was.pull }
+    }
+}
+
 // A swing reaches 4 + card + momentum, and a carry 4 + card.
 spec fn gets_there(troop: Troop, turn: Turn, style: Style, to: Size, card: Int) -> Bool {
   reach = match style {
