@@ -98,16 +98,7 @@ pub fn Game.propose(edit self, seat: Size, order: [Size]) {
       and rulebook.is_whole_order(before.troop, order))
   claim if fails { identical(self, before) }
 
-  // Play only begins when everyone who's still crossing has asked for this very order.
-  claim if succeeds and @phase is :acting(turn) {
-    [turn.seat] + turn.waiting == order and every other in before.seats_not_across() {
-      other == seat
-        or (before.phase is :planning(some(earlier))
-          and earlier.order == order
-          and earlier.agreed.has(other))
-    }
-  }
-
+  // The vote is counted, and play begins just when everyone has asked for this very order.
   claim if succeeds { rulebook.has_voted(before.phase, @phase, seat, order) }
   claim if succeeds { has_only_voted(before, self) }
   claim if succeeds { rulebook.is_numbered(before.phase, @phase) }
@@ -223,7 +214,6 @@ pub fn Game.act(edit self, seat: Size, action: Action) {
     == (before.hands.get(seat) is some(held)
       and rulebook.can_act(before.troop, before.phase, seat, held.cards, action))
   claim if fails { identical(self, before) }
-  claim if succeeds { before.phase is :acting(turn) and turn.seat == seat }
   claim if succeeds {
     rulebook.has_moved(before.troop, @troop, @phase, seat, action)
   }
