@@ -19,6 +19,7 @@ pub type Command =
   | start
   | play(Play)
   | plan(PlanRequest)
+  | share
 
 // A command that needs a crossing to be under way.
 pub type Play =
@@ -29,14 +30,7 @@ pub type Play =
   | act(Action)
 
 // What a player can do with their private plan, during a crossing.
-pub type PlanRequest =
-  | add(Name, Action)
-  | options(Name)
-  | show
-  | undo
-  | undo_all
-  | share
-  | adopt(Name)
+pub type PlanRequest = add(Name, Action) | options(Name) | show | undo | undo_all | adopt(Name)
 
 // Why a line did nothing, in words for the player who typed it.
 pub data Refused { reason: Text }
@@ -66,7 +60,7 @@ pub fn parse(line: [u8]) -> Command {
     ["try", name, ..] => :plan(:add(parse_name(name), parse_action(words[2..])))
     ["untry"] => :plan(:undo)
     ["untry", "all"] => :plan(:undo_all)
-    ["share"] => :plan(:share)
+    ["share"] => :share
     ["adopt", name] => :plan(:adopt(parse_name(name)))
     else => :play(:act(parse_action(words)))
   }

@@ -211,25 +211,15 @@ pub fn Family.play(edit self, edit mail: Mail, client: ClientId, play: Play) {
 }
 
 pub fn Family.plan(edit self, edit mail: Mail, client: ClientId, request: PlanRequest) {
-  // Planning changes nothing but my own plan, and nobody else hears of it unless I share it.
-  claim identical(self, Family { ..old self, plans: @plans, shared_plans: @shared_plans })
+  // Planning changes nothing but my own plan, and nobody else hears of it.
+  claim identical(self, Family { ..old self, plans: @plans })
   claim @plans.size == (old @plans).size
   claim every other, was in old @plans {
     if @find_seat(client) != other { @plans[other] == was }
   }
 
-  claim if request is not :share {
-    every other: ClientId {
-      other == client or heard(mail, other) == heard(old mail, other)
-    }
-  }
-
-  // Only sharing changes what can be adopted, and then it's just my steps as they are now.
-  claim if succeeds and request is :share and @find_seat(client) is some(own) {
-    @shared_plans
-      == (old @shared_plans).with_item_at(own, SharedPlan { steps: (old @plans)[own].steps })
-  } else {
-    @shared_plans == old @shared_plans
+  claim every other: ClientId {
+    other == client or heard(mail, other) == heard(old mail, other)
   }
 
   // Adopting gives me the shared steps of the friend that I named, and no others.
@@ -245,12 +235,26 @@ pub fn Family.plan(edit self, edit mail: Mail, client: ClientId, request: PlanRe
   seat = @seat_of(client)
   names = @names()
   reply = @plans[seat].answer(Forecast(state, seat), names, @shared_plans, seat, request)
-  if request is :share {
-    @shared_plans[seat] = SharedPlan { steps: @plans[seat].steps }
-    @announce(edit mail, reply)
-  } else {
-    @tell(edit mail, seat, reply)
+  @tell(edit mail, seat, reply)
+}
+
+pub fn Family.share(edit self, edit mail: Mail, client: ClientId) {
+  // Sharing changes nothing but what can be adopted from me, which is my steps as they are now.
+  claim identical(self, Family { ..old self, shared_plans: @shared_plans })
+  claim if succeeds {
+    @find_seat(client) is some(own)
+      and @shared_plans
+        == (old @shared_plans).with_item_at(own, SharedPlan { steps: @plans[own].steps })
   }
+
+  claim if fails { identical(self, old self) and mail == old mail }
+
+  if not @has_set_out() { fail not_set_out() }
+  seat = @seat_of(client)
+  @plans[seat].check_has_steps()
+  steps = @plans[seat].steps
+  @shared_plans[seat] = SharedPlan { steps }
+  @announce(edit mail, view.shared_plan(steps, seat, @names()))
 }
 
 fn not_set_out() -> Refused { Refused { reason: "you haven't set out, so type start" } }

@@ -84,6 +84,7 @@ pub fn Lobby.run(edit self, edit tx: Tx, client: ClientId, request: Command) {
     }
     :play(play) => @roster.at_to_edit(@family_name_of(client)).play(edit mail, client, play)
     :plan(wish) => @roster.at_to_edit(@family_name_of(client)).plan(edit mail, client, wish)
+    :share => @roster.at_to_edit(@family_name_of(client)).share(edit mail, client)
   }
 
   @post.check_pace(client, mail)

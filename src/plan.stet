@@ -59,10 +59,6 @@ pub fn Plan.answer(
 ) -> Text {
   claim if fails { self == old self }
 
-  if request is :undo | :undo_all | :share and @steps.is_empty() {
-    fail Refused { reason: "your plan is empty" }
-  }
-
   match request {
     :add(name, action) => {
       step = Step { seat: seat_named(names, name), action }
@@ -81,10 +77,10 @@ pub fn Plan.answer(
     }
     :show => view.whole_plan(@steps, @outcome(now), names)
     :undo | :undo_all => {
+      @check_has_steps()
       @steps.truncate(if request is :undo { @steps.size - 1 } else { 0 })
       @summary(now, names)
     }
-    :share => "{names[owner]}'s plan: {@steps.map(step => view.as_typed(step, names)).join(", ")}"
     :adopt(name) => {
       friend = seat_named(names, name)
       if friend == owner { fail Refused { reason: "that's your own plan" } }
@@ -95,6 +91,10 @@ pub fn Plan.answer(
       @summary(now, names)
     }
   }
+}
+
+pub fn Plan.check_has_steps(self) {
+  if @steps.is_empty() { fail Refused { reason: "your plan is empty" } }
 }
 
 fn Plan.summary(self, now: Forecast, names: [Text]) -> Text {

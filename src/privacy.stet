@@ -32,6 +32,7 @@ spec fn seem_the_same(one: Outcome, other: Outcome, viewer: ClientId) -> Bool {
 pub type Event =
   | play(Play)
   | plan(PlanRequest)
+  | share
   | start(seed: Int, keys: List<Text>)
   | say(Text)
   | leave
@@ -44,6 +45,7 @@ fn outcome(take family: Family, client: ClientId, event: Event) -> Outcome {
     match event {
       :play(play) => family.play(edit mail, client, play)
       :plan(request) => family.plan(edit mail, client, request)
+      :share => family.share(edit mail, client)
       :start(seed, keys) => family.start(edit mail, seed, keys)
       :say(text) => family.say(edit mail, client, text)
       :leave => family.leave(edit mail, client)
@@ -70,7 +72,7 @@ pub proof fn cards_and_plans_stay_private(
   require if client == viewer and event is :rejoin(key) { not one.keys.has(key) }
 
   // Sharing shows a plan.
-  require if event is :plan(:share) and one.find_seat(client) is some(seat) {
+  require if event is :share and one.find_seat(client) is some(seat) {
     one.plans.get(seat) == other.plans.get(seat)
   }
 
@@ -93,6 +95,8 @@ pub proof fn cards_and_plans_stay_private(
     plays_match(one, other, viewer, client, play)
   } else if event is :plan(request) {
     plans_match(one, other, viewer, client, request)
+  } else if event is :share {
+    shares_match(one, other, viewer, client)
   } else if event is :rejoin(key) {
     rejoins_match(one, other, viewer, client, key)
   } else {
@@ -121,17 +125,17 @@ pub proof fn a_plan_shows_no_hidden_card(
   one: Family,
   other: Family,
   client: ClientId,
-  request: PlanRequest,
+  event: Event,
 ) {
-  require one.members == other.members
-  require if request is :adopt(_) { one.shared_plans == other.shared_plans }
+  require one.members == other.members and event is :plan(_) | :share
+  require if event is :plan(:adopt(_)) { one.shared_plans == other.shared_plans }
   require one.find_seat(client) is some(seat)
     and one.plans.get(seat) == other.plans.get(seat)
     and one.crossing is some(state)
     and other.crossing is some(twin)
     and forecast.show_the_same(state, twin, seat)
-  claim if outcome(one, client, :plan(request)) returns first
-      and outcome(other, client, :plan(request)) returns second
+  claim if outcome(one, client, event) returns first
+      and outcome(other, client, event) returns second
       and one.find_seat(client) is some(seat) {
     first.refusal == second.refusal
       and heard(first.mail, client) == heard(second.mail, client)
@@ -167,10 +171,6 @@ proof fn plans_match(
   request: PlanRequest,
 ) {
   require look_alike(one, other, viewer)
-  require if request is :share and one.find_seat(client) is some(seat) {
-    one.plans.get(seat) == other.plans.get(seat)
-  }
-
   claim if outcome(one, client, :plan(request)) returns first
       and outcome(other, client, :plan(request)) returns second {
     seem_the_same(first, second, viewer) and if client == viewer { first.refusal == second.refusal }
@@ -185,8 +185,21 @@ proof fn plans_match(
       and one.crossing is some(state)
       and other.crossing is some(twin) {
     prove state.card_counts() == twin.card_counts()
-    a_plan_shows_no_hidden_card(one, other, client, request)
+    a_plan_shows_no_hidden_card(one, other, client, :plan(request))
   }
+}
+
+proof fn shares_match(one: Family, other: Family, viewer: ClientId, client: ClientId) {
+  require look_alike(one, other, viewer)
+  require if one.find_seat(client) is some(seat) { one.plans.get(seat) == other.plans.get(seat) }
+  claim if outcome(one, client, :share) returns first
+      and outcome(other, client, :share) returns second {
+    first.refusal == second.refusal and seem_the_same(first, second, viewer)
+  }
+
+  prove one.names() == other.names()
+  prove one.find_seat(viewer) == other.find_seat(viewer)
+  prove one.find_seat(client) == other.find_seat(client)
 }
 
 fn reported(family: Family, before: Game, after: Game, seat: Size, play: Play) -> Mail {

@@ -246,7 +246,11 @@ pub fn whole_plan(steps: [Step], ahead: Forecast, names: [Text]) -> Text {
   lines.join("\n")
 }
 
-pub fn as_typed(step: Step, names: [Text]) -> Text {
+pub fn shared_plan(steps: [Step], owner: Size, names: [Text]) -> Text {
+  "{names[owner]}'s plan: {steps.map(step => as_typed(step, names)).join(", ")}"
+}
+
+fn as_typed(step: Step, names: [Text]) -> Text {
   name = names[step.seat]
   match step.action {
     :leap(style, to, card) => "{name} {style.name} {hold_name(to)} {card}"
