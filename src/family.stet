@@ -1,8 +1,8 @@
 // The friends who play together, and what each of them is told.
 part privacy
 
-import sha256
 import ./command { Name, PlanRequest, Play, Refused, seat_named }
+import ./crossing { Crossing }
 import ./forecast { Forecast, Step }
 import ./game { Game, Refusal }
 import ./plan { Plan, SharedPlan }
@@ -10,7 +10,6 @@ import ./troop { FamilySize }
 import ./view
 
 pub const max_members = 5
-const plan_cleared = "Your plan no longer fits."
 
 pub data ClientId { number: Int }
 pub data Letter { to: ClientId, text: Text }
@@ -28,16 +27,8 @@ spec fn heard(mail: [Letter], client: ClientId) -> [Text] {
 // across.
 data Member { name: Name, client: ClientId? }
 
-// During a crossing, a member's position in `members` is its seat, and each seat has a key that
-// wins it back, a private plan and a shared one.
-pub type Family {
-  name: Name,
-  members: List<Member> = [],
-  crossing: Game? = none,
-  keys: List<Text> = [],
-  plans: List<Plan> = [],
-  shared_plans: List<SharedPlan> = [],
-}
+// During a crossing, a member's position in `members` is its seat.
+pub type Family { name: Name, members: List<Member> = [], crossing: Crossing? = none }
   // No connection has two seats, which would show it two hands.
   claim every seat, member in @members {
     if member.client is not none {
@@ -48,11 +39,6 @@ pub type Family {
   // A name picks out one member.
   claim every seat, member in @members {
     every earlier in 0..seat { @members[earlier].name != member.name }
-  }
-
-  // No key or plan outlasts its crossing.
-  claim if @crossing is none {
-    @keys.is_empty() and @plans.is_empty() and @shared_plans.is_empty()
   }
 
 pub fn Family.new(name: Name) -> Family { Family { name } }
@@ -71,7 +57,7 @@ pub fn Family.join(edit self, edit mail: Mail, client: ClientId, name: Name) {
       and identical(self, old self)
   }
 
-  if @crossing is not none { fail Refused { reason: "that family has already set out" } }
+  if @has_set_out() { fail Refused { reason: "that family has already set out" } }
   if @members.size >= max_members { fail Refused { reason: "that family is full" } }
   if @members.any(member => member.name == name) {
     fail Refused { reason: "that family already has a gibbon called {name}" }
@@ -84,26 +70,26 @@ pub fn Family.join(edit self, edit mail: Mail, client: ClientId, name: Name) {
 // Leaving calls a crossing off, unless this gibbon is across. Then it keeps its place.
 pub fn Family.leave(edit self, edit mail: Mail, client: ClientId) {
   seat = @seat_of(client)
-  if @crossing is some(state) and state.troop.is_across(seat) {
+  if @crossing is some(crossing) and crossing.game.troop.is_across(seat) {
     @members[seat].client = none
     return @announce(edit mail, "{@members[seat].name} leaves, but is across, so play on.")
   }
 
   member = @members.remove(seat)
-  was_crossing = @crossing is not none
+  had_set_out = @has_set_out()
   @end_crossing()
   @announce(edit mail, "{member.name} leaves. {@roll_call()}")
-  if was_crossing { @announce(edit mail, "The crossing is called off.") }
+  if had_set_out { @announce(edit mail, "The crossing is called off.") }
 }
 
 // During a crossing, the gibbon stays where it is. Unless it's across, the game waits for its
 // player.
 pub fn Family.lose_connection(edit self, edit mail: Mail, client: ClientId) {
-  state = @crossing else return @leave(edit mail, client)
+  crossing = @crossing else return @leave(edit mail, client)
 
   seat = @seat_of(client)
   name = @members[seat].name
-  news = if state.troop.is_across(seat) {
+  news = if crossing.game.troop.is_across(seat) {
     "{name} lost the connection, but is across, so play on."
   } else {
     "{name} lost the connection. Wait for them, or type leave."
@@ -115,13 +101,13 @@ pub fn Family.lose_connection(edit self, edit mail: Mail, client: ClientId) {
 
 // Nothing that a player does once they're across changes the crossing, or anyone's place in it.
 pub proof fn being_across_spoils_nothing(family: Family, client: ClientId, event: Event) {
-  require family.crossing is some(state)
+  require family.crossing?.game is some(state)
     and not state.is_over()
     and family.find_seat(client) is some(seat)
     and state.troop.gibbons.get(seat)?.hold == state.troop.trees.home
   claim if outcome(family, client, event) returns after {
-    after.family.crossing == family.crossing
-      and after.family.keys == family.keys
+    after.family.crossing?.game == family.crossing?.game
+      and after.family.crossing?.keys == family.crossing?.keys
       and after.family.members.size == family.members.size
       and every seat, member in family.members {
         after.family.members[seat] == member
@@ -144,23 +130,29 @@ pub fn Family.rejoin(edit self, edit mail: Mail, client: ClientId, key: Str) -> 
 
   // Any of this crossing's keys is accepted, and no other. It opens its own seat alone, and finds
   // the crossing and the plans just as they stand.
-  claim succeeds == (old @keys).has(key)
-  claim if succeeds { @find_seat(client) is some(own) and @keys[own] == key }
+  claim succeeds == (old self).has_key(key)
+  claim if succeeds {
+    @crossing is some(crossing) and @find_seat(client) is some(own) and crossing.keys[own] == key
+  }
+
   claim identical(self, Family { ..old self, members: @members })
 
-  seat = @keys.find_where(other => sha256.constant_time_eq(other, key))
-    else fail Refused { reason: "that key fits no place in that family" }
+  crossing = @crossing else fail wrong_key()
+  seat = crossing.seat_with_key(key) else fail wrong_key()
   replaced = replace(edit @members[seat].client, client)
   @announce(edit mail, "{@members[seat].name} is back.")
-  if @crossing is some(state) { @show(edit mail, state, seat) }
+  @show(edit mail, crossing.game, seat)
   replaced
 }
 
+spec fn Family.has_key(self, key: Str) -> Bool {
+  @crossing is some(crossing) and crossing.keys.has(key)
+}
+
+fn wrong_key() -> Refused { Refused { reason: "that key fits no place in that family" } }
+
 fn Family.end_crossing(edit self) {
   @crossing = none
-  @keys = []
-  @plans = []
-  @shared_plans = []
   @members.retain(member => member.client is not none)
 }
 
@@ -170,24 +162,23 @@ pub fn Family.say(self, edit mail: Mail, client: ClientId, text: Str) {
 
 // `new_keys` has enough for the largest family.
 pub fn Family.start(edit self, edit mail: Mail, seed: Int, new_keys: [Text]) {
-  claim if succeeds { @keys == new_keys[..@members.size] }
+  claim if succeeds {
+    @crossing is some(crossing) and crossing.keys == new_keys[..@members.size]
+  }
 
-  if @crossing is not none { fail Refused { reason: "you've already set out" } }
+  if @has_set_out() { fail Refused { reason: "you've already set out" } }
   size = FamilySize.of(@members.size) else fail Refused { reason: "it takes 2 to 5 gibbons" }
   keys = new_keys[..size]
   for seat, key in keys {
     @tell(edit mail, seat, "If you're cut off, come back with: rejoin {@name} {key}")
   }
 
-  @set_out(edit mail, game.deal(seed, size))
-  @keys = keys
+  @set_out(edit mail, game.deal(seed, size), keys)
 }
 
-fn Family.set_out(edit self, edit mail: Mail, take state: Game) {
+fn Family.set_out(edit self, edit mail: Mail, take state: Game, keys: [Text]) {
   @show_everyone(edit mail, state)
-  @crossing = state
-  @plans = List.filled(@members.size, Plan {})
-  @shared_plans = List.filled(@members.size, SharedPlan {})
+  @crossing = Crossing(state, keys)
 }
 
 pub fn Family.play(edit self, edit mail: Mail, client: ClientId, play: Play) {
@@ -196,116 +187,22 @@ pub fn Family.play(edit self, edit mail: Mail, client: ClientId, play: Play) {
 
   // Only the player whose turn it is can act.
   claim if succeeds and play is :act(_) {
-    (old @crossing)?.phase is some(:acting(turn)) and (old self).find_seat(client) == turn.seat
+    (old @crossing)?.game.phase is some(:acting(turn)) and (old self).find_seat(client) == turn.seat
   }
 
-  before = @crossing else fail not_set_out()
+  before = @crossing?.game else fail not_set_out()
   seat = @seat_of(client)
   {
-    after = @advance(before, seat, play)
+    after = @game_after(before, seat, play)
     @report(edit mail, before, after, seat, play)
-    @follow_up(edit mail, before, after, seat, play)
+    @keep_or_end(edit mail, after, seat, play)
   } catch Refusal(refusal) {
     fail Refused { reason: view.explain(refusal, @names()) }
   }
 }
 
-pub fn Family.plan(edit self, edit mail: Mail, client: ClientId, request: PlanRequest) {
-  // Planning changes nothing but my own plan, and nobody else hears of it.
-  claim identical(self, Family { ..old self, plans: @plans })
-  claim @plans.size == (old @plans).size
-  claim every other, was in old @plans {
-    if @find_seat(client) != other { @plans[other] == was }
-  }
-
-  claim every other: ClientId {
-    other == client or heard(mail, other) == heard(old mail, other)
-  }
-
-  // Adopting gives me the shared steps of the friend that I named, and no others.
-  claim if succeeds and request is :adopt(name) and @find_seat(client) is some(own) {
-    any friend, member in @members {
-      member.name == name and friend != own and @plans[own].steps == @shared_plans[friend].steps
-    }
-  }
-
-  claim if fails { identical(self, old self) and mail == old mail }
-
-  state = @crossing else fail not_set_out()
-  seat = @seat_of(client)
-  names = @names()
-  reply = @plans[seat].answer(Forecast(state, seat), names, @shared_plans, seat, request)
-  @tell(edit mail, seat, reply)
-}
-
-pub fn Family.share(edit self, edit mail: Mail, client: ClientId) {
-  // Sharing changes nothing but what can be adopted from me, which is my steps as they are now.
-  claim identical(self, Family { ..old self, shared_plans: @shared_plans })
-  claim if succeeds {
-    @find_seat(client) is some(own)
-      and @shared_plans
-        == (old @shared_plans).with_item_at(own, SharedPlan { steps: @plans[own].steps })
-  }
-
-  claim if fails { identical(self, old self) and mail == old mail }
-
-  if not @has_set_out() { fail not_set_out() }
-  seat = @seat_of(client)
-  @plans[seat].check_has_steps()
-  steps = @plans[seat].steps
-  @shared_plans[seat] = SharedPlan { steps }
-  @announce(edit mail, view.shared_plan(steps, seat, @names()))
-}
-
-fn not_set_out() -> Refused { Refused { reason: "you haven't set out, so type start" } }
-
-// `played` is the move that led to `state`, or none for an agreed order. Once the crossing has
-// ended, there are no plans to update.
-fn Family.update_plans(edit self, edit mail: Mail, state: Game, played: Step?) {
-  spec before = old self
-  claim identical(self, Family { ..before, plans: @plans }) and @plans.size == before.plans.size
-  claim every seat, was in before.plans {
-    was.remainder(state, seat, played) returns _
-      and @plans[seat] == (was.remainder(state, seat, played) else Plan {})
-  }
-
-  claim every client: ClientId {
-    if @find_seat(client) is some(own)
-        and own < @plans.size
-        and before.plans[own].remainder(state, own, played) is none {
-      heard(mail, client) == heard(old mail, client) + [plan_cleared]
-    } else {
-      heard(mail, client) == heard(old mail, client)
-    }
-  }
-
-  for seat in 0..@plans.size {
-    invariant every other, was in before.plans {
-      if other < seat {
-        was.remainder(state, other, played) returns _
-          and @plans[other] == (was.remainder(state, other, played) else Plan {})
-      } else {
-        @plans[other] == was
-      }
-    }
-
-    invariant every client: ClientId {
-      if @find_seat(client) is some(own)
-          and own < seat
-          and before.plans[own].remainder(state, own, played) is none {
-        heard(mail, client) == heard(old mail, client) + [plan_cleared]
-      } else {
-        heard(mail, client) == heard(old mail, client)
-      }
-    }
-
-    left = @plans[seat].remainder(state, seat, played)
-    if left is none { @tell(edit mail, seat, plan_cleared) }
-    @plans[seat] = left else Plan {}
-  }
-}
-
-fn Family.advance(self, take state: Game, seat: Size, play: Play) -> Game {
+// The game as this command would leave it.
+fn Family.game_after(self, take state: Game, seat: Size, play: Play) -> Game {
   match play {
     :look | :from(_) => {}
     :order(names) => state.propose(seat, @seats_named(names))
@@ -316,26 +213,17 @@ fn Family.advance(self, take state: Game, seat: Size, play: Play) -> Game {
   state
 }
 
-fn Family.follow_up(edit self, edit mail: Mail, before: Game, after: Game, seat: Size, play: Play) {
-  @go_on(edit mail, after)
-  if play is :act(action) {
-    played = Step { seat, action }
-    @update_plans(edit mail, after, played)
-    @shared_plans = @shared_plans.map(shared_plan => shared_plan.after(played))
-  } else if before.phase is :planning(_) and after.phase is :acting(_) {
-    @update_plans(edit mail, after, none)
-  }
-}
-
-fn Family.go_on(edit self, edit mail: Mail, take state: Game) {
-  claim @crossing == if state.is_over() { none } else { state }
-
+// Keeps the game as a command has left it, or ends the crossing if that game is over.
+fn Family.keep_or_end(edit self, edit mail: Mail, take state: Game, seat: Size, play: Play) {
   if state.is_over() {
     @announce(edit mail, "Type start to play again.")
-    @end_crossing()
-  } else {
-    @crossing = state
+    return @end_crossing()
   }
+
+  edit crossing = @crossing else panic("only a crossing has a game")
+  played: Step? = if play is :act(action) { Step { seat, action } } else { none }
+  cleared = crossing.update(state, played)
+  @tell_each(edit mail, cleared, "Your plan no longer fits.")
 }
 
 fn Family.report(self, edit mail: Mail, before: Game, after: Game, seat: Size, play: Play) {
@@ -362,6 +250,67 @@ fn Family.report_vote(self, edit mail: Mail, state: Game, seat: Size) {
     @show_everyone(edit mail, state)
   }
 }
+
+pub fn Family.plan(edit self, edit mail: Mail, client: ClientId, request: PlanRequest) {
+  // Planning changes nothing but my own plan, and nobody else hears of it.
+  claim identical(self, Family { ..old self, crossing: @crossing })
+  claim if succeeds {
+    (old @crossing) is some(before)
+      and @crossing is some(after)
+      and @find_seat(client) is some(own)
+      and identical(after, Crossing { ..before, plans: after.plans })
+      and after.plans == before.plans.with_item_at(own, after.plans[own])
+  }
+
+  claim every other: ClientId {
+    other == client or heard(mail, other) == heard(old mail, other)
+  }
+
+  // Adopting gives me the shared steps of the friend that I named, and no others.
+  claim if succeeds
+      and request is :adopt(name)
+      and @crossing is some(after)
+      and @find_seat(client) is some(own) {
+    any friend, member in @members {
+      member.name == name
+        and friend != own
+        and after.plans[own].steps == after.shared_plans[friend].steps
+    }
+  }
+
+  claim if fails { identical(self, old self) and mail == old mail }
+
+  seat = @seat_of(client)
+  names = @names()
+  edit crossing = @crossing else fail not_set_out()
+  now = Forecast(crossing.game, seat)
+  reply = crossing.plans[seat].answer(now, names, crossing.shared_plans, seat, request)
+  @tell(edit mail, seat, reply)
+}
+
+pub fn Family.share(edit self, edit mail: Mail, client: ClientId) {
+  // Sharing changes nothing but what can be adopted from me, which is my steps as they are now.
+  claim identical(self, Family { ..old self, crossing: @crossing })
+  claim if succeeds {
+    (old @crossing) is some(before)
+      and @crossing is some(after)
+      and @find_seat(client) is some(own)
+      and identical(after, Crossing { ..before, shared_plans: after.shared_plans })
+      and after.shared_plans
+        == before.shared_plans.with_item_at(own, SharedPlan { steps: before.plans[own].steps })
+  }
+
+  claim if fails { identical(self, old self) and mail == old mail }
+
+  seat = @seat_of(client)
+  edit crossing = @crossing else fail not_set_out()
+  crossing.plans[seat].check_has_steps()
+  steps = crossing.plans[seat].steps
+  crossing.shared_plans[seat] = SharedPlan { steps }
+  @announce(edit mail, view.shared_plan(steps, seat, @names()))
+}
+
+fn not_set_out() -> Refused { Refused { reason: "you haven't set out, so type start" } }
 
 fn Family.show_everyone(self, edit mail: Mail, state: Game) {
   claim every client: ClientId {
@@ -431,6 +380,28 @@ fn Family.announce(self, edit mail: Mail, text: Str) {
     }
 
     @tell(edit mail, seat, text)
+  }
+}
+
+fn Family.tell_each(self, edit mail: Mail, seats: [Size], text: Str) {
+  claim every client: ClientId {
+    heard(mail, client)
+      == heard(old mail, client)
+        + if @find_seat(client) is some(own) and seats.has(own) { [text] } else { [] }
+  }
+
+  for seat in 0..@members.size {
+    invariant every client: ClientId {
+      heard(mail, client)
+        == heard(old mail, client)
+          + if @find_seat(client) is some(own) and own < seat and seats.has(own) {
+            [text]
+          } else {
+            []
+          }
+    }
+
+    if seats.has(seat) { @tell(edit mail, seat, text) }
   }
 }
 

@@ -8,14 +8,22 @@ part of family
 spec fn look_alike(one: Family, other: Family, viewer: ClientId) -> Bool {
   one.name == other.name
     and one.members == other.members
-    and one.keys == other.keys
-    and one.shared_plans == other.shared_plans
-    and (if one.find_seat(viewer) is some(own) { one.plans.get(own) == other.plans.get(own) })
-    and if one.crossing is some(state) {
-      other.crossing is some(twin) and game.look_alike(state, twin, one.find_seat(viewer))
+    and if one.crossing is some(crossing) {
+      other.crossing is some(twin) and crossings_look_alike(crossing, twin, one.find_seat(viewer))
     } else {
       other.crossing is none
     }
+}
+
+spec fn crossings_look_alike(one: Crossing, other: Crossing, viewer: Size?) -> Bool {
+  game.look_alike(one.game, other.game, viewer)
+    and one.keys == other.keys
+    and one.shared_plans == other.shared_plans
+    and if viewer is some(own) { one.plans.get(own) == other.plans.get(own) }
+}
+
+spec fn Family.plan_of(self, client: ClientId) -> Plan? {
+  (try @crossing).plans.get(try @find_seat(client))
 }
 
 // What a command left behind, and what it had to say.
@@ -69,12 +77,10 @@ pub proof fn cards_and_plans_stay_private(
   require look_alike(one, other, viewer)
 
   // Whoever has a member's key is that member, and is shown its cards on rejoining.
-  require if client == viewer and event is :rejoin(key) { not one.keys.has(key) }
+  require if client == viewer and event is :rejoin(key) { not one.has_key(key) }
 
   // Sharing shows a plan.
-  require if event is :share and one.find_seat(client) is some(seat) {
-    one.plans.get(seat) == other.plans.get(seat)
-  }
+  require if event is :share { one.plan_of(client) == other.plan_of(client) }
 
   // A refusal is the same in both, unless it's of another player's action or planning, which only
   // they hear of.
@@ -104,16 +110,22 @@ pub proof fn cards_and_plans_stay_private(
   }
 }
 
-fn dealt(take family: Family, state: Game) -> Outcome {
+fn dealt(take family: Family, state: Game, keys: [Text]) -> Outcome {
   var mail: Mail = []
-  family.set_out(edit mail, state)
+  family.set_out(edit mail, state, keys)
   Outcome { family, mail }
 }
 
 // Of a new deal, a player is only shown their own cards.
-pub proof fn a_deal_is_private(family: Family, viewer: ClientId, one: Game, other: Game) {
+pub proof fn a_deal_is_private(
+  family: Family,
+  viewer: ClientId,
+  one: Game,
+  other: Game,
+  keys: [Text],
+) {
   require game.look_alike(one, other, family.find_seat(viewer))
-  claim if dealt(family, one) returns first and dealt(family, other) returns second {
+  claim if dealt(family, one, keys) returns first and dealt(family, other, keys) returns second {
     seem_the_same(first, second, viewer)
   }
 
@@ -128,26 +140,25 @@ pub proof fn a_plan_shows_no_hidden_card(
   event: Event,
 ) {
   require one.members == other.members and event is :plan(_) | :share
-  require if event is :plan(:adopt(_)) { one.shared_plans == other.shared_plans }
+  require one.plan_of(client) == other.plan_of(client)
   require one.find_seat(client) is some(seat)
-    and one.plans.get(seat) == other.plans.get(seat)
-    and one.crossing is some(state)
+    and one.crossing is some(crossing)
     and other.crossing is some(twin)
-    and forecast.show_the_same(state, twin, seat)
+    and forecast.show_the_same(crossing.game, twin.game, seat)
+    and if event is :plan(:adopt(_)) { crossing.shared_plans == twin.shared_plans }
   claim if outcome(one, client, event) returns first
-      and outcome(other, client, event) returns second
-      and one.find_seat(client) is some(seat) {
+      and outcome(other, client, event) returns second {
     first.refusal == second.refusal
       and heard(first.mail, client) == heard(second.mail, client)
-      and first.family.plans.get(seat) == second.family.plans.get(seat)
+      and first.family.plan_of(client) == second.family.plan_of(client)
   }
 
   prove one.names() == other.names()
   prove one.find_seat(client) == other.find_seat(client)
 
   if one.find_seat(client) is some(seat)
-      and one.crossing is some(state)
-      and other.crossing is some(twin) {
+      and one.crossing?.game is some(state)
+      and other.crossing?.game is some(twin) {
     forecast.hidden_cards_are_left_out(state, twin, seat)
   }
 }
@@ -182,8 +193,8 @@ proof fn plans_match(
 
   if client == viewer
       and one.find_seat(client) is some(seat)
-      and one.crossing is some(state)
-      and other.crossing is some(twin) {
+      and one.crossing?.game is some(state)
+      and other.crossing?.game is some(twin) {
     prove state.card_counts() == twin.card_counts()
     a_plan_shows_no_hidden_card(one, other, client, :plan(request))
   }
@@ -191,7 +202,7 @@ proof fn plans_match(
 
 proof fn shares_match(one: Family, other: Family, viewer: ClientId, client: ClientId) {
   require look_alike(one, other, viewer)
-  require if one.find_seat(client) is some(seat) { one.plans.get(seat) == other.plans.get(seat) }
+  require one.plan_of(client) == other.plan_of(client)
   claim if outcome(one, client, :share) returns first
       and outcome(other, client, :share) returns second {
     first.refusal == second.refusal and seem_the_same(first, second, viewer)
@@ -266,43 +277,27 @@ proof fn plays_match(one: Family, other: Family, viewer: ClientId, client: Clien
     if (first.refusal is none) == (second.refusal is none) { seem_the_same(first, second, viewer) }
   }
 
-  if one.crossing is some(state)
-      and other.crossing is some(twin)
+  if one.crossing?.game is some(state)
+      and other.crossing?.game is some(twin)
       and one.find_seat(client) is some(seat) {
     prove one.find_seat(client) == other.find_seat(client)
     if play is :act(action) {
       game.an_action_keeps_them_alike(state, twin, one.find_seat(viewer), seat, action)
     }
 
-    if one.advance(state, seat, play) returns next
-        and other.advance(twin, seat, play) returns next_twin {
+    if one.game_after(state, seat, play) returns next
+        and other.game_after(twin, seat, play) returns next_twin {
       reports_match(one, other, viewer, (state, twin), (next, next_twin), seat, play)
       if reported(one, state, next, seat, play) returns mail
           and reported(other, twin, next_twin, seat, play) returns twin_mail {
-        sequels_match(
-          one,
-          other,
-          viewer,
-          (mail, twin_mail),
-          (state, twin),
-          (next, next_twin),
-          seat,
-          play,
-        )
+        sequels_match(one, other, viewer, (mail, twin_mail), (next, next_twin), seat, play)
       }
     }
   }
 }
 
-fn sequel(
-  take family: Family,
-  take mail: Mail,
-  before: Game,
-  after: Game,
-  seat: Size,
-  play: Play,
-) -> Outcome {
-  family.follow_up(edit mail, before, after, seat, play)
+fn sequel(take family: Family, take mail: Mail, after: Game, seat: Size, play: Play) -> Outcome {
+  family.keep_or_end(edit mail, after, seat, play)
   Outcome { family, mail }
 }
 
@@ -311,28 +306,26 @@ proof fn sequels_match(
   other: Family,
   viewer: ClientId,
   mail: (Mail, Mail),
-  before: (Game, Game),
   after: (Game, Game),
   seat: Size,
   play: Play,
 ) {
   require look_alike(one, other, viewer) and heard(mail.0, viewer) == heard(mail.1, viewer)
-  require before.0.phase == before.1.phase
   require game.look_alike(after.0, after.1, one.find_seat(viewer))
-  claim if sequel(one, mail.0, before.0, after.0, seat, play) returns first
-      and sequel(other, mail.1, before.1, after.1, seat, play) returns second {
+  claim if sequel(one, mail.0, after.0, seat, play) returns first
+      and sequel(other, mail.1, after.1, seat, play) returns second {
     seem_the_same(first, second, viewer)
   }
 
   prove one.find_seat(viewer) == other.find_seat(viewer)
 
-  if one.find_seat(viewer) is some(own) and one.plans.get(own) is some(mine) {
+  if one.find_seat(viewer) is some(own) and one.plan_of(viewer) is some(mine) {
     played: Step? = if play is :act(action) { Step { seat, action } } else { none }
     remainders_match(mine, after.0, after.1, own, played)
   }
 
-  if sequel(one, mail.0, before.0, after.0, seat, play) returns first
-      and sequel(other, mail.1, before.1, after.1, seat, play) returns second {
+  if sequel(one, mail.0, after.0, seat, play) returns first
+      and sequel(other, mail.1, after.1, seat, play) returns second {
     prove first.family.members == second.family.members
     prove first.family.find_seat(viewer) == second.family.find_seat(viewer)
     prove if not after.0.is_over() { first.family.find_seat(viewer) == one.find_seat(viewer) }
@@ -342,7 +335,7 @@ proof fn sequels_match(
 
 proof fn rejoins_match(one: Family, other: Family, viewer: ClientId, client: ClientId, key: Text) {
   require look_alike(one, other, viewer)
-  require if client == viewer { not one.keys.has(key) }
+  require if client == viewer { not one.has_key(key) }
 
   claim if outcome(one, client, :rejoin(key)) returns first
       and outcome(other, client, :rejoin(key)) returns second {
