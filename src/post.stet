@@ -38,12 +38,12 @@ pub fn Post.check_pace(self, sender: ClientId, mail: Mail) {
   if kind_of(mail, sender) is :reply { return }
 
   now = Clock.monotonic()
+  sender_pace = @clients.at(sender).pace
   var delay = 0s
   for letter in mail {
     reader = @clients.at(letter.to)
     if reader.outbox.is_last { continue }
-    delay =
-      max(delay, @clients.at(sender).pace.delay_for(reader.pace, reader.outbox.text.size, now))
+    delay = max(delay, sender_pace.delay_for(reader.pace, reader.outbox.text.size, now))
   }
 
   if delay > 0s { fail TooSoon { delay } }
@@ -66,8 +66,9 @@ fn Post.enqueue(
   text: Str,
   now: MonotonicTime,
 ) {
-  @clients.at_to_edit(client).pace.count_output(kind, line_size(text), now)
-  edit outbox = @clients.at_to_edit(client).outbox
+  edit reader = @clients.at_to_edit(client)
+  reader.pace.count_output(kind, line_size(text), now)
+  edit outbox = reader.outbox
   if outbox.is_last { return }
   outbox.is_last = outbox.text.size + text.size > max_outbox_size
   outbox.text.add(if outbox.is_last { "You fell too far behind.\n" } else { "{text}\n" })

@@ -60,13 +60,15 @@ pub fn Roster.rejoin(
 }
 
 pub fn Roster.leave(edit self, edit mail: Mail, client: ClientId, family_name: Name) {
-  @at_to_edit(family_name).leave(edit mail, client)
-  if @at(family_name).is_deserted() { @keep_or_forget(family_name) }
+  edit family = @at_to_edit(family_name)
+  family.leave(edit mail, client)
+  if family.is_deserted() { @keep_or_forget(family_name) }
 }
 
 pub fn Roster.lose_connection(edit self, edit mail: Mail, client: ClientId, family_name: Name) {
-  @at_to_edit(family_name).lose_connection(edit mail, client)
-  if @at(family_name).is_deserted() { @keep_or_forget(family_name) }
+  edit family = @at_to_edit(family_name)
+  family.lose_connection(edit mail, client)
+  if family.is_deserted() { @keep_or_forget(family_name) }
 }
 
 // Once nobody is connected to a family, only a crossing is worth keeping.
