@@ -1,48 +1,72 @@
 # Gibbons Across the Gap
 
-A cooperative crossing game for two to five friends, served over TCP to any line-by-line client.
-Hanging from a branch bends it, which opens and closes leaps for the rest of the family.
+This is a server for a cooperative game, which two to five friends play over TCP with any
+line-by-line client, such as netcat. You're a family of gibbons who have to get yourselves and an
+infant across a canopy before night falls. Hanging from a branch bends it, which opens and closes
+leaps for the rest of the family.
 
-## Running it
+## Starting a game
+
+Build the server and start it:
 
     stet build
-    tmp/main --listen 127.0.0.1:7000
+    tmp/main --listen 127.0.0.1:7000 --seed 0
 
-Each player connects, as with `nc 127.0.0.1 7000`, and types `join FAMILY NAME`. One of them then
-types `start`. Anyone who knows a family's name can join it and start it, so choose a name that's hard
-to guess. `help` lists the commands, and `rules` explains the game. Many families can play at once.
-Games are kept in memory, and end with the server. Add `--seed 0`, or any other number, to get the
-same canopy and cards every time.
+With `--seed 0`, or any other number, you get the same canopy and cards every time. Leave it out for
+a random deal. A deal needn't be winnable. Many families can play at once. Games are kept in memory,
+and end with the server.
 
-## Playing
+Each player then connects from a terminal of their own:
 
-Get everyone over the three gaps of one canopy to the last trunk. Each round, you agree on an order
-and take a turn each. Then every gap widens by 1, and you draw 3 cards, to hold 5 at most. A card is
-a number from 1 to 4 that pays for any action, and you can play several in a turn. Night falls after
-round 7, and if anyone is still crossing, you lose. Deals are random, and a deal needn't be winnable.
+    nc 127.0.0.1 7000
 
-| Command | What it does |
+Everyone types `join FAMILY NAME`, and then one of them types `start`. Anyone who knows a family's
+name can join it and start it, so choose a name that's hard to guess. `help` lists the commands, and
+`rules` explains the game.
+
+### An example
+
+Start the server as above, and connect twice, once for ann and once for bo. Read each table from the
+top, and type each line in the terminal of the player whose column it's in.
+
+| ann types | bo types |
 |-|-|
-| `swing HOLD CARD` | Reaches 4 + card + momentum. Each swing in a row adds 2 momentum, for that turn. |
-| `carry HOLD CARD` | Reaches 4 + card, with the infant. You can take it from an adult on your hold. |
-| `hang CARD` | Ends your turn, and adds the card to your weight until your next one. |
-| `rest` | Ends your turn, and keeps your cards. |
+| `join lar ann` | |
+| | `join lar bo` |
+| | `start` |
 
-An adult weighs 2 and the infant 1. A branch dips by all the weight on or beyond it. A leap needs its
-distance across, plus any climb or less any drop, and a drop saves half the distance at most. Going
-along a branch needs 0.
+Each is now shown the canopy and their own cards. They're both on hold a, and ann has the infant. The
+leap to hold f needs 12, which is too far for her. Before anyone spends a card, she tries out what
+would happen if bo took a run-up and pulled f down:
 
-With `--seed 0`, the leap from a to f needs 12, which is too far for ann and the infant. So bo takes
-a run-up and pulls f down for her:
+| ann types | bo types |
+|-|-|
+| `try bo swing b 2` | |
+| `try bo swing f 2` | |
+| `try bo hang 4` | |
 
-    ann: join lar ann
-    bo:  join lar bo
-    bo:  start
-    bo:  order bo ann
-    ann: agree
-    bo:  swing b 2
-    bo:  swing f 2
-    bo:  hang 4
+This is the whole reply to her last line, which only she sees:
+
+    Step 3: bo hangs with a 4. (f dips 4)
+    Next: ann.
+    Momentum 0. In reach:
+      b needs 0: carry with 1+
+      f needs 6: carry with 3+
+    Too far:
+      c needs 9, d needs 15, e needs 17, g needs 19, h needs 17
+
+That would bring f within her reach. So they agree that bo goes first, and he makes those moves:
+
+| ann types | bo types |
+|-|-|
+| | `order bo ann` |
+| `agree` | |
+| | `swing b 2` |
+| | `swing f 2` |
+| | `hang 4` |
+
+Both are told of the hang and shown the canopy again. This is just the picture from that reply, with
+ann and the infant as `A*` and bo as `B`:
 
            d                   o\         /r
           /    h\         /k     --n   q--     v\
@@ -54,7 +78,33 @@ a run-up and pulls f down for her:
     |           f    |               |               |
     |           B    |               |               |
 
-    ann: carry f 3
+Now ann types `carry f 3`, and her reply begins `ann carries the infant to f with a 3.` They're over
+the first gap.
+
+## Playing
+
+Get everyone over the three gaps of one canopy to the last trunk. Each round, you agree on an order
+and take a turn each. Then every gap widens by 1, and you draw 3 cards, to hold 5 at most. A card is
+a number from 1 to 4 that pays for any action, and you can play several in a turn. Night falls after
+round 7, and if anyone is still crossing, you lose.
+
+| Command | What it does |
+|-|-|
+| `order NAME NAME...` | Proposes this round's order. |
+| `agree` | Votes for the round's first proposal. For a later one, add the number that you're told. |
+| `swing HOLD CARD` | Reaches 4 + card + momentum. Each swing in a row adds 2 momentum, for that turn. |
+| `carry HOLD CARD` | Reaches 4 + card, with the infant. You can take it from an adult on your hold. |
+| `hang CARD` | Ends your turn, and adds the card to your weight until your next one. |
+| `rest` | Ends your turn, and keeps your cards. |
+| `look` | Shows the canopy, your cards and, in your turn, the holds in reach. |
+| `from HOLD` | Shows what your leaps would need from another hold. |
+| `say TEXT` | Talks to your family. |
+
+An adult weighs 2 and the infant 1. A branch dips by all the weight on or beyond it. A leap needs its
+distance across, plus any climb or less any drop, and a drop saves half the distance at most. Going
+along a branch needs 0.
+
+### Reading the picture
 
 Holds are small letters. The gibbons on a hold are in a row that begins right under its letter, and
 the infant's `*` follows its holder. When a row would run into another hold or its gibbons, or lie
@@ -66,7 +116,7 @@ capital, unless the name of someone who joined earlier begins the same way. The 
 that they joined, each take the first letter of their name that's nobody's mark yet, or else the first
 free one from A to Z. Their lines under the picture give it, as in `amy (M) is on a, and has 5 cards.`
 
-## Planning
+### Planning
 
 Each player has a private plan: steps by any gibbons, tried from the crossing as it stands. You can
 plan at any time in a crossing, even once you're across, and it changes nothing real.
@@ -79,20 +129,6 @@ plan at any time in a crossing, even once you're across, and it changes nothing 
 | `untry`, `untry all` | Takes back the last step, or every step. |
 | `share` | Tells the family your steps. |
 | `adopt NAME` | Replaces your plan with a copy of the one that NAME last shared. |
-
-So before anyone spends a card, ann can see what bo's hang would open for her:
-
-    ann: try bo swing b 2
-    ann: try bo swing f 2
-    ann: try bo hang 4
-
-    Step 3: bo hangs with a 4. (f dips 4)
-    Next: ann.
-    Momentum 0. In reach:
-      b needs 0: carry with 1+
-      f needs 6: carry with 3+
-    Too far:
-      c needs 9, d needs 15, e needs 17, g needs 19, h needs 17
 
 Steps follow the real rules, through later rounds to a win or a loss. Only two things differ.
 
@@ -146,17 +182,13 @@ writing to stays until its minute is up. A family's member never gives way, so a
 members refuses newcomers. While there's room, anyone may stay idle for as long as they like. With
 1,024 file descriptors, there's room for 704 connections.
 
-## What's proved, and what's tested
+## What's proved
 
 The proofs about play compare the code with src/rulebook.stet, which states the rules with their
-numbers and calls none of the game's code.
+numbers and calls none of the game's code. They're all about what the game works out. The way from a
+player's line to the game and back is under [What's only tested](#whats-only-tested).
 
-One gap is shared by the rules below. They're proved of what the game works out, and the way there
-and back is only tested: reading a command, passing it to the game for the right player, keeping the
-result, making each reply and picture from the right crossing and hand, and sending it to the right
-connection. So are the words of the replies.
-
-### Proved of play
+### Play
 
 - **Sag.** An adult weighs 2 and the infant 1, and a hang adds its card. A hold sags by each gibbon's
   weight, once for each branch that supports them both, and by nothing else.
@@ -173,51 +205,41 @@ connection. So are the words of the replies.
   A round's proposals are numbered from 1, and `agree` only counts if it has the standing one's number.
 - **Turns and rounds.** Turns follow that order, and momentum is as above. After the last turn, the
   gaps widen by 1 and everyone draws 3 cards, to hold 5 at most, or after round 7, night falls.
-- **The holds in reach** are listed exactly, each with the lowest card that gets there. The list of
-  those that are too far is only tested.
-- **`from`** imagines everyone just where a leap to that hold would leave them, if my turn goes on,
-  even if I take the infant from another adult. While I wait, it uses the gaps of my next turn, and
-  leaves the others where they are now. It's refused just when I'm across or have no turn left, or
-  there's no such hold. The holds and numbers that it then lists are only tested.
-- **Once I'm across,** nothing that I do in my family changes the crossing or anyone else's place, and
-  my gibbon and key stay. That the server then keeps the family, within the limits above, is only
-  tested.
-- **A connection that's being closed** can't change anything by a command. That a rejoin closes the
-  old connection is only tested.
+- **The holds in reach** are listed exactly, each with the lowest card that gets there.
+- **`from`** imagines everyone just where a leap to that hold would leave them, if your turn goes on,
+  even if you take the infant from another adult. While you wait, it uses the gaps of your next turn,
+  and leaves the others where they are now. It's refused just when you're across or have no turn
+  left, or there's no such hold.
+- **Once you're across,** nothing that you do in your family changes the game or anyone else's place,
+  and your gibbon and key stay.
 
-### Proved of secrets
+### Secrets
 
-- **Private cards.** Nothing that I'm told, after any command, depends on which cards the others hold
-  or will draw. I only learn how many they have, those that they play, and what their shared plans
-  give away (src/privacy.stet). This doesn't cover timing, someone who has my key, or working out the
-  seed, which decides both the canopy and the cards. It's only tested that each key goes to its own
-  player alone, that the seed isn't sent, and that deals and keys don't repeat.
-- **Keys.** `start` replaces a family's keys. It accepts just those that it has, and none between
-  crossings. Each opens its own place, and rejoining changes neither the crossing nor any plan. That
-  the keys last all through the crossing is only tested.
-- **Private plans.** Nothing that the others are told, even by `adopt`, depends on my plan, beyond the
-  steps that I share. No plan, private or shared, outlasts its crossing.
-- **My plan shows me no hidden card.** Neither its replies nor whether it still fits depends on
-  another's cards, or on a card that anyone has yet to draw, even me. Steps that a friend shares may
+- **Private cards.** Nothing that you're told, after any command, depends on which cards the others
+  hold or will draw. You only learn how many they have, those that they play, and what their shared
+  plans give away. This doesn't cover timing, someone who has your key, or working out the seed,
+  which decides both the canopy and the cards.
+- **Keys.** `start` replaces a family's keys. The family accepts just those, and none between
+  crossings. Each opens its own place, and rejoining changes neither the crossing nor any plan.
+- **Private plans.** Nothing that the others are told, even by `adopt`, depends on your plan, beyond
+  the steps that you share. Plans are stored inside their crossing, so none can outlast it.
+- **Your plan shows you no hidden card.** Neither its replies nor whether it still fits depends on
+  another's cards, or on a card that anyone has yet to draw, even you. Steps that a friend shares may
   still give their cards away.
 
-### Proved of plans
+### Plans
 
-- **Planning changes nothing real,** only my own plan and, when I share it, the steps that can be
-  adopted from me. A refused request, such as an `adopt`, changes nothing at all.
-- **A plan comes true,** step after step, whatever votes come between (src/foresight.stet). If a
+- **Planning changes nothing real,** only your own plan and, when you share it, the steps that can be
+  adopted from you. A refused request, such as an `adopt`, changes nothing at all.
+- **A plan comes true,** step after step, whatever votes come between. If a
   step's gibbon really has the turn and the card, its move is accepted. Every gibbon, branch and the
   infant, the round, the numbers of cards and any win or loss are then as the plan had them. The one
   difference is that, while several may go next, the plan can't know whose hang has ended.
 - **Any legal move can be planned,** if the plan gives its gibbon that card or an unseen one.
-- **Adopting** gives me just the plan that I'd get by trying that friend's shared steps from an empty
-  plan, or else the first refusal that I'd get, with its step's number (src/adoption.stet).
+- **Adopting** gives you just the plan that you'd get by trying that friend's shared steps from an
+  empty plan, or else the first refusal that you'd get, with its step's number.
 
-These are only tested: which cards are seen and which one a step spends, who else may go next when no
-order is agreed, listing steps and taking them back, when real play shortens or clears a plan or
-shared steps, and `adopt`'s other refusals.
-
-### Proved of the picture
+### The picture
 
 - Every gibbon, and the infant until it's across, can be seen in the row or the column under its own
   hold, and nowhere else. No two gibbons have the same mark.
@@ -225,31 +247,50 @@ shared steps, and `adopt`'s other refusals.
   another hold.
 - The holds are in their true order from left to right. Each one's letter can be seen, unless another
   hold is the same distance along.
-- Drawing it always ends. That it fits 80 columns is checked each time that it's drawn.
+- Drawing it always ends.
 
-These are only tested: that no two holds are the same distance along, that the picture can always be
-narrowed enough and is narrowed no further, which mark each gibbon gets, that a row is unbroken from
-its hold's letter on, that `*` follows its holder, and turning those places into lines of text.
+### Connections
 
-### Checked while it runs
+- A connection that's being closed can't change anything by a command.
+- The wait that's worked out for a line is never 0 while its reader is over 48 KB behind on what the
+  family has been told. It's always 0 if the sender isn't flooding and the reader isn't that far
+  behind, even with its own replies.
+
+## What's checked while it runs
 
 The proofs don't rule out a failure of one of these checks, which would end just that connection: a
-connection has no seat yet when it joins or rejoins, a pile has a card to draw, and a plan that has
-been kept still fits. Indexes and arithmetic that aren't proved safe are checked in the same way.
+picture fits 80 columns, a connection has no seat yet when it joins or rejoins, a pile has a card to
+draw, and a plan that has been kept still fits. Indexes and arithmetic that aren't proved safe are
+checked in the same way.
 
-### The tests
+## What's only tested
 
-- Canopies are grown at random, which is only tested, and a bot can usually win on them.
-- Random games and random plans are compared with a plain model, and random crossings are planned and
-  then played. Each number that `from` gives is compared with the turn or the leap that follows.
-- Who is where is read back from pictures of huddles, of families that are spread out, of the widest
-  canopy, and of every turn of random games.
-- A simulated network tries joining, rejoining, players who act at once, and a whole crossing that
-  must look the same whichever hand another player has.
-- Keys are tried all through random comings, goings and waits, and with 1,000 crossings kept.
-  Spent keys are tried all through random runs of crossings.
-- Clients that read 100 KB a second sit through random mixes of floods. That they stay connected is
-  only tested.
-- A small server is filled with random mixes of members and strangers, to see who gives way.
-- The built server runs 100 crossings at once and the longest plan, and is flooded with lines and
-  filled with connections.
+- **The way to the game and back.** This is reading a command, passing it to the game for the right
+  player, keeping the result, making each reply and picture from the right crossing and hand, wording
+  it, and sending it to the right connection. A simulated network tries joining, rejoining and players
+  who act at once. The built server runs 100 crossings at once, and the longest plan.
+- **Canopies.** They're grown at random, and a bot can usually win on them.
+- **The holds that are too far, and the holds and numbers that `from` lists.** Each number that `from`
+  gives is compared with the turn or the leap that follows. Random games are also compared with a
+  plain model.
+- **Handing out secrets.** Tests check that each key goes to its own player alone and lasts all through
+  the crossing, that the seed isn't sent, and that deals and keys don't repeat. Spent keys are tried
+  through random runs of crossings, and a whole crossing must look the same whichever hand another
+  player has.
+- **Coming back.** Tests check that a rejoin closes the old connection, and that a crossing is kept
+  within the limits above, even if the last to go was across. Keys are tried all through random
+  comings, goings and waits, and with 1,000 crossings kept.
+- **The rest of planning.** This is which cards are seen and which one a step spends, who else may go
+  next when no order is agreed, listing steps and taking them back, when real play shortens or clears
+  a plan or shared steps, and `adopt`'s other refusals. Random plans are compared with a plain model,
+  and random crossings are planned and then played.
+- **The rest of the picture.** Tests check that no two holds are the same distance along, that the
+  picture can always be narrowed enough and is narrowed no further, which mark each gibbon gets, that
+  a row is unbroken from its hold's letter on, that `*` follows its holder, and how those places
+  become lines of text. Who is where is read back from pictures of huddles, of families that are
+  spread out, of the widest canopy, and of every turn of random games.
+- **Floods.** This is counting what's sent, making lines wait, and so keeping a steady reader
+  connected. Clients that read 100 KB a second sit through random mixes of floods, and the built
+  server is flooded too.
+- **A full server.** A small one is filled with random mixes of members and strangers, to see who
+  gives way, and the built server is filled too.

@@ -1,7 +1,46 @@
-// Scenes about the server as a whole: its help, bad lines and shutting down. Each other topic has a
-// file in scenes/.
+// Scenes about the server as a whole: README.md's example, help, bad lines and shutting down. Each
+// other topic has a file in scenes/.
 import server/scenarios { checkpoint, send_sigterm, wait, write_bytes }
-import ./scenes/scene { bad_command, gather, receive, send, set_out, with_server }
+import ./scenes/scene {
+  bad_command, gather, opening, picture_in, receive, send, set_out, try_steps, with_server,
+}
+
+test "the example in README.md runs as shown" with scenarios {
+  with_server(() => {
+    gather(["ann", "bo"])
+    _ = send("bo", "start")
+    expect send("ann", "from a").contains("f needs 12")
+    expect try_steps("ann", opening[..3]).lines() == [
+      "Step 3: bo hangs with a 4. (f dips 4)",
+      "Next: ann.",
+      "Momentum 0. In reach:",
+      "  b needs 0: carry with 1+",
+      "  f needs 6: carry with 3+",
+      "Too far:",
+      "  c needs 9, d needs 15, e needs 17, g needs 19, h needs 17",
+    ]
+
+    _ = send("bo", "order bo ann")
+    _ = send("ann", "agree")
+    _ = send("bo", "swing b 2\nswing f 2")
+    _ = receive("ann")
+    for reply in [send("bo", "hang 4"), receive("ann"), send("ann", "look")] {
+      expect picture_in(reply).lines() == [
+        `       d                   o\         /r`,
+        `      /    h\         /k     --n   q--     v\`,
+        `  b--c       --g   j--          \ /          --u`,
+        ` /              \ /         m----l----p         \`,
+        `a                e----i          |          t----s`,
+        `A*             //|               |               |`,
+        `|            //  |               |               |`,
+        `|           f    |               |               |`,
+        `|           B    |               |               |`,
+      ]
+    }
+
+    expect send("ann", "carry f 3").starts_with("ann carries the infant to f with a 3.")
+  })
+}
 
 test "help and rules need no family, and fit a terminal" with scenarios {
   with_server(() => {

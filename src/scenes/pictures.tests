@@ -6,23 +6,6 @@ import ./scene {
   with_server,
 }
 
-test "the picture in README.md is the one that players see" with scenarios {
-  with_server(() => {
-    board = look_after(["ann", "bo"], "bo ann", [("bo", "swing b 2\nswing f 2\nhang 4")])
-    expect picture_in(board).lines() == [
-      `       d                   o\         /r`,
-      `      /    h\         /k     --n   q--     v\`,
-      `  b--c       --g   j--          \ /          --u`,
-      ` /              \ /         m----l----p         \`,
-      `a                e----i          |          t----s`,
-      `A*             //|               |               |`,
-      `|            //  |               |               |`,
-      `|           f    |               |               |`,
-      `|           B    |               |               |`,
-    ]
-  })
-}
-
 const four: List<Str> = ["ann", "bo", "cy", "di"]
 
 test "a family that has just set out is drawn in one row" with scenarios {
