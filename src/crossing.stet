@@ -53,20 +53,6 @@ fn Crossing.refit_plans(edit self, played: Step?) -> List<Size> {
 
   var cleared = List<Size>()
   for seat in 0..@plans.size {
-    invariant every other, was in before.plans {
-      if other < seat {
-        was.remainder(@game, other, played) returns _
-          and @plans[other] == (was.remainder(@game, other, played) else Plan {})
-      } else {
-        @plans[other] == was
-      }
-    }
-
-    invariant every other: Size {
-      cleared.has(other)
-        == (other < seat and before.plans[other].remainder(@game, other, played) is none)
-    }
-
     left = @plans[seat].remainder(@game, seat, played)
     if left is none { cleared.push(seat) }
     @plans[seat] = left else Plan {}

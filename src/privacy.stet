@@ -195,7 +195,6 @@ proof fn plans_match(
       and one.find_seat(client) is some(seat)
       and one.crossing?.game is some(state)
       and other.crossing?.game is some(twin) {
-    prove state.card_counts() == twin.card_counts()
     a_plan_shows_no_hidden_card(one, other, client, :plan(request))
   }
 }
@@ -207,10 +206,6 @@ proof fn shares_match(one: Family, other: Family, viewer: ClientId, client: Clie
       and outcome(other, client, :share) returns second {
     first.refusal == second.refusal and seem_the_same(first, second, viewer)
   }
-
-  prove one.names() == other.names()
-  prove one.find_seat(viewer) == other.find_seat(viewer)
-  prove one.find_seat(client) == other.find_seat(client)
 }
 
 fn reported(family: Family, before: Game, after: Game, seat: Size, play: Play) -> Mail {
@@ -237,12 +232,12 @@ proof fn reports_match(
   }
 
   prove one.names() == other.names()
-  prove one.find_seat(viewer) == other.find_seat(viewer)
 
   boards_match(after.0, after.1, one.find_seat(viewer), one.names())
   if one.find_seat(viewer) is some(own) { prompts_match(after.0, after.1, own, one.names()) }
   if reported(one, before.0, after.0, seat, play) returns first
       and reported(other, before.1, after.1, seat, play) returns second {
+    // Each kind of report is proved by itself.
     prove if play is :look { heard(first, viewer) == heard(second, viewer) }
     prove if play is :from(_) { heard(first, viewer) == heard(second, viewer) }
     prove if play is :order(_) | :agree(_) { heard(first, viewer) == heard(second, viewer) }
