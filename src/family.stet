@@ -215,6 +215,24 @@ fn Family.game_after(self, take state: Game, seat: Size, play: Play) -> Game {
 
 // Keeps the game as a command has left it, or ends the crossing if that game is over.
 fn Family.keep_or_end(edit self, edit mail: Mail, take state: Game, seat: Size, play: Play) {
+  claim @crossing?.game == if state.is_over() { none } else { state }
+
+  // After a move or an agreed order, just those whose plans no longer fit are told so.
+  spec step = if play is :act(action) { some(Step { seat, action }) } else { none }
+  claim if (old @crossing) is some(before)
+      and not state.is_over()
+      and (play is :act(_) or (before.game.phase is :planning(_) and state.phase is :acting(_))) {
+    every client: ClientId {
+      if @find_seat(client) is some(own)
+          and own < before.plans.size
+          and before.plans[own].remainder(state, own, step) is none {
+        heard(mail, client) == heard(old mail, client) + ["Your plan no longer fits."]
+      } else {
+        heard(mail, client) == heard(old mail, client)
+      }
+    }
+  }
+
   if state.is_over() {
     @announce(edit mail, "Type start to play again.")
     return @end_crossing()
